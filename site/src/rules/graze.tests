@@ -1,0 +1,32 @@
+import vectors { vec3 }
+import ./samples { column, egg, straight }
+
+fn is_clean_at(specimen: Specimen, height: F64) -> Bool {
+  is_clean_cut(specimen, Plane(:above, height: height))
+}
+
+test "a mass is cut well inside, or missed by 3 mm" {
+  gland = Specimen { masses: [egg(vec3(0.0, 0.0, 0.0))] }
+  expect [0.0, 6.9, -6.9, 13.1, -13.1].all(height => is_clean_at(gland, height))
+  expect not [7.1, -7.1, 10.0, 12.9, -12.9].any(height => is_clean_at(gland, height))
+}
+
+test "a tube's end is never nicked" {
+  tube = Specimen { tubes: [column(:vein, 0.0, 0.0, 5.0)] }
+  expect [0.0, 51.9, 68.1, -68.1].all(height => is_clean_at(tube, height))
+  expect not [52.1, 60.0, 67.9, -59.0].any(height => is_clean_at(tube, height))
+}
+
+test "a tube is never cut nearly along its length" {
+  tube = Specimen { tubes: [column(:vein, 0.0, 0.0, 5.0)] }
+  expect is_clean_cut(tube, Plane(:above, tilt: 69.0))
+  expect not is_clean_cut(tube, Plane(:above, tilt: 70.0))
+}
+
+test "the top of an arch is never skimmed" {
+  up = straight(:duct, vec3(-30.0, -40.0, 0.0), vec3(0.0, 40.0, 0.0), 4.0)
+  down = straight(:duct, vec3(0.0, 40.0, 0.0), vec3(30.0, -40.0, 0.0), 4.0)
+  arch = Specimen { tubes: [Tube { ..up, path: up.path + down.path[1..] }] }
+  expect is_clean_at(arch, 32.9) and is_clean_at(arch, 47.1)
+  expect not [33.1, 40.0, 46.9].any(height => is_clean_at(arch, height))
+}
