@@ -1,5 +1,7 @@
 // Simple solids whose slices can be worked out by hand, and a plain model of what is inside one.
-import vectors { vec3 }
+import vectors { vec2, vec3 }
+import ./drawing { Shape }
+import ./oval { Oval }
 import ./space { Point }
 import ./specimen { Mass, Specimen, Tissue, Tube }
 
@@ -21,6 +23,10 @@ pub fn egg(center: Point) -> Mass {
     wide: vec3(0.0, 10.0, 0.0),
     deep: vec3(0.0, 0.0, 15.0),
   }
+}
+
+pub fn circle(tissue: Tissue, x: F64, y: F64, across: F64 = 10.0) -> Shape {
+  Shape { tissue, oval: Oval { center: vec2(x, y), length: across, width: across } }
 }
 
 // The tissue at a point, found by distances alone. It leaves the ends of tubes round.

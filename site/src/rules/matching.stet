@@ -1,0 +1,55 @@
+// Decides which drawn shape was meant for each true one.
+import graph
+import ./drawing { Shape }
+import ./slice { Section }
+
+// A shape with another label has to be this near to count as a try at a true one. With the same
+// label it counts from anywhere, so a branch that's badly placed isn't called a missed branch.
+const mislabeled_reach = 12.0
+
+const wrong_label_cost = 250.0
+const unmatched_cost: u32 = 1000
+
+// For each true shape, the position in the drawing of the shape that's matched to it.
+pub fn match_shapes(sections: [Section], drawing: [Shape]) -> List<Int?> {
+  claim result.size == sections.size
+  claim is_one_to_one(result, drawing.size)
+
+  costs = sections.flat_map(section => drawing.map(shape => cost(section, shape)))
+  proposals = graph.min_cost_assignment(sections.size, drawing.size, costs)
+
+  // The solver only proposes. A pair is kept here if it's plausible and its drawn shape is free.
+  var partners = List<Int?>()
+  for i, section in sections {
+    if proposals[i] is some(drawn)
+        and drawn < drawing.size
+        and cost(section, drawing[drawn]) < unmatched_cost
+        and not partners.has(Int(drawn)) {
+      partners.push(Int(drawn))
+    } else {
+      partners.push(none)
+    }
+  }
+
+  partners
+}
+
+// Each partner is a shape of the drawing, and none of those serves two true shapes.
+pub spec fn is_one_to_one(partners: [Int?], drawn_count: Int) -> Bool {
+  every i in 0..partners.size {
+    if partners[i] is some(drawn) {
+      0 <= drawn < drawn_count and every earlier in 0..i { partners[earlier] != partners[i] }
+    }
+  }
+}
+
+// The cost levels off with distance, so a stray shape can't pull a good pair apart.
+fn cost(section: Section, shape: Shape) -> u32 {
+  distance = (shape.oval.center - section.oval.center).length()
+  is_mislabeled = shape.tissue != section.tissue
+  if is_mislabeled and distance > mislabeled_reach { return unmatched_cost }
+
+  for_distance = F64(unmatched_cost) * distance / (distance + 20.0)
+  for_label = if is_mislabeled { wrong_label_cost } else { 0.0 }
+  u32((for_distance + for_label).to_int_clamped(0, unmatched_cost))
+}
