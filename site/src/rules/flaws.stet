@@ -1,0 +1,36 @@
+// How a drawn shape differs from the true one that it's matched to.
+import ./drawing { Shape }
+import ./oval { Oval }
+import ./slice { Section }
+
+pub type Flaw = wrong_label | misplaced | too_round | too_long | wrong_way | too_small | too_large
+
+// The tolerances are what a careful eye can manage without a ruler.
+pub const place_tolerance = 10.0
+const size_tolerance = 1.5
+const turn_tolerance = 30.0
+
+// A true shape that's at least this elongated is plainly not a circle.
+const plainly_oval = 1.3
+
+pub fn is_plainly_oval(oval: Oval) -> Bool { oval.elongation() >= plainly_oval }
+
+pub fn flaws_of(shape: Shape, section: Section) -> List<Flaw> {
+  (drawn, truth) = (shape.oval, section.oval)
+  var flaws = List<Flaw>()
+  if shape.tissue != section.tissue { flaws.push(:wrong_label) }
+  if (drawn.center - truth.center).length() > place_tolerance { flaws.push(:misplaced) }
+  if outline_flaw(drawn, truth) is some(flaw) { flaws.push(flaw) }
+  if drawn.size() * size_tolerance < truth.size() { flaws.push(:too_small) }
+  if drawn.size() > truth.size() * size_tolerance { flaws.push(:too_large) }
+  flaws
+}
+
+fn outline_flaw(drawn: Oval, truth: Oval) -> Flaw? {
+  if drawn.elongation() > truth.elongation() * size_tolerance { return :too_long }
+  if not is_plainly_oval(truth) { return none }
+
+  // A drawing has to show two fifths of the stretch.
+  if drawn.elongation() - 1.0 < (truth.elongation() - 1.0) * 0.4 { return :too_round }
+  if drawn.turn_from(truth) > turn_tolerance { :wrong_way } else { none }
+}

@@ -1,0 +1,89 @@
+import vectors { vec2, vec3 }
+import ./oval { Oval }
+import ./plane { Plane }
+import ./samples { circle, column, egg }
+import ./specimen { Specimen, Tube }
+
+// The true shapes are circles 10 across: a forked artery on the left, and a vein on the right.
+fn fork(drawing: [Shape]) -> Report {
+  branch = Tube { ..column(:artery, -14.0, 20.0, 5.0), is_branch: true }
+  tubes = [column(:artery, -30.0, -20.0, 5.0), branch, column(:vein, 25.0, -30.0, 5.0)]
+  mark(Question.of(Specimen { tubes }, Plane(:above)) else panic("not set"), drawing)
+}
+
+const trunk = circle(:artery, -30.0, -20.0)
+const limb = circle(:artery, -14.0, 20.0)
+const vein = circle(:vein, 25.0, -30.0)
+
+// The true shape is 20 high and 10 wide.
+fn slanted(length: F64, width: F64, angle: F64) -> Report {
+  question =
+    Question.of(Specimen { tubes: [column(:duct, 0.0, 0.0, 5.0)] }, Plane(:above, tilt: 60.0))
+  mark(question else panic("not set"), [
+    Shape { tissue: :duct, oval: Oval { center: vec2(0.0, 0.0), length, width, angle } },
+  ])
+}
+
+fn outcomes(report: Report) -> List<Outcome> { Skill.all.map(skill => report.outcome(skill)) }
+
+test "a right drawing shows the skills that the cut tests" {
+  report = fork([vein, limb, trunk])
+  expect report.is_perfect() and outcomes(report) == [:shown, :unclear, :shown]
+  expect outcomes(slanted(18.0, 11.0, 75.0)) == [:unclear, :shown, :unclear]
+}
+
+test "a mirrored layout is one mistake, and not three misplaced shapes" {
+  flip = each(Flip.sideways, Flip.upside_down)
+  report = fork(flipped([trunk, limb, vein], flip))
+  expect report.flip == flip and report.right_count() == 3 and not report.is_perfect()
+  expect outcomes(report) == [:slipped, :unclear, :shown]
+}
+
+test "a layout can be mirrored and miss a branch" {
+  expect outcomes(fork([circle(:artery, 24.0, -27.0), circle(:vein, -30.0, -22.0)]))
+    == [:slipped, :unclear, :slipped]
+}
+
+test "one shape on the wrong side is only misplaced" {
+  report = fork([trunk, limb, circle(:vein, -25.0, -30.0)])
+  expect report.flip is none and report.flaws(2) == [:misplaced]
+  expect fork([circle(:vein, -25.0, -30.0)]).flip is none
+}
+
+test "either limb of a fork is a branch to miss, but a lone vessel isn't" {
+  expect fork([trunk, vein]).outcome(:branches) == :slipped
+  expect fork([limb, vein]).outcome(:branches) == :slipped
+  expect fork([trunk, limb]).outcome(:branches) == :shown
+}
+
+test "an empty drawing shows no skill, and spare shapes find no branches" {
+  expect outcomes(fork([])) == [:unclear, :unclear, :slipped]
+
+  report = fork([trunk, circle(:artery, 0.0, 40.0), limb, vein])
+  expect report.extras() == [1] and not report.is_perfect()
+  expect report.outcome(:branches) == :unclear
+}
+
+test "a shape's label, place and size are each judged" {
+  expect fork([circle(:duct, 25.0, -30.0)]).flaws(2) == [:wrong_label]
+  expect fork([circle(:vein, 25.0, -20.1)]).flaws(2) == []
+  expect fork([circle(:vein, 25.0, -19.9)]).flaws(2) == [:misplaced]
+  expect fork([circle(:vein, 25.0, -30.0, across: 6.5)]).flaws(2) == [:too_small]
+  expect fork([circle(:vein, 25.0, -30.0, across: 15.5)]).flaws(2) == [:too_large]
+}
+
+test "a round outline for a slanted tube is a slip, and other bad outlines prove nothing" {
+  expect slanted(13.9, 10.0, 90.0).flaws(0) == [:too_round]
+  expect slanted(14.1, 10.0, 90.0).flaws(0) == []
+  expect slanted(12.0, 12.0, 0.0).outcome(:slant) == :slipped
+  expect slanted(20.0, 10.0, 55.0).flaws(0) == [:wrong_way]
+  expect slanted(20.0, 10.0, 55.0).outcome(:slant) == :unclear
+  expect slanted(28.0, 8.0, 90.0).flaws(0) == [:too_long]
+  expect slanted(28.0, 8.0, 90.0).outcome(:slant) == :unclear
+}
+
+test "a mass that's drawn too round isn't a slanted tube" {
+  question = Question.of(Specimen { masses: [egg(vec3(0.0, 0.0, 0.0))] }, Plane(:above))
+  report = mark(question else panic("not set"), [circle(:gland, 0.0, 0.0, across: 34.0)])
+  expect report.flaws(0) == [:too_round] and report.outcome(:slant) == :unclear
+}

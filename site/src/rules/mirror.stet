@@ -1,0 +1,44 @@
+// Tells a layout that's mirrored from one that's merely inexact.
+import ./drawing { Flip, Shape }
+import ./matching { match_shapes }
+import ./slice { Section }
+
+// A layout can be recognized from shapes that are a little too far out to be marked right.
+const roughly_placed = 15.0
+
+// The flip that makes sense of a drawing, if it needs one. Flipping has to bring two shapes or
+// more, and most of the drawing, roughly into place, which has to be more than were in place
+// before.
+pub fn flip_in(drawing: [Shape], sections: [Section]) -> Flip? {
+  var best: Flip? = none
+  var to_beat = max(count_in_place(drawing, sections), max(drawing.size / 2, 1))
+  for flip in Flip.all {
+    in_place = count_in_place(flipped(drawing, flip), sections)
+    if in_place > to_beat {
+      best = flip
+      to_beat = in_place
+    }
+  }
+
+  best
+}
+
+// Whether the drawing is the right way round, and its mirror image would have been caught.
+pub fn shows_its_side(drawing: [Shape], sections: [Section]) -> Bool {
+  flip_in(flipped(drawing, :sideways), sections) == :sideways
+}
+
+pub fn flipped(drawing: [Shape], flip: Flip?) -> List<Shape> {
+  drawing.map(shape => if flip is some(way) { shape.flipped(way) } else { shape })
+}
+
+fn count_in_place(drawing: [Shape], sections: [Section]) -> Int {
+  var count = 0
+  for i, partner in match_shapes(sections, drawing) {
+    shape = drawing[partner else continue]
+    distance = (shape.oval.center - sections[i].oval.center).length()
+    if shape.tissue == sections[i].tissue and distance <= roughly_placed { count += 1 }
+  }
+
+  count
+}
