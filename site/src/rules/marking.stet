@@ -1,4 +1,5 @@
 // Marks a drawing against the true slice, and says what that shows about each skill.
+import json { Json }
 import ./drawing { Flip, Shape }
 import ./flaws { Flaw, flaws_of, is_plainly_oval }
 import ./matching { is_one_to_one, match_shapes }
@@ -8,6 +9,7 @@ import ./slice { Section, slice }
 
 // Keeping left and right, stretching a slanted tube, and finding every branch.
 pub type Skill = sides | slant | branches
+pub Skill is Json
 
 // A cut is `unclear` about a skill if it didn't test it, or the drawing went wrong in another way.
 pub type Outcome = shown | slipped | unclear

@@ -1,0 +1,126 @@
+// Chooses each lesson from the slips so far. A slip opens a drill on that skill, which starts at
+// its simplest cut and goes on until the student has shown the skill at every tilt.
+import json { Json }
+import ./lesson { Lesson, Step, last_step }
+import ./marking { Outcome, Report, Skill }
+
+// One skill's record. `step` is none unless a drill on it is open.
+pub data Track { step: Step? = none, times_shown: Size = 0, times_slipped: Size = 0 }
+pub Track is Json
+
+// All that the coach needs to know about a marked drawing.
+pub data Verdict { sides: Outcome, slant: Outcome, branches: Outcome, is_perfect: Bool = false }
+
+pub type Progress {
+  sides: Track = Track {},
+  slant: Track = Track {},
+  branches: Track = Track {},
+  // When several drills are open, this one goes first.
+  preferred: Skill = :sides,
+  mixed_step: Step = 0,
+  pub readonly cuts_marked: Size = 0,
+  pub readonly cuts_perfect: Size = 0,
+}
+
+pub Progress is Json
+
+pub fn Verdict.of(report: Report) -> Verdict {
+  Verdict {
+    sides: report.outcome(:sides),
+    slant: report.outcome(:slant),
+    branches: report.outcome(:branches),
+    is_perfect: report.is_perfect(),
+  }
+}
+
+fn Verdict.outcome(self, skill: Skill) -> Outcome {
+  match skill {
+    :sides => @sides
+    :slant => @slant
+    :branches => @branches
+  }
+}
+
+pub fn Progress.new() -> Progress { Progress {} }
+
+pub fn Progress.track(self, skill: Skill) -> edit Track {
+  match skill {
+    :sides => @sides
+    :slant => @slant
+    :branches => @branches
+  }
+}
+
+// The lesson that's due.
+pub fn Progress.lesson(self) -> Lesson {
+  // Mixed practice waits until no drill is open, so a slip is never passed over.
+  claim (result.focus is none) == (every skill: Skill { @track(skill).step is none })
+  claim if result.focus is some(skill) { @track(skill).step == result.step }
+
+  @drill(@preferred)
+    else @drill(:sides)
+    else @drill(:slant)
+    else @drill(:branches)
+    else Lesson { focus: none, step: @mixed_step }
+}
+
+fn Progress.drill(self, skill: Skill) -> Lesson? {
+  Lesson { focus: skill, step: try @track(skill).step }
+}
+
+// Takes in the verdict on a cut that was set for `lesson`. That may no longer be the lesson that's
+// due, if another tab has moved on, and then the cut earns no step.
+pub fn Progress.record(edit self, lesson: Lesson, verdict: Verdict) {
+  claim every skill: Skill {
+    before = (old self).track(skill).step
+    after = @track(skill).step
+    is_drilled = lesson == (old self).lesson() and lesson.focus == skill
+    match verdict.outcome(skill) {
+      :slipped => after == some(if is_drilled { max(lesson.step - 1, 0) } else { 0 })
+      :shown if is_drilled => if lesson.step == last_step {
+        after is none
+      } else {
+        after == some(lesson.step + 1)
+      }
+      else => after == before
+    }
+  }
+
+  is_due = lesson == @lesson()
+  drilled = if is_due { lesson.focus } else { none }
+  @sides.record(verdict.sides, drilled == :sides)
+  @slant.record(verdict.slant, drilled == :slant)
+  @branches.record(verdict.branches, drilled == :branches)
+  @preferred = drilled else @preferred
+  @cuts_marked += 1
+  if not verdict.is_perfect { return }
+
+  @cuts_perfect += 1
+  if is_due and lesson.focus is none { @mixed_step = min(@mixed_step + 1, last_step) }
+}
+
+fn Track.record(edit self, outcome: Outcome, is_drilled: Bool) {
+  drilled_step = if is_drilled { @step } else { none }
+  match outcome {
+    :slipped => {
+      @times_slipped += 1
+      @step = if drilled_step is some(step) { max(step - 1, 0) } else { 0 }
+    }
+    :shown => {
+      @times_shown += 1
+      if drilled_step is some(step) { @step = Step.of(step + 1) }
+    }
+    :unclear => {}
+  }
+}
+
+// Turns to a drill that the student has asked for. One that's already open keeps its step.
+pub fn Progress.practice(edit self, skill: Skill) {
+  claim @lesson() == Lesson { focus: skill, step: (old self).track(skill).step else 0 }
+
+  edit track = @track(skill)
+  track.step = track.step else 0
+  @preferred = skill
+}
+
+pub fn Progress.set_aside(edit self, skill: Skill) { @track(skill).step = none }

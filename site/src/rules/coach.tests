@@ -1,0 +1,50 @@
+const unclear = Verdict { sides: :unclear, slant: :unclear, branches: :unclear }
+const perfect = Verdict { sides: :shown, slant: :shown, branches: :shown, is_perfect: true }
+
+// The lesson that follows each verdict, with its tilt.
+fn lessons_after(verdicts: [Verdict]) -> Text {
+  var progress = Progress(), lessons = List<Text>()
+  for verdict in verdicts {
+    progress.record(progress.lesson(), verdict)
+    lesson = progress.lesson()
+    lessons.push("{lesson.focus?.name else "mixed"} {lesson.tilt()}")
+  }
+
+  lessons.join(", ")
+}
+
+test "mixed practice tilts further after each perfect cut" {
+  expect lessons_after([unclear, perfect, perfect, perfect, perfect])
+    == "mixed 20, mixed 32, mixed 42, mixed 50, mixed 50"
+}
+
+test "a slip leads to four cuts that tilt further, and then back to mixed practice" {
+  mirrored = Verdict { ..unclear, sides: :slipped }
+  expect lessons_after([perfect, mirrored, perfect, perfect, perfect, perfect])
+    == "mixed 32, sides 0, sides 18, sides 36, sides 50, mixed 32"
+}
+
+test "the same slip again goes back a step, and an unclear cut stays put" {
+  round = Verdict { ..unclear, slant: :slipped }
+  expect lessons_after([round, round, perfect, perfect, unclear, round])
+    == "slant 42, slant 42, slant 50, slant 57, slant 57, slant 50"
+}
+
+test "a second slip waits for the drill that's under way" {
+  missed = Verdict { ..unclear, branches: :slipped }
+  mirrored = Verdict { ..unclear, sides: :slipped, branches: :shown }
+  expect lessons_after([missed, mirrored, perfect, perfect, perfect])
+    == "branches 0, branches 18, branches 36, branches 50, sides 0"
+}
+
+test "a cut that's no longer due earns no step" {
+  var progress = Progress()
+  progress.practice(:slant)
+  first = progress.lesson()
+  progress.record(first, perfect)
+  progress.record(first, perfect)
+  expect progress.track(:slant) == Track { step: 1, times_shown: 2 }
+
+  progress.set_aside(:slant)
+  expect progress.lesson() == Lesson { focus: none, step: 0 }
+}
