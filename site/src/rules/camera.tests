@@ -1,0 +1,15 @@
+import ./plane { Side }
+
+test "at first, what's right is right, and what's high or far is up" {
+  camera = Camera(opening_pose)
+  expect (camera.project(vec3(44.0, 0.0, 0.0)) - vec2(0.5, 0.0)).length() < 1e-9
+  expect camera.project(upright).y < 0.0 and camera.project(vec3(0.0, 0.0, -1.0)).y < 0.0
+  expect camera.facing(Plane(:above)) > 0.0 > camera.facing(Plane(:below))
+}
+
+test "facing a plane shows its face as the sheet does" (side: Side, tilt: u8, hinge: u8, spin: i8) {
+  plane = Plane(side, tilt: F64(tilt / 4), hinge: F64(hinge) * 2.0, spin: F64(spin), height: 7.0)
+  camera = Camera(Pose.facing(plane))
+  spot = vec2(31.0, -12.0)
+  expect (camera.project(plane.point_at(spot)) * camera.half_width - spot).length() < 1e-4
+}

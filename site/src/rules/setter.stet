@@ -1,0 +1,156 @@
+// Sets a question for a lesson. It picks the plane first, and then grows structures until they
+// make a cut that's fair and that tests the lesson's skill.
+import random { Rng }
+import vectors { vec2 }
+import ./camera { Camera, opening_pose }
+import ./growth { between, grow_mass, grow_vessel, has_room }
+import ./lesson { Lesson }
+import ./marking { Skill, mark, model_drawing }
+import ./plane { Plane, Side }
+import ./question { Question }
+import ./slice { Section, slice }
+import ./solid { Part, Ray, parts_of }
+import ./specimen { Specimen, Tissue }
+
+// `vessels` has the number of branches on each, and `bend` is as for `grow_vessel`.
+data Recipe { vessels: List<Int>, masses: Int = 0, bend: F64 = 1.0 }
+
+table recipe_for(focus: Skill?, step: Int) -> Recipe {
+  some(:sides)    | 0 => Recipe { vessels: [0, 0], bend: 0.0 }
+  some(:sides)    | 1 => Recipe { vessels: [0, 0], masses: 1, bend: 0.5 }
+  some(:sides)    | 2 => Recipe { vessels: [1, 0], masses: 1 }
+  some(:sides)    | _ => Recipe { vessels: [1, 0, 0], masses: 1 }
+  some(:slant)    | 0 => Recipe { vessels: [0], bend: 0.0 }
+  some(:slant)    | 1 => Recipe { vessels: [0, 0], bend: 0.4 }
+  some(:slant)    | 2 => Recipe { vessels: [0, 0], masses: 1 }
+  some(:slant)    | _ => Recipe { vessels: [1, 0], masses: 1 }
+  some(:branches) | 0 => Recipe { vessels: [1], bend: 0.4 }
+  some(:branches) | 1 => Recipe { vessels: [2] }
+  some(:branches) | 2 => Recipe { vessels: [2, 1] }
+  some(:branches) | _ => Recipe { vessels: [3, 2] }
+  none            | 0 => Recipe { vessels: [1, 0], masses: 1 }
+  none            | 1 => Recipe { vessels: [2, 1], masses: 1 }
+  none            | 2 => Recipe { vessels: [2, 1, 0], masses: 1 }
+  none            | _ => Recipe { vessels: [2, 1, 1], masses: 2 }
+}
+
+// The same lesson and seed always give the same question.
+pub fn set_question(lesson: Lesson, seed: Int) -> Question {
+  var rng = random.new(seed)
+  for _ in 0..10_000 {
+    plane = choose_plane(edit rng, lesson) else continue
+    specimen = grow_specimen(edit rng, recipe_for(lesson.focus, lesson.step), plane) else continue
+    question = Question.of(specimen, plane) else continue
+    if tests_skill(question, lesson.focus else :sides) { return question }
+  }
+
+  panic("no question fits the lesson")
+}
+
+// It's none if the plane would open nearly edge on, or so squarely that the slice could be copied.
+fn choose_plane(edit rng: Rng, lesson: Lesson) -> Plane? {
+  side = choose_side(edit rng, lesson)
+  hinge = between(edit rng, -110.0, 110.0)
+  spin = between(edit rng, -35.0, 35.0)
+  height = between(edit rng, -6.0, 6.0)
+  plane = Plane(side, tilt: F64(lesson.tilt()), hinge: hinge, spin: spin, height: height)
+
+  // The camera always starts over the plane, so a view from below is always from its far side.
+  facing = Camera(opening_pose).facing(plane) * if side == :above { 1.0 } else { -1.0 }
+  if 0.42 <= facing <= 0.78 { plane } else { none }
+}
+
+// One cut of the drill on sides is seen from above, so that flipping everything doesn't pass it.
+fn choose_side(edit rng: Rng, lesson: Lesson) -> Side {
+  is_below = match lesson.focus {
+    some(:sides) => lesson.step != 2
+    some(_) => false
+    none => lesson.step == 1 or (lesson.step > 1 and rng.chance(0.5))
+  }
+
+  if is_below { :below } else { :above }
+}
+
+fn grow_specimen(edit rng: Rng, recipe: Recipe, plane: Plane) -> Specimen? {
+  var specimen = Specimen {}
+  for i, tissue in rng.sample([Tissue.artery, :vein, :duct], recipe.vessels.size) {
+    // Some branches miss the plane, so counting the tips doesn't give the number of shapes.
+    branches = recipe.vessels[i]
+    least_shapes = if i == 0 { 1 + (branches + 1) / 2 } else { 1 }
+    specimen = try extended(
+      specimen,
+      plane,
+      least_shapes,
+      () => grow_vessel(edit rng, tissue, branches, recipe.bend),
+    )
+  }
+
+  for tissue in [Tissue.gland, :node][..recipe.masses] {
+    specimen = try extended(specimen, plane, 1, () => grow_mass_near(edit rng, tissue, plane))
+  }
+
+  specimen
+}
+
+fn grow_mass_near(edit rng: Rng, tissue: Tissue, plane: Plane) -> Specimen {
+  x = between(edit rng, -34.0, 34.0)
+  y = between(edit rng, -34.0, 34.0)
+  center = plane.point_at(vec2(x, y)) + plane.toward_viewer() * between(edit rng, -9.0, 9.0)
+  grow_mass(edit rng, tissue, center)
+}
+
+// Adds the first structure from `grow` that keeps the cut fair, or gives up if none does soon.
+fn extended(
+  specimen: Specimen,
+  plane: Plane,
+  least_shapes: Int,
+  grow: fn() -> Specimen,
+) -> Specimen? {
+  for _ in 0..60 {
+    structure = grow()
+    whole = Specimen {
+      tubes: specimen.tubes + structure.tubes,
+      masses: specimen.masses + structure.masses,
+    }
+
+    if not is_in_frame(structure) or not has_room(whole) { continue }
+
+    question = Question.of(whole, plane) else continue
+    if slice(structure, plane).size >= least_shapes and is_in_sight(question) { return whole }
+  }
+
+  none
+}
+
+// A specimen that's inside this ball stays in the picture however it's turned.
+fn is_in_frame(structure: Specimen) -> Bool {
+  structure.tubes.all(
+    tube => tube.path.all(point => point.length() + tube.radius < opening_pose.half_width - 6.0)
+  )
+}
+
+// Whether every place where the plane meets the specimen can be seen in the opening pose.
+fn is_in_sight(question: Question) -> Bool {
+  parts = parts_of(question.specimen)
+  question.answer().all(section => share_in_sight(section, question.plane, parts) >= 0.25)
+}
+
+// A structure hides the far half of its own outline, so this is about 0.5 at best.
+fn share_in_sight(section: Section, plane: Plane, parts: [Part]) -> F64 {
+  direction = Camera(opening_pose).toward
+  just_outside = List.filled_by(
+    section.outline.size / 6,
+    i => section.oval.center.mix(section.outline[i * 6], 1.02),
+  )
+  in_sight = just_outside.count(spot => {
+    ray = Ray { origin: plane.point_at(spot), direction }
+    not parts.any(part => part.span(ray) is some(span) and span.leave > 0.0)
+  })
+
+  F64(in_sight) / F64(just_outside.size)
+}
+
+// A right answer has to show the skill. So a layout mustn't be its own mirror image, for one.
+fn tests_skill(question: Question, skill: Skill) -> Bool {
+  mark(question, model_drawing(question)).outcome(skill) == :shown
+}

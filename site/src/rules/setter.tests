@@ -1,0 +1,77 @@
+import ./drawing { Shape }
+import ./lesson { Step }
+import ./mirror { flipped }
+import ./oval { Oval }
+import ./samples { tissue_at }
+import ./space { Spot }
+
+test "every lesson gets a cut at its tilt, which a right drawing passes" (
+  focus: Skill?,
+  step: Step,
+  seed: u32,
+) {
+  set_time_limit(120s)
+  lesson = Lesson { focus, step }
+  question = set_question(lesson, seed)
+  expect question.plane.tilt().is_near(F64(lesson.tilt()), 0.001)
+
+  report = mark(question, model_drawing(question))
+  expect report.is_perfect()
+  if focus is some(skill) { expect report.outcome(skill) == :shown }
+}
+
+test "each drill's cuts catch the slip that they're about" (skill: Skill, step: Step, seed: u32) {
+  set_time_limit(120s)
+  question = set_question(Lesson { focus: skill, step }, seed)
+  right = model_drawing(question)
+  wrong = match skill {
+    :sides => flipped(right, :sideways)
+    :slant =>
+      right.map(shape => Shape { ..shape, oval: Oval { ..shape.oval, length: shape.oval.width } })
+    :branches => right.filter(shape => shape != right[1])
+  }
+
+  expect mark(question, wrong).outcome(skill) == :slipped
+}
+
+// This is the even-odd rule.
+fn is_inside(outline: [Spot], spot: Spot) -> Bool {
+  var crossings = 0
+  for i, a in outline {
+    b = outline[(i + 1) % outline.size]
+    if (a.y > spot.y) != (b.y > spot.y)
+        and spot.x < a.x + (b.x - a.x) * (spot.y - a.y) / (b.y - a.y) {
+      crossings += 1
+    }
+  }
+
+  crossings % 2 == 1
+}
+
+test "the slice is all of the solid that's in the plane, and no more" (
+  focus: Skill?,
+  step: Step,
+  seed: u32,
+) {
+  set_time_limit(240s)
+  question = set_question(Lesson { focus, step }, seed)
+  sections = question.answer()
+  for x in -60..=60 by 3 {
+    for y in -60..=60 by 3 {
+      spot = vec2(F64(x), F64(y))
+      sliced = sections.first_where(section => is_inside(section.outline, spot))?.tissue
+      if sliced == tissue_at(question.specimen, question.plane.point_at(spot)) { continue }
+
+      // An outline is made of chords, so it may fall short of the surface by a hair.
+      expect sliced is none
+      expect sections.any(
+        section => is_inside(section.outline, spot.mix(section.oval.center, 0.01))
+      )
+    }
+  }
+}
+
+test "the drill on sides looks from both" {
+  sides = [0, 1, 2, 3].map(step => set_question(Lesson { focus: :sides, step }, 5).plane.side())
+  expect sides == [:below, :below, :above, :below]
+}
