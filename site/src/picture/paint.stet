@@ -33,7 +33,7 @@ table color_of(tissue: Tissue) -> Color {
 }
 
 // The picture's pixels, row by row, as red, green, blue and opacity.
-pub fn paint(scene: Scene) -> List<u8> {
+export fn paint(scene: Scene) -> List<u8> {
   seen = scene.depths()
   var pixels = List.filled(scene.size * scene.size * 4, u8(0))
   for y in 0..scene.size {
@@ -105,7 +105,7 @@ fn light_on(normal: Point, camera: Camera) -> F64 {
 }
 
 fn skin_color(color: Color, light: F64, contour: F64) -> Color {
-  shaded = color.mix(ink, 0.45 * (1.0 - light)).mix(paper, 0.45 * light.powi(7))
+  shaded = color.mix(ink, 0.36 * (1.0 - light)).mix(paper, 0.5 * light.powi(5))
 
   // The engraved lines swell in the shadows, and thin out in the light.
   from_line = (contour - contour.floor() - 0.5).abs()

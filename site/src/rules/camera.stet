@@ -13,7 +13,7 @@ pub const opening_pose = Pose {
   yaw: 0.0,
   pitch: 26.0,
   roll: 0.0,
-  half_width: 88.0,
+  half_width: 80.0,
   target_height: 0.0,
 }
 

@@ -2,7 +2,7 @@ import ./plane { Side }
 
 test "at first, what's right is right, and what's high or far is up" {
   camera = Camera(opening_pose)
-  expect (camera.project(vec3(44.0, 0.0, 0.0)) - vec2(0.5, 0.0)).length() < 1e-9
+  expect (camera.project(vec3(40.0, 0.0, 0.0)) - vec2(0.5, 0.0)).length() < 1e-9
   expect camera.project(upright).y < 0.0 and camera.project(vec3(0.0, 0.0, -1.0)).y < 0.0
   expect camera.facing(Plane(:above)) > 0.0 > camera.facing(Plane(:below))
 }

@@ -55,6 +55,9 @@ fn choose_plane(edit rng: Rng, lesson: Lesson) -> Plane? {
   height = between(edit rng, -6.0, 6.0)
   plane = Plane(side, tilt: F64(lesson.tilt()), hinge: hinge, spin: spin, height: height)
 
+  // With its side edges upright in the picture, the plane would look like a wall.
+  if plane.top.x.abs() < 0.25 { return none }
+
   // The camera always starts over the plane, so a view from below is always from its far side.
   facing = Camera(opening_pose).facing(plane) * if side == :above { 1.0 } else { -1.0 }
   if 0.42 <= facing <= 0.78 { plane } else { none }
@@ -108,10 +111,7 @@ fn extended(
 ) -> Specimen? {
   for _ in 0..60 {
     structure = grow()
-    whole = Specimen {
-      tubes: specimen.tubes + structure.tubes,
-      masses: specimen.masses + structure.masses,
-    }
+    whole = specimen.joined(structure)
 
     if not is_in_frame(structure) or not has_room(whole) { continue }
 
@@ -125,7 +125,7 @@ fn extended(
 // A specimen that's inside this ball stays in the picture however it's turned.
 fn is_in_frame(structure: Specimen) -> Bool {
   structure.tubes.all(
-    tube => tube.path.all(point => point.length() + tube.radius < opening_pose.half_width - 6.0)
+    tube => tube.path.all(point => point.length() + tube.radius < opening_pose.half_width)
   )
 }
 

@@ -1,0 +1,79 @@
+// Places the marks that are drawn over the picture. Here it runs from -100 to 100 each way.
+import vectors { vec2 }
+import ../rules/camera { Camera }
+import ../rules/plane { Plane, half_face }
+import ../rules/question { Question }
+import ../rules/solid { Part, parts_of }
+import ../rules/space { Point, Spot }
+import ../rules/specimen { Specimen, Tissue }
+
+// An arrow that runs from an eye on the viewing side, squarely down to a corner of the plane.
+pub data Sight { eye: Spot, corner: Spot }
+
+// A structure's name, and where to write it.
+pub data Tag { key tissue: Tissue, place: Spot }
+
+const eye_height = 26.0
+
+pub fn place_of(point: Point, camera: Camera) -> Spot { camera.project(point) * 100.0 }
+
+// The arrows stand on the two corners that are farthest out to the sides, clear of the specimen.
+// There are none if they'd point nearly along the line of sight.
+pub fn sights(plane: Plane, camera: Camera) -> List<Sight> {
+  if camera.facing(plane).abs() > 0.9 { return [] }
+
+  corners = [vec2(1.0, 1.0), vec2(1.0, -1.0), vec2(-1.0, 1.0), vec2(-1.0, -1.0)]
+  all = corners.map(corner => sight_to(plane.point_at(corner * half_face), plane, camera))
+  across = all.sorted_by(sight => sight.corner.cross(sight.eye - sight.corner))
+  [across[0], across[3]]
+}
+
+fn sight_to(corner: Point, plane: Plane, camera: Camera) -> Sight {
+  Sight {
+    eye: place_of(corner + plane.toward_viewer() * eye_height, camera),
+    corner: place_of(corner, camera),
+  }
+}
+
+// An SVG transform from the cut face to the picture. From behind the plane it mirrors what's
+// written.
+pub fn face_transform(plane: Plane, camera: Camera) -> Text {
+  middle = place_of(plane.center, camera)
+  right = place_of(plane.point_at(vec2(1.0, 0.0)), camera) - middle
+  down = place_of(plane.point_at(vec2(0.0, 1.0)), camera) - middle
+  "matrix({right.x} {right.y} {down.x} {down.y} {middle.x} {middle.y})"
+}
+
+// Each name is written on a part of its structure that's in view, away from the other names.
+pub fn tags(question: Question, camera: Camera) -> List<Tag> {
+  parts = parts_of(question.specimen)
+  var placed = List<Tag>()
+  for tissue in question.specimen.tissues() {
+    point = tag_points(question.specimen, tissue).first_where(point => {
+      is_free = placed.all(
+        tag => ((tag.place - place_of(point, camera)) / vec2(22.0, 10.0)).max_abs_component() > 1.0
+      )
+      is_free and tissue_seen(parts, point, camera) == tissue
+    }) else continue
+
+    placed.push(Tag { tissue, place: place_of(point, camera) })
+  }
+
+  placed
+}
+
+// The best places come first. They're far from the plane, where a name hides nothing that matters.
+fn tag_points(specimen: Specimen, tissue: Tissue) -> List<Point> {
+  on_tubes = specimen.tubes
+    .filter(tube => tube.tissue == tissue)
+    .flat_map(tube => tube.path[3..tube.path.size - 3])
+  on_masses = specimen.masses
+    .filter(mass => mass.tissue == tissue)
+    .flat_map(mass => [0.6, 0.0, -0.6].map(share => mass.center + mass.long * share))
+  (on_tubes + on_masses).sorted_by(point => -point.y)
+}
+
+fn tissue_seen(parts: [Part], point: Point, camera: Camera) -> Tissue? {
+  ray = camera.ray(camera.project(point))
+  parts.min_by(part => part.span(ray)?.enter else F64.infinity())?.tissue()
+}

@@ -1,0 +1,21 @@
+import ../rules/camera { Pose, opening_pose }
+import ../rules/plane { Side }
+import ../rules/samples { column }
+
+test "the eyes are on the viewing side" {
+  side = each(Side.above, Side.below)
+  arrows = sights(Plane(side, tilt: 20.0), Camera(opening_pose))
+  expect arrows.size == 2 and arrows[0].corner.x * arrows[1].corner.x < 0.0
+  expect arrows.all(sight => (sight.eye.y < sight.corner.y) == (side == :above))
+}
+
+test "a name is never written on a structure that hides its own" {
+  tubes = [column(:artery, 0.0, 10.0, 8.0), column(:vein, 0.0, -10.0, 5.0)]
+  question = Question.of(Specimen { tubes }, Plane(:above)) else panic("not set")
+  in_line = Pose { ..opening_pose, pitch: 0.0 }
+  expect tags(question, Camera(in_line)).map(tag => tag.tissue) == [:artery]
+
+  from_the_right = tags(question, Camera(Pose { ..in_line, yaw: 90.0 }))
+  expect from_the_right.map(tag => (tag.tissue, tag.place.x.sign()))
+    == [(:artery, -1.0), (:vein, 1.0)]
+}

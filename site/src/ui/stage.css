@@ -1,0 +1,13 @@
+.stage { position: relative; aspect-ratio: 1; cursor: grab; touch-action: pan-y; user-select: none; }
+.stage:active { cursor: grabbing; }
+canvas, svg { position: absolute; inset: 0; width: 100%; height: 100%; }
+svg { pointer-events: none; }
+
+.top-mark { font: 700 8px var(--font-sans); text-anchor: middle; letter-spacing: 0.8px; fill: var(--glass-edge); }
+
+.sight { fill: var(--glass-edge); }
+.sight .shaft { stroke: var(--glass-edge); stroke-width: 1.4; }
+.sight .white { fill: var(--paper); }
+
+.tag rect { fill: var(--paper); stroke: var(--tissue); stroke-width: 0.5; }
+.tag text { font: italic 5px var(--font-heading); text-anchor: middle; fill: var(--ink); }

@@ -1,0 +1,115 @@
+// The picture of the specimen, which can be turned by dragging or by the arrow keys.
+import browser
+import worker
+import ../picture/marks { Sight, face_transform, sights, tags }
+import ../picture/paint { paint }
+import ../picture/scene { Scene }
+import ../rules/plane { half_face }
+import ./session
+import ./viewer
+
+// The picture is rough while it's moving, and is painted again in full once it has come to rest.
+const rough_size = 380
+const finest_size = 1300
+
+const degrees_per_pixel = 0.4
+const degrees_per_key = 8.0
+
+pub view Stage() {
+  var held_by: Int? = none
+
+  task repaint {
+    restart on session.question, viewer.pose, viewer.blade_height
+
+    _ = await Window.next_frame()
+    show_picture(paint(scene_at(rough_size)), rough_size)
+    await sleep(200ms)
+
+    // Two pixels to each one of the page's are enough for smooth edges.
+    scene = scene_at(
+      (document.element("canvas#specimen").client_width * 2).clamp(rough_size, finest_size)
+    )
+    show_picture(await worker.run(() => paint(scene)) else return, scene.size)
+  }
+
+  <div
+    class="stage"
+    role="application"
+    aria-label="Specimen. The arrow keys turn it."
+    tabindex="0"
+    on.pointerdown={if event.button == 0 { @held_by = event.id }}
+    on.pointermove={
+      if @held_by == event.id {
+        viewer.turn(-event.dx * degrees_per_pixel, event.dy * degrees_per_pixel)
+      }
+    }
+    on.pointerup={@held_by = none}
+    on.pointercancel={@held_by = none}
+    on.keydown.left.prevent={viewer.turn(degrees_per_key, 0.0)}
+    on.keydown.right.prevent={viewer.turn(-degrees_per_key, 0.0)}
+    on.keydown.up.prevent={viewer.turn(0.0, -degrees_per_key)}
+    on.keydown.down.prevent={viewer.turn(0.0, degrees_per_key)}
+  >
+    <TopMarks/>
+    <canvas id="specimen" aria-hidden="true"></canvas>
+    <Marks/>
+  </div>
+}
+
+fn scene_at(size: Int) -> Scene {
+  Scene(session.question, viewer.camera, viewer.blade_height, size)
+}
+
+fn show_picture(pixels: [u8], size: Int) {
+  canvas = document.element("canvas#specimen")
+  pen = canvas.get_context("2d") else return
+  canvas.width = size
+  canvas.height = size
+  pen.put_image_data(ImageData(Uint8ClampedArray(pixels), size), 0, 0)
+}
+
+// These lie under the canvas, so the specimen may hide one of them.
+view TopMarks() {
+  <svg viewBox="-100 -100 200 200" aria-hidden="true">
+    <g class="top-mark" transform={face_transform(session.question.plane, viewer.camera)}>
+      <text x="-34" y={-half_face - 4.0}>"TOP"</text>
+      <text x="34" y={-half_face - 4.0}>"TOP"</text>
+    </g>
+  </svg>
+}
+
+view Marks() {
+  live plane = session.question.plane
+
+  <svg
+    viewBox="-100 -100 200 200"
+    role="img"
+    aria-label="The cut face is seen from {@plane.side().name}"
+  >
+    for i, sight in sights(@plane, viewer.camera) key i { <SightArrow sight={sight}/> }
+    if viewer.blade_height == viewer.blade_clear {
+      for tag in tags(session.question, viewer.camera) {
+        <g class="tag tissue-{tag.tissue.name}" transform="translate({tag.place.x} {tag.place.y})">
+          <rect x="-9.5" y="-3.8" width="19" height="7.6" rx="3.8"/>
+          <text y="1.7">{tag.tissue.label}</text>
+        </g>
+      }
+    }
+  </svg>
+}
+
+// This is drawn with the eye at the origin, looking along x.
+view SightArrow(sight: Sight) {
+  live gaze = sight.corner - sight.eye
+  live tip = @gaze.length() - 1.0
+
+  <g class="sight" transform="translate({sight.eye.x} {sight.eye.y})">
+    <g transform="rotate({@gaze.y.atan2(@gaze.x).to_degrees()})">
+      <path class="shaft" d="M 0 0 H {@tip - 4.0}"/>
+      <path d="M {@tip} 0 l -6 -2.8 v 5.6 Z"/>
+    </g>
+    <circle r="7"/>
+    <path class="white" d="M -5.2 0 Q 0 -6.4 5.2 0 Q 0 6.4 -5.2 0 Z"/>
+    <circle r="2"/>
+  </g>
+}
