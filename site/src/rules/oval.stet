@@ -1,6 +1,6 @@
 // An ellipse on the cut face. Drawn shapes are ovals, and true ones are compared as ovals.
 import vectors { vec2 }
-import ./space { Spot, heading }
+import ./space { Spot, angle_of, heading }
 
 // `length` is the whole way across, along the line that is `angle` degrees clockwise from the
 // right, and `width` is the whole way across that line. Either may be the greater.
@@ -56,6 +56,6 @@ fn with_spread(center: Spot, variance: Spot, covariance: F64) -> Oval? {
     center,
     length: 4.0 * (mean + lean.length()).sqrt(),
     width: 4.0 * (mean - lean.length()).sqrt(),
-    angle: lean.y.atan2(lean.x).to_degrees() / 2.0,
+    angle: angle_of(lean) / 2.0,
   }
 }

@@ -14,6 +14,8 @@ pub fn heading(degrees: F64) -> Spot {
   vec2(degrees.to_radians().cos(), degrees.to_radians().sin())
 }
 
+pub fn angle_of(direction: Spot) -> F64 { direction.y.atan2(direction.x).to_degrees() }
+
 // The level direction that is this far counterclockwise from x, as seen from above.
 pub fn compass(degrees: F64) -> Point { rotate(vec3(1.0, 0.0, 0.0), upright, degrees) }
 

@@ -5,6 +5,7 @@ import ../picture/marks { Sight, face_transform, sights, tags }
 import ../picture/paint { paint }
 import ../picture/scene { Scene }
 import ../rules/plane { half_face }
+import ../rules/space { angle_of }
 import ./session
 import ./viewer
 
@@ -104,7 +105,7 @@ view SightArrow(sight: Sight) {
   live tip = @gaze.length() - 1.0
 
   <g class="sight" transform="translate({sight.eye.x} {sight.eye.y})">
-    <g transform="rotate({@gaze.y.atan2(@gaze.x).to_degrees()})">
+    <g transform="rotate({angle_of(@gaze)})">
       <path class="shaft" d="M 0 0 H {@tip - 4.0}"/>
       <path d="M {@tip} 0 l -6 -2.8 v 5.6 Z"/>
     </g>
