@@ -26,10 +26,30 @@ html, body { background: var(--desk); color: var(--ink); }
 main { display: grid; gap: 1rem; max-width: 104rem; margin: 0 auto; padding: 1rem 1.5rem 2rem; background: none; }
 
 .masthead { display: flex; flex-wrap: wrap; align-items: baseline; gap: 0.25rem 1rem; padding-bottom: 0.6rem; border-bottom: 3px double var(--rule); }
+h1, p { margin: 0; }
 .masthead h1 { font-size: 1.9rem; font-weight: 600; }
 .masthead p { font: italic 1.05rem var(--font-heading); color: var(--faded-ink); }
 
 .bench { display: grid; grid-template-columns: 1fr 1fr 18.5rem; gap: 1.25rem; align-items: start; }
 .bench > section { display: grid; gap: 0.5rem; min-width: 0; }
-.bench h2 { font-size: 1.15rem; }
+.bench h2 { margin: 0; font: 600 1.25rem var(--font-heading); }
+.bench h2 em { color: var(--glass-edge); }
+.tight { --gap: 0.15rem; }
 .plate { background: var(--paper); border: 1px solid var(--rule); box-shadow: 0 2px 10px rgb(80 60 20 / 0.1); }
+
+/* The sheet is drawn the same way for the question and for its answer. */
+.sheet { display: block; width: 100%; user-select: none; }
+.sheet text { text-anchor: middle; dominant-baseline: central; pointer-events: none; }
+.drawable { cursor: crosshair; touch-action: none; }
+.drawable:focus:not(:focus-visible) { outline: none; }
+.drawable .drawn { cursor: move; }
+.face { fill: #eef3e9; stroke: var(--glass-edge); stroke-width: 0.4; }
+.rule { stroke: var(--glass-edge); stroke-width: 0.2; opacity: 0.35; }
+.top-bar { fill: var(--glass-edge); stroke: var(--glass-edge); stroke-width: 0.4; }
+.top-word { font: 700 2.8px var(--font-sans); letter-spacing: 0.5px; fill: var(--paper); }
+.invitation { font: italic 4.6px var(--font-heading); fill: var(--faded-ink); }
+.drawn { fill: var(--tissue); fill-opacity: 0.25; stroke: var(--tissue); stroke-width: 0.7; }
+.shape-label { font: italic 3.5px var(--font-heading); fill: var(--ink); }
+.handle { fill: var(--paper); stroke: var(--ink); stroke-width: 0.35; cursor: grab; }
+.grip-length { fill: var(--ink); }
+.stroke { fill: none; stroke: var(--tissue); stroke-width: 0.7; stroke-linecap: round; stroke-linejoin: round; }

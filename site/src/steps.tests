@@ -1,0 +1,49 @@
+// What the page tests do to the sheet, and how they read it back.
+import math { tau }
+import test_tabs { BrowserTab, css }
+
+pub fn choose(tab: BrowserTab, label: Str) { tab.click(css(".labels button", text: label)) }
+
+pub fn press_at(tab: BrowserTab, x: F64, y: F64) {
+  tab.point_at(css("#sheet"), x, y)
+  tab.pointer_down()
+}
+
+pub fn release_at(tab: BrowserTab, x: F64, y: F64) {
+  tab.point_at(css("#sheet"), x, y)
+  tab.pointer_up()
+}
+
+pub fn place(tab: BrowserTab, label: Str, x: F64, y: F64) {
+  choose(tab, label)
+  press_at(tab, x, y)
+  tab.pointer_up()
+}
+
+pub fn sketch_loop(tab: BrowserTab, label: Str, x: F64, y: F64, across: F64, down: F64) {
+  choose(tab, label)
+  press_at(tab, x + across / 2.0, y)
+  for i in 1..20 {
+    turn = tau * F64(i) / 20.0
+    tab.point_at(css("#sheet"), x + turn.cos() * across / 2.0, y + turn.sin() * down / 2.0)
+  }
+
+  tab.pointer_up()
+}
+
+// The numbers in an attribute, to the nearest whole one.
+pub fn numbers(tab: BrowserTab, selector: Str, attribute: Str) -> List<Int> {
+  text = tab.attribute(css(selector), attribute) else panic("no such attribute")
+  words = text.replace("(", " ").replace(")", " ").replace(",", " ")
+  words.split(' ')
+    .list()
+    .filter_map(word => word.to_float())
+    .map(number => number.round().to_int_clamped())
+}
+
+// The x, y, angle and two radii of the drawn oval that has this class.
+pub fn drawn(tab: BrowserTab, selector: Str = ".drawn") -> List<Int> {
+  numbers(tab, selector, "transform") + numbers(tab, selector, "rx") + numbers(tab, selector, "ry")
+}
+
+pub fn labels(tab: BrowserTab) -> List<Text> { tab.texts(css(".shape-label")) }
