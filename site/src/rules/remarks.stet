@@ -1,0 +1,96 @@
+// Puts a report into words.
+import ./drawing { Shape }
+import ./flaws { Flaw }
+import ./marking { Report }
+import ./oval { Oval }
+import ./slice { Section }
+import ./space { Spot }
+import ./specimen { Tissue }
+
+// What's said about one shape. `spot` is where its number goes on the sheet.
+pub data Remark {
+  key number: Int,
+  title: Text,
+  words: Text,
+  tissue: Tissue,
+  spot: Spot,
+  is_right: Bool = false,
+}
+
+pub fn headline(report: Report) -> Text {
+  if report.flip is some(flip) { return "Mirrored {flip.words}" }
+  if report.is_perfect() { "You saw the slice" } else { score(report) }
+}
+
+pub fn score(report: Report) -> Text {
+  extras = report.extras().size
+  right = "{report.right_count()} of {report.sections.size} right"
+  if extras == 0 { right } else { "{right}, and {extras} extra" }
+}
+
+// There's one for each true shape, and then one for each drawn shape that stands for nothing.
+pub fn remarks(report: Report) -> List<Remark> {
+  var all = List.filled_by(report.sections.size, at => remark_on(report, at))
+  for drawn in report.extras() {
+    shape = report.shapes[drawn]
+    all.push(Remark {
+      number: all.size + 1,
+      title: "Extra {shape.tissue.name}",
+      words: "The plane meets the {shape.tissue.name} in just {places(report, shape.tissue)}.",
+      tissue: shape.tissue,
+      spot: shape.oval.center,
+    })
+  }
+
+  all
+}
+
+fn remark_on(report: Report, at: Int) -> Remark {
+  section = report.sections[at]
+  Remark {
+    number: at + 1,
+    title: section.tissue.label + if section.source is :tube(_, true) { " branch" } else { "" },
+    words: words_on(report, at),
+    tissue: section.tissue,
+    spot: section.oval.center,
+    is_right: report.is_right(at),
+  }
+}
+
+fn words_on(report: Report, at: Int) -> Text {
+  if report.is_right(at) { return "Well seen." }
+
+  section = report.sections[at]
+  shape = report.shape_for(at)
+    else return "Missed. The plane meets the {section.tissue.name} in {places(report, section.tissue)}."
+  report.flaws(at).map(flaw => explain(flaw, shape, section)).join(" ")
+}
+
+fn explain(flaw: Flaw, shape: Shape, section: Section) -> Text {
+  (drawn, truth) = (shape.oval, section.oval)
+  match flaw {
+    :wrong_label => "You labeled it “{shape.tissue.name}”."
+    :misplaced => "Yours is {(drawn.center - truth.center).length().to_fixed(0)} mm out, too far {direction(drawn.center - truth.center)}."
+    :too_round if section.source is :tube(slant, _) =>
+      "Too round. A {slant.to_fixed(0)}° slant stretches it to {measurements(truth)}."
+    :too_round => "Too round. It’s {measurements(truth)}."
+    :too_long => "Too stretched. It’s {measurements(truth)}."
+    :wrong_way => "Your oval is turned {drawn.turn_from(truth).to_fixed(0)}° from the true one."
+    :too_small => "Yours is too small."
+    :too_large => "Yours is too large."
+  }
+}
+
+fn places(report: Report, tissue: Tissue) -> Text {
+  report.sections.count(section => section.tissue == tissue).with_noun("place", "places")
+}
+
+fn measurements(oval: Oval) -> Text { "{oval.length.to_fixed(0)} by {oval.width.to_fixed(0)} mm" }
+
+fn direction(offset: Spot) -> Str {
+  if offset.x.abs() > offset.y.abs() {
+    return if offset.x < 0.0 { "left" } else { "right" }
+  }
+
+  if offset.y < 0.0 { "up" } else { "down" }
+}
