@@ -30,10 +30,13 @@ h1, p { margin: 0; }
 .masthead h1 { font-size: 1.9rem; font-weight: 600; }
 .masthead p { font: italic 1.05rem var(--font-heading); color: var(--faded-ink); }
 
-.bench { display: grid; grid-template-columns: 1fr 1fr 18.5rem; gap: 1.25rem; align-items: start; }
-.bench > section { display: grid; gap: 0.5rem; min-width: 0; }
+.bench { display: grid; grid-template-columns: 1fr 1fr 18.5rem; gap: 1.25rem; }
+.bench > section { display: flex; flex-direction: column; gap: 0.5rem; min-width: 0; }
 .bench h2 { margin: 0; font: 600 1.25rem var(--font-heading); }
 .bench h2 em { color: var(--glass-edge); }
+.caption { color: var(--faded-ink); font-size: 0.85rem; line-height: 1.35; }
+.notes footer { display: flex; flex-wrap: wrap; gap: 0.5rem; margin-top: auto; }
+.notes footer .primary { flex: 1; }
 .tight { --gap: 0.15rem; }
 .plate { background: var(--paper); border: 1px solid var(--rule); box-shadow: 0 2px 10px rgb(80 60 20 / 0.1); }
 

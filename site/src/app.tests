@@ -1,5 +1,5 @@
 import test_tabs { css, open_tab, role }
-import ./steps { choose, drawn, labels, place, press_at, release_at, sketch_loop }
+import ./steps { draw_first_cut, drawn, labels, numbers, place, press_at, release_at, sketch_loop }
 
 with test_tabs
 
@@ -68,4 +68,52 @@ test "an interrupted drag leaves no trace, and a second finger is ignored" {
   expect drawn(tab) == [30, 30, 0, 6, 6]
   tab.cancel_touch()
   expect drawn(tab) == [10, 10, 0, 6, 6]
+}
+
+test "a right drawing is laid over the true slice, and the next sheet is blank" {
+  tab = open_tab("/")
+  expect tab.is_disabled("Make the cut") and tab.count(css(".truth")) == 0
+  draw_first_cut(tab)
+  tab.double_click("Make the cut")
+  expect tab.texts(css(".headline")) == ["You saw the slice"]
+  expect tab.count(css(".truth")) == 4 and tab.count(css(".drawn")) == 4
+  expect drawn(tab, ".drawn.tissue-vein") == [-20, -28, 0, 6, 6]
+
+  // An outline starts to the right of its center, and the vein is 12 across.
+  expect numbers(tab, ".tissue-vein > .wall", "points")[..2] == [-16, -30]
+
+  tab.click("Next cut")
+  expect tab.count(css(".drawn")) == 0 and tab.count(css(".truth")) == 0
+  expect tab.is_disabled("Undo") and tab.is_visible("The cut face, seen from below")
+}
+
+test "each shape gets its own remark" {
+  tab = open_tab("/")
+  place(tab, "Artery", 14.0, 34.0)
+  place(tab, "Vein", -22.0, -10.0)
+  place(tab, "Vein", 40.0, 20.0)
+  place(tab, "Gland", 31.0, -23.0)
+  tab.click("Make the cut")
+  expect tab.texts(css(".headline")) == ["1 of 4 right, and 1 extra"]
+  expect tab.texts(css(".remarks li")) == [
+    "1 Artery. Well seen.",
+    "2 Artery branch. Missed. The plane meets the artery in 2 places.",
+    "3 Vein. Yours is 20 mm out, too far down.",
+    "4 Gland. Yours is too small.",
+    "5 Extra vein. The plane meets the vein in just 1 place.",
+  ]
+  expect numbers(tab, ".pin:last-of-type", "transform") == [40, 20]
+}
+
+test "a mirrored drawing is called so, and can be flipped back" {
+  tab = open_tab("/")
+  draw_first_cut(tab, x_scale: -1.0)
+  tab.click("Make the cut")
+  expect tab.texts(css(".headline")) == ["Mirrored left to right"]
+
+  true_vein = tab.bounding_box(css(".truth.tissue-vein"))
+  expect not tab.bounding_box(css(".drawn.tissue-vein")).overlaps(true_vein)
+  tab.set_reduced_motion(true)
+  tab.click("Flip my drawing back")
+  expect tab.bounding_box(css(".drawn.tissue-vein")).overlaps(true_vein)
 }

@@ -47,3 +47,12 @@ pub fn drawn(tab: BrowserTab, selector: Str = ".drawn") -> List<Int> {
 }
 
 pub fn labels(tab: BrowserTab) -> List<Text> { tab.texts(css(".shape-label")) }
+
+// The first cut has arteries at (14, 34) and (-30, 7), a vein at (-22, -30), and a gland that's
+// about 32 across at (31, -23). With an `x_scale` of -1, this draws its mirror image.
+pub fn draw_first_cut(tab: BrowserTab, x_scale: F64 = 1.0, has_branch: Bool = true) {
+  sketch_loop(tab, "Gland", 30.0 * x_scale, -22.0, 32.0, 30.0)
+  place(tab, "Vein", -20.0 * x_scale, -28.0)
+  place(tab, "Artery", 16.0 * x_scale, 32.0)
+  if has_branch { place(tab, "Artery", -28.0 * x_scale, 5.0) }
+}

@@ -11,6 +11,9 @@ import ./surface { surface_at }
 // The sheet that the student draws on is ruled the same way.
 pub const grid_spacing = 25.0
 
+// A cut tube's dark opening takes up this much of its width. It's only for looks.
+pub const lumen_share = 0.68
+
 // Red, green and blue, from 0 to 255.
 type Color = Vec3<F64>
 
@@ -116,7 +119,7 @@ fn skin_color(color: Color, light: F64, contour: F64) -> Color {
 fn cut_color(tissue: Tissue, outness: F64) -> Color {
   color = color_of(tissue)
   if not tissue.is_hollow { return color.mix(paper, 0.55 - 0.3 * outness.powi(6)) }
-  if outness < 0.68 { color.mix(ink, 0.55) } else { color.mix(paper, 0.5) }
+  if outness < lumen_share { color.mix(ink, 0.55) } else { color.mix(paper, 0.5) }
 }
 
 // The glass that's in front of whatever the ray meets at `depth`. Its top edge has a heavy bar.

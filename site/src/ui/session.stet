@@ -1,8 +1,10 @@
 // The cut that's being worked on, and the progress that's kept in the browser.
 import json { Json }
 import storage
-import ../rules/coach { Progress }
+import ../rules/coach { Progress, Verdict }
+import ../rules/drawing { Shape }
 import ../rules/lesson { Lesson }
+import ../rules/marking { Report, mark }
 import ../rules/question { Question }
 import ../rules/setter { set_question }
 
@@ -14,3 +16,30 @@ live saved = storage.slot("seeing-the-slice", Saved {})
 
 pub var lesson: Lesson = @saved.value.progress.lesson()
 pub var question: Question = set_question(@lesson, @saved.value.seed)
+
+// This is none until the drawing has been handed in.
+pub var report: Report? = none
+
+pub fn hand_in(drawing: [Shape]) {
+  if @report is not none { return }
+
+  marked = mark(@question, drawing)
+  (set_for, verdict, seed) = (@lesson, Verdict.of(marked), fresh_seed())
+  @report = marked
+
+  // The seed moves on now, so a reload can't bring back a cut whose answer has been seen.
+  @saved.change(it => {
+    it.progress.record(set_for, verdict)
+    it.seed = seed
+  })
+}
+
+pub fn set_next_cut() {
+  seed = fresh_seed()
+  @saved.change(it => it.seed = seed)
+  @lesson = @saved.value.progress.lesson()
+  @question = set_question(@lesson, seed)
+  @report = none
+}
+
+fn fresh_seed() -> Int { Random.below(1_000_000_000) }

@@ -109,3 +109,10 @@ pub fn let_go() {
   @adjusted = none
   @selected = none
 }
+
+pub fn start_afresh() {
+  let_go()
+  @drawing = []
+  @history.clear()
+  @chosen_label = none
+}

@@ -18,3 +18,5 @@ pub fn turn(yaw: F64, pitch: F64) {
   @pose.pitch =
     (@pose.pitch + pitch).clamp(opening_pose.pitch - most_pitch, opening_pose.pitch + most_pitch)
 }
+
+pub fn start_afresh() { @pose = opening_pose }

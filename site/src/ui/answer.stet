@@ -1,0 +1,91 @@
+// The true slice with the student's drawing over it, and what there is to say about each shape.
+import icons { Icon }
+import ../picture/paint { lumen_share }
+import ../rules/marking { Report }
+import ../rules/remarks { headline, remarks, score }
+import ../rules/slice { Section }
+import ./session
+import ./sheet { DrawnOval, Ruling, points_of, view_box }
+import ./sketch
+
+pub view AnswerSheet(report: Report, is_flipped_back: Bool) {
+  live flip = if is_flipped_back { report.flip } else { none }
+
+  <svg
+    class="sheet"
+    viewBox={view_box}
+    role="img"
+    aria-label="The true slice, with your drawing over it"
+  >
+    <Ruling/>
+    for i, section in report.sections key i { <TrueShape section={section}/> }
+    <g
+      class="attempt"
+      class.sideways={@flip == :sideways}
+      class.upside-down={@flip == :upside_down}
+    >
+      for i, shape in sketch.drawing key i { <DrawnOval shape={shape}/> }
+    </g>
+    // These belong to the drawing as it was judged, so they wait until a mirrored one is flipped
+    // back.
+    if @flip == report.flip { <Ties report={report}/> }
+    for remark in remarks(report) {
+      if remark.number > report.sections.size and @flip != report.flip { continue }
+      <g class="pin" transform="translate({remark.spot.x} {remark.spot.y})">
+        <circle r="2.1"/>
+        <text>"{remark.number}"</text>
+      </g>
+    }
+  </svg>
+}
+
+view TrueShape(section: Section) {
+  <g class="truth tissue-{section.tissue.name}">
+    <polygon class="wall" points={points_of(section.outline)}/>
+    if section.tissue.is_hollow {
+      <polygon
+        class="lumen"
+        points={points_of(section.outline.map(spot => section.oval.center.mix(spot, lumen_share)))}
+      />
+    }
+  </g>
+}
+
+// A line joins each true shape to the drawn one that was matched to it.
+view Ties(report: Report) {
+  for at, section in report.sections key at {
+    shape = report.shape_for(at) else continue
+    <line
+      class="tie"
+      x1={section.oval.center.x}
+      y1={section.oval.center.y}
+      x2={shape.oval.center.x}
+      y2={shape.oval.center.y}
+    />
+  }
+}
+
+pub view Feedback(report: Report, edit is_flipped_back: Bool) {
+  <h2 class="headline" class.perfect={report.is_perfect()} tabindex="-1" autofocus>
+    {headline(report)}
+  </h2>
+  if report.flip is not none {
+    <div class="mirror-note">
+      <p>
+        "You drew the other face of the cut. This one is seen from {session.question.plane.side().name}, where the eyes are. Flipped back, you have {score(report)}."
+      </p>
+      <label>
+        <input type="checkbox" role="switch" checked={edit @is_flipped_back}/>"Flip my drawing back"
+      </label>
+    </div>
+  }
+  <ol class="remarks">
+    for remark in remarks(report) {
+      <li class="tissue-{remark.tissue.name}" class.right={remark.is_right}>
+        <span class="count">"{remark.number}"</span>
+        <p><b>"{remark.title}."</b> " {remark.words}"</p>
+        if remark.is_right { <Icon name={icons.check}/> } else { <Icon name={icons.x}/> }
+      </li>
+    }
+  </ol>
+}

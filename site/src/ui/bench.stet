@@ -1,0 +1,64 @@
+// The specimen, the cut face and the notes, side by side.
+import icons { Icon }
+import ../rules/marking { Report }
+import ./answer { AnswerSheet, Feedback }
+import ./drill
+import ./session
+import ./sheet { Sheet }
+import ./sketch
+import ./stage { Stage }
+import ./tools { LabelPicker, ShapeEditor, SheetButtons }
+
+pub view Bench() {
+  <div class="bench">
+    <section aria-label="The specimen">
+      <h2>"The specimen"</h2>
+      <div class="plate"><Stage/></div>
+      <p class="caption">
+        "Drag to rock it. The eyes mark the viewing side, and the heavy edge is the top of your sheet."
+      </p>
+    </section>
+    if session.report is some(report) { <Answered report={report}/> } else { <Asking/> }
+  </div>
+}
+
+view Asking() {
+  <CutFace>
+    <div class="plate"><Sheet/></div>
+    <LabelPicker/>
+  </CutFace>
+  <section class="notes" aria-label="This cut">
+    <div class="row tight"><SheetButtons/></div>
+    if sketch.selected_shape is some(shape) { <ShapeEditor shape={shape}/> }
+    <footer>
+      <button class="primary" disabled={not drill.can_cut} on.click={drill.make_the_cut()}>
+        <Icon name={icons.slice}/>"Make the cut"
+      </button>
+      <button class="ghost" on.click={drill.next_cut()}>"Skip"</button>
+    </footer>
+  </section>
+}
+
+view Answered(report: Report) {
+  var is_flipped_back = false
+
+  <CutFace>
+    <div class="plate"><AnswerSheet report={report} is_flipped_back={@is_flipped_back}/></div>
+    <p class="caption">"The filled shapes are the true slice, and the dashed ones are yours."</p>
+  </CutFace>
+  <section class="notes" aria-label="How you did">
+    <Feedback report={report} is_flipped_back={edit @is_flipped_back}/>
+    <footer>
+      <button class="primary" on.click={drill.next_cut()}>
+        "Next cut"<Icon name={icons.arrow_right}/>
+      </button>
+    </footer>
+  </section>
+}
+
+view CutFace(children: view()) {
+  <section aria-label="The cut face">
+    <h2>"The cut face, " <em>"seen from {session.question.plane.side().name}"</em></h2>
+    children()
+  </section>
+}

@@ -1,0 +1,19 @@
+// The moves that take the whole page from one stage of the drill to the next.
+import ./session
+import ./sketch
+import ./viewer
+
+pub live can_cut = session.report is none and not sketch.drawing.is_empty()
+
+pub fn make_the_cut() {
+  if not @can_cut { return }
+
+  sketch.let_go()
+  session.hand_in(sketch.drawing)
+}
+
+pub fn next_cut() {
+  session.set_next_cut()
+  sketch.start_afresh()
+  viewer.start_afresh()
+}
