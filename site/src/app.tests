@@ -1,4 +1,4 @@
-import test_tabs { css, open_tab, role }
+import test_tabs { css, open_tab, role, wait }
 import ./steps { draw_first_cut, drawn, labels, numbers, place, press_at, release_at, sketch_loop }
 
 with test_tabs
@@ -116,4 +116,47 @@ test "a mirrored drawing is called so, and can be flipped back" {
   tab.set_reduced_motion(true)
   tab.click("Flip my drawing back")
   expect tab.bounding_box(css(".drawn.tissue-vein")).overlaps(true_vein)
+}
+
+test "the specimen can be rocked, but not turned to its far side, until it's cut" {
+  tab = open_tab("/")
+  tab.set_frame_rate(5)
+  stage = css(".stage")
+  opening = tab.attribute(css(".top-mark"), "transform")
+  for _ in 0..2 { tab.press_in(stage, "up") }
+  lowest = tab.attribute(css(".top-mark"), "transform")
+  tab.press_in(stage, "up")
+  expect lowest != opening and tab.attribute(css(".top-mark"), "transform") == lowest
+  expect not tab.is_visible("Face the cut")
+
+  // Moving on in the middle of the cut's animation mustn't open the next specimen.
+  tab.click("Add a shape")
+  tab.click("Make the cut")
+  expect tab.is_visible("Face the cut")
+  wait(600ms)
+  expect tab.count(css(".tag")) == 0
+  tab.click("Next cut")
+  wait(4s)
+
+  // A branch was missed, so this specimen is one forked vessel.
+  expect tab.count(css(".tag")) == 1 and tab.count(css(".sight")) == 2
+}
+
+test "the specimen is opened to show the same face as the answer" {
+  tab = open_tab("/")
+  tab.set_frame_rate(5)
+  tab.click("Add a shape")
+  tab.click("Make the cut")
+  wait(4s)
+
+  // The picture is now 124 mm across, with the middle of the face in its middle.
+  scale = tab.bounding_box(css("canvas")).width / 124.0
+  vein = tab.color_at(css("canvas"), (62.0 - 22.0) * scale, (62.0 - 30.0) * scale)
+  artery = tab.color_at(css("canvas"), (62.0 + 14.0) * scale, (62.0 + 34.0) * scale)
+  expect vein.a == 255 and vein.b > vein.r + 30 and vein.b < 110
+  expect artery.a == 255 and artery.r > artery.b + 30 and artery.r < 125
+
+  tab.click("Whole")
+  wait(3s)
+  expect tab.count(css(".tag")) == 3 and tab.value("Depth of the blade") == "0"
 }

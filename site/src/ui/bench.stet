@@ -6,7 +6,7 @@ import ./drill
 import ./session
 import ./sheet { Sheet }
 import ./sketch
-import ./stage { Stage }
+import ./stage { BladeControls, Stage }
 import ./tools { LabelPicker, ShapeEditor, SheetButtons }
 
 pub view Bench() {
@@ -14,9 +14,13 @@ pub view Bench() {
     <section aria-label="The specimen">
       <h2>"The specimen"</h2>
       <div class="plate"><Stage/></div>
-      <p class="caption">
-        "Drag to rock it. The eyes mark the viewing side, and the heavy edge is the top of your sheet."
-      </p>
+      if session.report is none {
+        <p class="caption">
+          "Drag to rock it. The eyes mark the viewing side, and the heavy edge is the top of your sheet."
+        </p>
+      } else {
+        <BladeControls/>
+      }
     </section>
     if session.report is some(report) { <Answered report={report}/> } else { <Asking/> }
   </div>

@@ -10,6 +10,7 @@ pub fn make_the_cut() {
 
   sketch.let_go()
   session.hand_in(sketch.drawing)
+  viewer.face_the_cut()
 }
 
 pub fn next_cut() {

@@ -11,3 +11,6 @@ svg { pointer-events: none; }
 
 .tag rect { fill: var(--paper); stroke: var(--tissue); stroke-width: 0.5; }
 .tag text { font: italic 5px var(--font-heading); text-anchor: middle; fill: var(--ink); }
+
+.blade { display: grid; grid-template-columns: auto minmax(0, 1fr) auto; align-items: center; gap: 0.6rem; }
+.blade button { background: var(--paper); border-color: var(--rule); }

@@ -22,7 +22,7 @@ pub view Stage() {
   task repaint {
     restart on session.question, viewer.pose, viewer.blade_height
 
-    _ = await Window.next_frame()
+    await next_draw()
     show_picture(paint(scene_at(rough_size)), rough_size)
     await sleep(200ms)
 
@@ -54,6 +54,22 @@ pub view Stage() {
     <TopMarks/>
     <canvas id="specimen" aria-hidden="true"></canvas>
     <Marks/>
+  </div>
+}
+
+// Once the cut is made, the blade can be slid to see how the shapes change on the way to the plane.
+pub view BladeControls() {
+  <div class="blade">
+    <button class="small" on.click={viewer.show_whole()}>"Whole"</button>
+    <input
+      type="range"
+      aria-label="Depth of the blade"
+      min="0"
+      max={viewer.blade_clear}
+      value={(viewer.blade_clear - viewer.blade_height).round()}
+      on.input={viewer.move_blade(viewer.blade_clear - value)}
+    />
+    <button class="small" on.click={viewer.face_the_cut()}>"Face the cut"</button>
   </div>
 }
 

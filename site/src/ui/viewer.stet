@@ -1,10 +1,11 @@
 // How the specimen is being looked at.
 import ../rules/camera { Camera, Pose, opening_pose }
+import ./session
 
 // A blade that's this far from the plane is clear of any specimen.
 pub const blade_clear = 90.0
 
-// She can rock the specimen enough to see its depth, but not enough to look straight at the plane.
+// Until the cut is made, the specimen can be rocked enough to show its depth, but not turned over.
 const most_yaw = 40.0
 const most_pitch = 14.0
 
@@ -14,9 +15,64 @@ pub var blade_height = blade_clear
 pub live camera = Camera(@pose)
 
 pub fn turn(yaw: F64, pitch: F64) {
-  @pose.yaw = (@pose.yaw + yaw).clamp(-most_yaw, most_yaw)
-  @pose.pitch =
-    (@pose.pitch + pitch).clamp(opening_pose.pitch - most_pitch, opening_pose.pitch + most_pitch)
+  swing_to.stop()
+  if session.report is none {
+    @pose.yaw = (@pose.yaw + yaw).clamp(-most_yaw, most_yaw)
+    @pose.pitch =
+      (@pose.pitch + pitch).clamp(opening_pose.pitch - most_pitch, opening_pose.pitch + most_pitch)
+  } else {
+    @pose.yaw = (@pose.yaw + yaw + 180.0).floor_mod(360.0) - 180.0
+    @pose.pitch = (@pose.pitch + pitch).clamp(-90.0, 90.0)
+  }
 }
 
-pub fn start_afresh() { @pose = opening_pose }
+pub fn move_blade(height: F64) {
+  shave_to.stop()
+  @blade_height = height
+}
+
+// Shaves the viewing side away, and then goes round to look at the face that's left.
+pub fn face_the_cut() {
+  swing_to(Pose.facing(session.question.plane), if @blade_height > 0.0 { 1100ms } else { 0s })
+  shave_to(0.0)
+}
+
+pub fn show_whole() {
+  swing_to(opening_pose, 0s)
+  shave_to(blade_clear)
+}
+
+pub fn start_afresh() {
+  swing_to.stop()
+  @pose = opening_pose
+  move_blade(blade_clear)
+}
+
+action swing_to(goal: Pose, delay: Duration) {
+  restart if running
+
+  await sleep(delay)
+  (start, began) = (@pose, await Window.next_frame())
+  while @pose != goal {
+    share = eased((await Window.next_frame()) - began)
+    @pose = start * (1.0 - share) + goal * share
+  }
+}
+
+action shave_to(goal: F64) {
+  restart if running
+
+  (start, began) = (@blade_height, await Window.next_frame())
+  while @blade_height != goal {
+    share = eased((await Window.next_frame()) - began)
+    @blade_height = start * (1.0 - share) + goal * share
+  }
+}
+
+// How much of a movement is done after this long. It ends at exactly 1.
+fn eased(milliseconds: F64) -> F64 {
+  if Window.matches_media("(prefers-reduced-motion: reduce)") { return 1.0 }
+
+  time = min(milliseconds / 1200.0, 1.0)
+  time * time * (3.0 - 2.0 * time)
+}
