@@ -1,5 +1,6 @@
 import site
 import ./ui/bench { Bench }
+import ./ui/lessons { Skills }
 
 // As JavaScript, the painter is too slow to follow a drag.
 const config = site.Config { base: "./", wasm: ["site/src/picture/paint"] }
@@ -11,5 +12,6 @@ view Page() {
       <p>"Imagine the cut, draw it, and then see the truth."</p>
     </header>
     <Bench/>
+    <Skills/>
   </main>
 }

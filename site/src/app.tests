@@ -1,5 +1,8 @@
 import test_tabs { css, open_tab, role, wait }
-import ./steps { draw_first_cut, drawn, labels, numbers, place, press_at, release_at, sketch_loop }
+import ./steps {
+  briefing, draw_correctly, draw_first_cut, drawn, labels, numbers, place, press_at, release_at,
+  sketch_loop,
+}
 
 with test_tabs
 
@@ -159,4 +162,62 @@ test "the specimen is opened to show the same face as the answer" {
   tab.click("Whole")
   wait(3s)
   expect tab.count(css(".tag")) == 3 and tab.value("Depth of the blade") == "0"
+}
+
+test "a mirrored layout leads to cuts that start level and tilt further" {
+  set_time_limit(120s)
+  tab = open_tab("/")
+  tab.set_frame_rate(2)
+  draw_first_cut(tab, x_scale: -1.0)
+  tab.click("Make the cut")
+  expect tab.texts(css(".up-next")) == ["Up next: Left and right Step 1 of 4 · 0° tilt"]
+  for i, tilt in [0, 18, 36, 50] {
+    tab.click("Next cut")
+    expect briefing(tab) == "Left and right Step {i + 1} of 4 · {tilt}° tilt"
+    expect tab.texts(css("[aria-current=step]")) == ["{tilt}°"] and tab.count(css(".passed")) == i
+    draw_correctly(tab)
+    tab.click("Make the cut")
+    expect tab.texts(css(".headline")) == ["You saw the slice"]
+  }
+
+  tab.click("Next cut")
+  expect briefing(tab) == "Mixed practice Level 1 of 4 · 20° tilt"
+  expect tab.texts(css(".skill-sides .tally")) == ["Mirrored in 1 of 5 cuts"]
+}
+
+test "a missed branch is remembered after a reload, which doesn't set the same cut again" {
+  tab = open_tab("/")
+  draw_first_cut(tab, has_branch: false)
+  tab.click("Make the cut")
+  tab.reload()
+  expect briefing(tab) == "Every branch Step 1 of 4 · 0° tilt"
+  expect tab.texts(css(".tally"))
+    == ["Mirrored in 0 of 1 cut", "Not tested yet", "One missed in 1 of 1 cut"]
+}
+
+test "a drill can be chosen, slipped on and set aside, and skipping counts for nothing" {
+  tab = open_tab("/")
+  tab.click("Practice: Slanted tubes")
+  tab.click("Skip")
+  tab.click("Add a shape")
+  tab.click("Make the cut")
+  expect tab.has_text(css(".remarks"), "Too round. A 42° slant stretches it")
+  expect tab.texts(css(".skill-slant .tally")) == ["Drawn too round in 1 of 1 cut"]
+
+  tab.click("Next cut")
+  expect briefing(tab) == "Slanted tubes Step 1 of 4 · 42° tilt"
+  tab.click("Set aside: Slanted tubes")
+  expect briefing(tab) == "Mixed practice Level 1 of 4 · 20° tilt"
+}
+
+test "another tab's progress doesn't change the specimen under a drawing" {
+  set_time_limit(120s)
+  (first, second) = (open_tab("/"), open_tab("/"))
+  draw_first_cut(first)
+  draw_first_cut(second, has_branch: false)
+  second.click("Make the cut")
+  second.click("Next cut")
+  first.click("Make the cut")
+  expect first.texts(css(".headline")) == ["You saw the slice"]
+  expect first.texts(css(".skill-branches .tally")) == ["One missed in 1 of 2 cuts"]
 }

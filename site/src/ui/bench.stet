@@ -3,6 +3,7 @@ import icons { Icon }
 import ../rules/marking { Report }
 import ./answer { AnswerSheet, Feedback }
 import ./drill
+import ./lessons { Briefing, UpNext }
 import ./session
 import ./sheet { Sheet }
 import ./sketch
@@ -32,6 +33,7 @@ view Asking() {
     <LabelPicker/>
   </CutFace>
   <section class="notes" aria-label="This cut">
+    <Briefing/>
     <div class="row tight"><SheetButtons/></div>
     if sketch.selected_shape is some(shape) { <ShapeEditor shape={shape}/> }
     <footer>
@@ -53,6 +55,7 @@ view Answered(report: Report) {
   <section class="notes" aria-label="How you did">
     <Feedback report={report} is_flipped_back={edit @is_flipped_back}/>
     <footer>
+      <UpNext/>
       <button class="primary" on.click={drill.next_cut()}>
         "Next cut"<Icon name={icons.arrow_right}/>
       </button>

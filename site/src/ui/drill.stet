@@ -1,4 +1,5 @@
 // The moves that take the whole page from one stage of the drill to the next.
+import ../rules/marking { Skill }
 import ./session
 import ./sketch
 import ./viewer
@@ -17,4 +18,15 @@ pub fn next_cut() {
   session.set_next_cut()
   sketch.start_afresh()
   viewer.start_afresh()
+  Window.focus("briefing")
+}
+
+pub fn practice(skill: Skill) {
+  session.practice(skill)
+  next_cut()
+}
+
+pub fn set_aside(skill: Skill) {
+  session.set_aside(skill)
+  next_cut()
 }

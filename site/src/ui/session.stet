@@ -4,7 +4,7 @@ import storage
 import ../rules/coach { Progress, Verdict }
 import ../rules/drawing { Shape }
 import ../rules/lesson { Lesson }
-import ../rules/marking { Report, mark }
+import ../rules/marking { Report, Skill, mark }
 import ../rules/question { Question }
 import ../rules/setter { set_question }
 
@@ -14,7 +14,10 @@ Saved is Json
 
 live saved = storage.slot("seeing-the-slice", Saved {})
 
-pub var lesson: Lesson = @saved.value.progress.lesson()
+pub live progress = @saved.value.progress
+
+// These are vars, so that progress in another tab can't change the specimen under a drawing.
+pub var lesson: Lesson = @progress.lesson()
 pub var question: Question = set_question(@lesson, @saved.value.seed)
 
 // This is none until the drawing has been handed in.
@@ -37,9 +40,12 @@ pub fn hand_in(drawing: [Shape]) {
 pub fn set_next_cut() {
   seed = fresh_seed()
   @saved.change(it => it.seed = seed)
-  @lesson = @saved.value.progress.lesson()
+  @lesson = @progress.lesson()
   @question = set_question(@lesson, seed)
   @report = none
 }
+
+pub fn practice(skill: Skill) { @saved.change(it => it.progress.practice(skill)) }
+pub fn set_aside(skill: Skill) { @saved.change(it => it.progress.set_aside(skill)) }
 
 fn fresh_seed() -> Int { Random.below(1_000_000_000) }
