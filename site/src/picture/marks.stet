@@ -1,6 +1,6 @@
 // Places the marks that are drawn over the picture. Here it runs from -100 to 100 each way.
 import vectors { vec2 }
-import ../rules/camera { Camera }
+import ../rules/camera { Camera, nearly_square }
 import ../rules/plane { Plane, half_face }
 import ../rules/question { Question }
 import ../rules/solid { Part, parts_of }
@@ -20,7 +20,7 @@ pub fn place_of(point: Point, camera: Camera) -> Spot { camera.project(point) * 
 // The arrows stand on the two corners that are farthest out to the sides, clear of the specimen.
 // There are none if they'd point nearly along the line of sight.
 pub fn sights(plane: Plane, camera: Camera) -> List<Sight> {
-  if camera.facing(plane).abs() > 0.9 { return [] }
+  if camera.facing(plane).abs() > nearly_square { return [] }
 
   corners = [vec2(1.0, 1.0), vec2(1.0, -1.0), vec2(-1.0, 1.0), vec2(-1.0, -1.0)]
   all = corners.map(corner => sight_to(plane.point_at(corner * half_face), plane, camera))

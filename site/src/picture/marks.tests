@@ -1,4 +1,7 @@
 import ../rules/camera { Pose, opening_pose }
+import ../rules/lesson { Lesson, Step }
+import ../rules/marking { Skill }
+import ../rules/setter { set_question }
 import ../rules/plane { Side }
 import ../rules/samples { column }
 
@@ -18,4 +21,20 @@ test "a name is never written on a structure that hides its own" {
   from_the_right = tags(question, Camera(Pose { ..in_line, yaw: 90.0 }))
   expect from_the_right.map(tag => (tag.tissue, tag.place.x.sign()))
     == [(:artery, -1.0), (:vein, 1.0)]
+}
+
+test "however it's rocked, an eye is in the picture and the camera keeps its side" (
+  focus: Skill?,
+  step: Step,
+  seed: u32,
+  turns: List<(i8, i8)>,
+) {
+  set_time_limit(120s)
+  plane = set_question(Lesson { focus, step }, seed).plane
+  var pose = opening_pose
+  for (yaw, pitch) in [(i8(0), i8(0))] + turns {
+    pose = pose.rocked(F64(yaw) / 4.0, F64(pitch) / 4.0, plane)
+    expect sights(plane, Camera(pose)).any(sight => sight.eye.max_abs_component() < 100.0)
+    expect (Camera(pose).facing(plane) > 0.0) == (plane.side() == :above)
+  }
 }

@@ -17,6 +17,9 @@ pub const opening_pose = Pose {
   target_height: 0.0,
 }
 
+// A camera that faces a plane more squarely than this shows the slice almost as it is.
+pub const nearly_square = 0.88
+
 // The pose on a plane's viewing side, in which the cut face lies just as it does on the sheet.
 pub fn Pose.facing(plane: Plane) -> Pose {
   toward = plane.toward_viewer()
@@ -28,6 +31,27 @@ pub fn Pose.facing(plane: Plane) -> Pose {
   level = Camera(Pose { ..opening_pose, yaw, pitch })
   roll = plane.right.dot(level.up).atan2(plane.right.dot(level.right)).to_degrees()
   Pose { yaw, pitch, roll, half_width: 62.0, target_height: plane.center.y }
+}
+
+pub fn Pose.turned(self, yaw: F64, pitch: F64) -> Pose {
+  Pose {
+    ..self,
+    yaw: (@yaw + yaw + 180.0).floor_mod(360.0) - 180.0,
+    pitch: (@pitch + pitch).clamp(-90.0, 90.0),
+  }
+}
+
+// Until the cut is made, the specimen can only be rocked enough to show its depth. A turn is
+// refused if it would give the answer away, by going round the plane or looking squarely at it.
+pub fn Pose.rocked(self, yaw: F64, pitch: F64, plane: Plane) -> Pose {
+  pose = Pose {
+    ..self,
+    yaw: (@yaw + yaw).clamp(-45.0, 45.0),
+    pitch: (@pitch + pitch).clamp(12.0, 45.0),
+  }
+
+  facing = Camera(pose).facing(plane) * Camera(self).facing(plane).sign()
+  if 0.15 <= facing <= nearly_square { pose } else { self }
 }
 
 pub data Camera { target: Point, right: Point, up: Point, toward: Point, half_width: F64 }

@@ -5,10 +5,6 @@ import ./session
 // A blade that's this far from the plane is clear of any specimen.
 pub const blade_clear = 90.0
 
-// Until the cut is made, the specimen can be rocked enough to show its depth, but not turned over.
-const most_yaw = 40.0
-const most_pitch = 14.0
-
 pub var pose = opening_pose
 pub var blade_height = blade_clear
 
@@ -16,13 +12,10 @@ pub live camera = Camera(@pose)
 
 pub fn turn(yaw: F64, pitch: F64) {
   swing_to.stop()
-  if session.report is none {
-    @pose.yaw = (@pose.yaw + yaw).clamp(-most_yaw, most_yaw)
-    @pose.pitch =
-      (@pose.pitch + pitch).clamp(opening_pose.pitch - most_pitch, opening_pose.pitch + most_pitch)
+  @pose = if session.report is none {
+    @pose.rocked(yaw, pitch, session.question.plane)
   } else {
-    @pose.yaw = (@pose.yaw + yaw + 180.0).floor_mod(360.0) - 180.0
-    @pose.pitch = (@pose.pitch + pitch).clamp(-90.0, 90.0)
+    @pose.turned(yaw, pitch)
   }
 }
 
