@@ -56,3 +56,15 @@ h1, p { margin: 0; }
 .handle { fill: var(--paper); stroke: var(--ink); stroke-width: 0.35; cursor: grab; }
 .grip-length { fill: var(--ink); }
 .stroke { fill: none; stroke: var(--tissue); stroke-width: 0.7; stroke-linecap: round; stroke-linejoin: round; }
+
+@media (max-width: 62rem) {
+  .bench { grid-template-columns: 1fr 1fr; }
+  .notes { grid-column: 1 / -1; }
+}
+
+@media (max-width: 40rem) {
+  main { padding: 0.5rem 1rem 2rem; overflow-x: clip; }
+  .masthead h1 { font-size: 1.5rem; }
+  .masthead p { display: none; }
+  .bench { grid-template-columns: 1fr; gap: 0.75rem; }
+}

@@ -5,7 +5,7 @@ import ../rules/plane { Plane, half_face }
 import ../rules/question { Question }
 import ../rules/solid { Part, parts_of }
 import ../rules/space { Point, Spot }
-import ../rules/specimen { Specimen, Tissue }
+import ../rules/specimen { Mass, Tissue }
 
 // An arrow that runs from an eye on the viewing side, squarely down to a corner of the plane.
 pub data Sight { eye: Spot, corner: Spot }
@@ -49,28 +49,48 @@ pub fn tags(question: Question, camera: Camera) -> List<Tag> {
   parts = parts_of(question.specimen)
   var placed = List<Tag>()
   for tissue in question.specimen.tissues() {
-    point = tag_points(question.specimen, tissue).first_where(point => {
-      is_free = placed.all(
-        tag => ((tag.place - place_of(point, camera)) / vec2(22.0, 10.0)).max_abs_component() > 1.0
-      )
-      is_free and tissue_seen(parts, point, camera) == tissue
-    }) else continue
+    clear_point = tag_points(question, tissue).first_where(point => {
+      room_at(place_of(point, camera), placed) > 1.0 and tissue_seen(parts, point, camera) == tissue
+    })
 
+    // A structure may be mostly hidden, but some of its rim always shows in the opening picture.
+    point = clear_point
+      else rim_points(question, tissue)
+        .filter(point => tissue_seen(parts, point, camera) == tissue)
+        .max_by(point => room_at(place_of(point, camera), placed))
+      else continue
     placed.push(Tag { tissue, place: place_of(point, camera) })
   }
 
   placed
 }
 
+// How many tags' breadths a place is from the nearest tag.
+fn room_at(place: Spot, placed: [Tag]) -> F64 {
+  gaps = placed.map(tag => ((tag.place - place) / vec2(22.0, 10.0)).max_abs_component())
+  gaps.min() else F64.infinity()
+}
+
+// These are just inside the line where a structure meets the plane.
+fn rim_points(question: Question, tissue: Tissue) -> List<Point> {
+  sections = question.answer().filter(section => section.tissue == tissue)
+  spots = sections.flat_map(section => section.outline_scaled(0.98))
+  spots.map(spot => question.plane.point_at(spot))
+}
+
 // The best places come first. They're far from the plane, where a name hides nothing that matters.
-fn tag_points(specimen: Specimen, tissue: Tissue) -> List<Point> {
-  on_tubes = specimen.tubes
-    .filter(tube => tube.tissue == tissue)
-    .flat_map(tube => tube.path[3..tube.path.size - 3])
-  on_masses = specimen.masses
-    .filter(mass => mass.tissue == tissue)
-    .flat_map(mass => [0.6, 0.0, -0.6].map(share => mass.center + mass.long * share))
-  (on_tubes + on_masses).sorted_by(point => -point.y)
+fn tag_points(question: Question, tissue: Tissue) -> List<Point> {
+  upward = question.plane.toward_viewer() * question.plane.toward_viewer().y.sign()
+  tubes = question.specimen.tubes.filter(tube => tube.tissue == tissue)
+  masses = question.specimen.masses.filter(mass => mass.tissue == tissue)
+  points = tubes.flat_map(tube => tube.path[3..tube.path.size - 3]) + masses.flat_map(points_within)
+  points.sorted_by(point => -point.dot(upward))
+}
+
+fn points_within(mass: Mass) -> List<Point> {
+  [mass.long, mass.wide, mass.deep].flat_map(
+    axis => [0.6, -0.6].map(share => mass.center + axis * share)
+  )
 }
 
 fn tissue_seen(parts: [Part], point: Point, camera: Camera) -> Tissue? {

@@ -2,6 +2,7 @@ import ../rules/camera { Pose, opening_pose }
 import ../rules/lesson { Lesson, Step }
 import ../rules/marking { Skill }
 import ../rules/setter { set_question }
+import ../rules/specimen { Specimen }
 import ../rules/plane { Side }
 import ../rules/samples { column }
 
@@ -37,4 +38,15 @@ test "however it's rocked, an eye is in the picture and the camera keeps its sid
     expect sights(plane, Camera(pose)).any(sight => sight.eye.max_abs_component() < 100.0)
     expect (Camera(pose).facing(plane) > 0.0) == (plane.side() == :above)
   }
+}
+
+test "every structure is named in the opening picture" (focus: Skill?, step: Step, seed: u32) {
+  set_time_limit(120s)
+  question = set_question(Lesson { focus, step }, seed)
+  expect tags(question, Camera(opening_pose)).map(tag => tag.tissue) == question.specimen.tissues()
+}
+
+test "a gland that's mostly hidden is still named" {
+  question = set_question(Lesson { focus: :slant, step: 2 }, 1_623_893_836)
+  expect tags(question, Camera(opening_pose)).map(tag => tag.tissue) == [:artery, :duct, :gland]
 }

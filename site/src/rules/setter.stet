@@ -48,6 +48,7 @@ pub fn set_question(lesson: Lesson, seed: Int) -> Question {
 }
 
 // It's none if the plane would open nearly edge on, or so squarely that the slice could be copied.
+// A steep plane is harder to read, so more of its face has to show.
 fn choose_plane(edit rng: Rng, lesson: Lesson) -> Plane? {
   side = choose_side(edit rng, lesson)
   hinge = between(edit rng, -110.0, 110.0)
@@ -60,7 +61,8 @@ fn choose_plane(edit rng: Rng, lesson: Lesson) -> Plane? {
 
   // The camera always starts over the plane, so a view from below is always from its far side.
   facing = Camera(opening_pose).facing(plane) * if side == :above { 1.0 } else { -1.0 }
-  if 0.42 <= facing <= 0.78 { plane } else { none }
+  least = if lesson.tilt() > 30 { 0.56 } else { 0.42 }
+  if least <= facing <= 0.78 { plane } else { none }
 }
 
 // One cut of the drill on sides is seen from above, so that flipping everything doesn't pass it.
@@ -138,10 +140,8 @@ fn is_in_sight(question: Question) -> Bool {
 // A structure hides the far half of its own outline, so this is about 0.5 at best.
 fn share_in_sight(section: Section, plane: Plane, parts: [Part]) -> F64 {
   direction = Camera(opening_pose).toward
-  just_outside = List.filled_by(
-    section.outline.size / 6,
-    i => section.oval.center.mix(section.outline[i * 6], 1.02),
-  )
+  rim = section.outline_scaled(1.02)
+  just_outside = List.filled_by(rim.size / 6, i => rim[i * 6])
   in_sight = just_outside.count(spot => {
     ray = Ray { origin: plane.point_at(spot), direction }
     not parts.any(part => part.span(ray) is some(span) and span.leave > 0.0)

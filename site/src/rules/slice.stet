@@ -14,6 +14,11 @@ pub type Source = tube(slant: F64, is_branch: Bool) | mass
 // One shape on the cut face. `oval` is the nearest ellipse to its outline.
 pub data Section { tissue: Tissue, source: Source, outline: List<Spot>, oval: Oval }
 
+// The outline, made larger or smaller about its center.
+pub fn Section.outline_scaled(self, scale: F64) -> List<Spot> {
+  @outline.map(spot => @oval.center.mix(spot, scale))
+}
+
 // There's one shape for each time that a tube passes through the plane, and one for each mass that
 // the plane cuts. That's the whole slice only if the cut is clean, as graze.stet defines it.
 pub fn slice(specimen: Specimen, plane: Plane) -> List<Section> {

@@ -43,10 +43,7 @@ view TrueShape(section: Section) {
   <g class="truth tissue-{section.tissue.name}">
     <polygon class="wall" points={points_of(section.outline)}/>
     if section.tissue.is_hollow {
-      <polygon
-        class="lumen"
-        points={points_of(section.outline.map(spot => section.oval.center.mix(spot, lumen_share)))}
-      />
+      <polygon class="lumen" points={points_of(section.outline_scaled(lumen_share))}/>
     }
   </g>
 }

@@ -8,7 +8,7 @@ import ./session
 import ./sheet { Sheet }
 import ./sketch
 import ./stage { BladeControls, Stage }
-import ./tools { LabelPicker, ShapeEditor, SheetButtons }
+import ./tools { LabelPicker, ShapeEditor, SheetButtons, StrokeGuide }
 
 pub view Bench() {
   <div class="bench">
@@ -35,7 +35,7 @@ view Asking() {
   <section class="notes" aria-label="This cut">
     <Briefing/>
     <div class="row tight"><SheetButtons/></div>
-    if sketch.selected_shape is some(shape) { <ShapeEditor shape={shape}/> }
+    if sketch.selected_shape is some(shape) { <ShapeEditor shape={shape}/> } else { <StrokeGuide/> }
     <footer>
       <button class="primary" disabled={not drill.can_cut} on.click={drill.make_the_cut()}>
         <Icon name={icons.slice}/>"Make the cut"

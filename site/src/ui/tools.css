@@ -9,5 +9,9 @@
 
 .editor { display: grid; gap: 0.5rem; padding: 0.75rem; border: 1px solid var(--rule); border-radius: var(--radius); background: var(--paper); }
 .editor select { width: auto; }
-.slider { grid-template-columns: 3.2rem minmax(0, 1fr) 3.2rem; align-items: center; }
+.slider { display: grid; gap: 0.5rem; grid-template-columns: 3.2rem minmax(0, 1fr) 3.2rem; align-items: center; }
 .slider output { text-align: end; font-weight: 400; font-variant-numeric: tabular-nums; }
+
+.guide { display: grid; gap: 0.5rem; margin: 0; padding: 0.9rem 0.75rem; border: 1px dashed var(--rule); border-radius: var(--radius); color: var(--faded-ink); }
+.guide li { display: flex; align-items: center; gap: 0.75rem; margin: 0; }
+.guide svg { flex: none; width: 2.5rem; fill: none; stroke: currentColor; stroke-width: 1.5; stroke-linecap: round; }

@@ -38,6 +38,23 @@ pub fn add_circle() {
   Window.focus("sheet")
 }
 
+pub view StrokeGuide() {
+  <ul class="guide">
+    <Hint path="M 30 6 C 16 1 2 12 5 20 C 9 29 36 21 36 11 C 36 6 30 3 22 7">
+      "A loop settles into an oval."
+    </Hint>
+    <Hint path="M 6 23 Q 20 16 34 5">"A line makes an oval along it."</Hint>
+    <Hint path="M 20 14 h 0.5 M 20 5 a 9 9 0 1 0 0.01 0">"A tap places a circle."</Hint>
+    <Hint path="M 5 14 H 35 M 10 9 l -5 5 l 5 5 M 30 9 l 5 5 l -5 5">
+      "Drag a shape to move it, or its handles to stretch and turn it."
+    </Hint>
+  </ul>
+}
+
+view Hint(path: Str, children: view()) {
+  <li><svg viewBox="0 0 40 28" aria-hidden="true"><path d={path}/></svg> children()</li>
+}
+
 pub view ShapeEditor(shape: Shape) {
   <div class="editor" role="group" aria-label="Selected shape">
     <div class="row">
