@@ -29,6 +29,11 @@ main { display: grid; gap: 1rem; max-width: 104rem; margin: 0 auto; padding: 1re
 h1, p { margin: 0; }
 .masthead h1 { font-size: 1.9rem; font-weight: 600; }
 .masthead p { font: italic 1.05rem var(--font-heading); color: var(--faded-ink); }
+.masthead .row { margin-left: auto; }
+
+.help { width: 36rem; background: var(--paper); }
+.help h2 { font: 600 1.4rem var(--font-heading); }
+.help > * + * { margin-top: 0.75rem; }
 
 .bench { display: grid; grid-template-columns: 1fr 1fr 18.5rem; gap: 1.25rem; }
 .bench > section { display: flex; flex-direction: column; gap: 0.5rem; min-width: 0; }

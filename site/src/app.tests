@@ -1,4 +1,4 @@
-import test_tabs { css, open_tab, role, wait }
+import test_tabs { css, open_blank_tab, open_tab, role, wait }
 import ./steps {
   briefing, draw_correctly, draw_first_cut, drawn, labels, numbers, place, press_at, release_at,
   sketch_loop,
@@ -220,4 +220,69 @@ test "another tab's progress doesn't change the specimen under a drawing" {
   first.click("Make the cut")
   expect first.texts(css(".headline")) == ["You saw the slice"]
   expect first.texts(css(".skill-branches .tally")) == ["One missed in 1 of 2 cuts"]
+}
+
+test "a drawing can be made and handed in by keys, which then do nothing" {
+  tab = open_tab("/")
+  for key in ["ctrl+enter", "a", "left", "a", "down", "s", "delete"] { tab.press(key) }
+  expect drawn(tab) == [0, 2, 0, 6, 6]
+
+  for key in ["ctrl+z", "ctrl+enter", "ctrl+enter", "ctrl+z", "a", "a"] { tab.press(key) }
+  expect tab.count(css(".attempt .drawn")) == 2
+  expect tab.texts(css(".total")) == ["0 of 1 cut flawless"]
+}
+
+test "a shape that's erased or undone in the middle of a drag stays gone" {
+  tab = open_tab("/")
+  place(tab, "Vein", 0.0, 0.0)
+  press_at(tab, 1.0, 1.0)
+  tab.point_at(css("#sheet"), 10.0, 10.0)
+  tab.press(each("backspace", "ctrl+z"))
+  release_at(tab, 20.0, 20.0)
+  expect labels(tab) == []
+}
+
+test "starting over asks first, and then forgets" {
+  tab = open_tab("/")
+  tab.set_frame_rate(2)
+  tab.click("Add a shape")
+  tab.click("Make the cut")
+  tab.click("How it works")
+  tab.click("Start over")
+  tab.click("Cancel")
+  tab.click("Close")
+  expect tab.count(css(".total")) == 1
+
+  tab.click("How it works")
+  tab.click("Start over")
+  tab.click("Forget them")
+  expect tab.count(css(".total")) == 0 and briefing(tab) == "Mixed practice Level 1 of 4 · 20° tilt"
+}
+
+test "the drill goes on if its progress can't be read or saved" {
+  tab = open_blank_tab()
+  tab.store(:local, "seeing-the-slice", `{"progress":{"mixed_step":9}}`)
+  tab.visit("/")
+  tab.set_frame_rate(2)
+  tab.set_storage_full(true)
+  tab.click("Add a shape")
+  tab.click("Make the cut")
+  tab.click("Next cut")
+  expect briefing(tab) == "Every branch Step 1 of 4 · 0° tilt"
+}
+
+test "it fits a phone" {
+  tab = open_tab("/")
+  tab.resize(360, 740)
+  tab.click("Add a shape")
+  expect not tab.overflows_horizontally(css("html, .notes, .labels, .skill"))
+  tab.click("Make the cut")
+  expect not tab.overflows_horizontally(css("html, .notes, .blade, .skill"))
+}
+
+test "random use breaks nothing" {
+  set_time_limit(240s)
+  tab = open_tab("/")
+  tab.set_frame_rate(2)
+  tab.run_random_steps(60)
 }

@@ -30,3 +30,8 @@ pub fn set_aside(skill: Skill) {
   session.set_aside(skill)
   next_cut()
 }
+
+pub fn start_over() {
+  session.forget()
+  next_cut()
+}

@@ -47,5 +47,6 @@ pub fn set_next_cut() {
 
 pub fn practice(skill: Skill) { @saved.change(it => it.progress.practice(skill)) }
 pub fn set_aside(skill: Skill) { @saved.change(it => it.progress.set_aside(skill)) }
+pub fn forget() { @saved.set(Saved {}) }
 
 fn fresh_seed() -> Int { Random.below(1_000_000_000) }

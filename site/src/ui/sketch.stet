@@ -70,6 +70,7 @@ pub fn select_next() {
 // A run of adjustments to one shape is undone as one step, since a slider makes dozens.
 pub fn adjust_selected(adjust: fn(edit Shape)) {
   index = @selected else return
+  @press = none
   var shapes = @drawing
   adjust(edit shapes[index])
   shapes[index].oval = on_sheet(shapes[index].oval)
