@@ -33,6 +33,7 @@ h1, p { margin: 0; }
 
 .help { width: 36rem; background: var(--paper); }
 .help h2 { font: 600 1.4rem var(--font-heading); }
+.help h2 + p { color: inherit; }
 .help > * + * { margin-top: 0.75rem; }
 
 .bench { display: grid; grid-template-columns: 1fr 1fr 18.5rem; gap: 1.25rem; }
@@ -63,13 +64,17 @@ h1, p { margin: 0; }
 .stroke { fill: none; stroke: var(--tissue); stroke-width: 0.7; stroke-linecap: round; stroke-linejoin: round; }
 
 @media (max-width: 62rem) {
-  .bench { grid-template-columns: 1fr 1fr; }
-  .notes { grid-column: 1 / -1; }
+  .bench { grid-template-columns: 1fr 1fr; gap: 0.75rem; }
+
+  /* The notes are split up, so that the briefing can come before the pictures. */
+  .bench > .notes { display: contents; }
+  .notes > * { grid-column: 1 / -1; }
+  .notes > .lesson { order: -1; }
 }
 
 @media (max-width: 40rem) {
   main { padding: 0.5rem 1rem 2rem; overflow-x: clip; }
   .masthead h1 { font-size: 1.5rem; }
   .masthead p { display: none; }
-  .bench { grid-template-columns: 1fr; gap: 0.75rem; }
+  .bench { grid-template-columns: 1fr; }
 }

@@ -102,7 +102,7 @@ test "each shape gets its own remark" {
     "1 Artery. Well seen.",
     "2 Artery branch. Missed. The plane meets the artery in 2 places.",
     "3 Vein. Yours is 20 mm out, too far down.",
-    "4 Gland. Yours is too small.",
+    "4 Gland. Too small.",
     "5 Extra vein. The plane meets the vein in just 1 place.",
   ]
   expect numbers(tab, ".pin:last-of-type", "transform") == [40, 20]
@@ -275,9 +275,13 @@ test "it fits a phone" {
   tab = open_tab("/")
   tab.resize(360, 740)
   tab.click("Add a shape")
-  expect not tab.overflows_horizontally(css("html, .notes, .labels, .skill"))
+  expect not tab.overflows_horizontally(css("html, .notes > *, .labels, .skill"))
   tab.click("Make the cut")
-  expect not tab.overflows_horizontally(css("html, .notes, .blade, .skill"))
+  expect not tab.overflows_horizontally(css("html, .notes > *, .blade, .skill"))
+
+  // The next specimen comes into view, though its button is far down the page.
+  tab.click("Next cut")
+  expect 0.0 < tab.bounding_box(css(".stage")).y < 700.0
 }
 
 test "random use breaks nothing" {

@@ -7,8 +7,8 @@ import ../rules/solid { Part, parts_of }
 import ../rules/space { Point, Spot }
 import ../rules/specimen { Mass, Tissue }
 
-// An arrow that runs from an eye on the viewing side, squarely down to a corner of the plane.
-pub data Sight { eye: Spot, corner: Spot }
+// An arrow that runs from an eye on the viewing side, squarely to the plane.
+pub data Sight { eye: Spot, foot: Spot }
 
 // A structure's name, and where to write it.
 pub data Tag { key tissue: Tissue, place: Spot }
@@ -24,15 +24,17 @@ pub fn sights(plane: Plane, camera: Camera) -> List<Sight> {
 
   corners = [vec2(1.0, 1.0), vec2(1.0, -1.0), vec2(-1.0, 1.0), vec2(-1.0, -1.0)]
   all = corners.map(corner => sight_to(plane.point_at(corner * half_face), plane, camera))
-  across = all.sorted_by(sight => sight.corner.cross(sight.eye - sight.corner))
+  across = all.sorted_by(sight => sight.foot.cross(sight.eye - sight.foot))
   [across[0], across[3]]
 }
 
+// An arrow slides in from its corner if its eye would be out of the picture.
 fn sight_to(corner: Point, plane: Plane, camera: Camera) -> Sight {
-  Sight {
-    eye: place_of(corner + plane.toward_viewer() * eye_height, camera),
-    corner: place_of(corner, camera),
-  }
+  rise = plane.toward_viewer() * eye_height
+  feet = List.filled_by(25, i => corner.mix(plane.center, F64(i) / 50.0))
+  foot =
+    feet.first_where(foot => place_of(foot + rise, camera).max_abs_component() < 91.0) else corner
+  Sight { eye: place_of(foot + rise, camera), foot: place_of(foot, camera) }
 }
 
 // An SVG transform from the cut face to the picture. From behind the plane it mirrors what's

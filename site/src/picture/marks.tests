@@ -9,8 +9,8 @@ import ../rules/samples { column }
 test "the eyes are on the viewing side" {
   side = each(Side.above, Side.below)
   arrows = sights(Plane(side, tilt: 20.0), Camera(opening_pose))
-  expect arrows.size == 2 and arrows[0].corner.x * arrows[1].corner.x < 0.0
-  expect arrows.all(sight => (sight.eye.y < sight.corner.y) == (side == :above))
+  expect arrows.size == 2 and arrows[0].foot.x * arrows[1].foot.x < 0.0
+  expect arrows.all(sight => (sight.eye.y < sight.foot.y) == (side == :above))
 }
 
 test "a name is never written on a structure that hides its own" {
@@ -24,7 +24,7 @@ test "a name is never written on a structure that hides its own" {
     == [(:artery, -1.0), (:vein, 1.0)]
 }
 
-test "however it's rocked, an eye is in the picture and the camera keeps its side" (
+test "however it's rocked, both eyes are in the picture and the camera keeps its side" (
   focus: Skill?,
   step: Step,
   seed: u32,
@@ -35,7 +35,7 @@ test "however it's rocked, an eye is in the picture and the camera keeps its sid
   var pose = opening_pose
   for (yaw, pitch) in [(i8(0), i8(0))] + turns {
     pose = pose.rocked(F64(yaw) / 4.0, F64(pitch) / 4.0, plane)
-    expect sights(plane, Camera(pose)).any(sight => sight.eye.max_abs_component() < 100.0)
+    expect sights(plane, Camera(pose)).count(sight => sight.eye.max_abs_component() < 93.0) == 2
     expect (Camera(pose).facing(plane) > 0.0) == (plane.side() == :above)
   }
 }

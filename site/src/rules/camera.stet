@@ -23,7 +23,7 @@ pub const nearly_square = 0.88
 // The pose on a plane's viewing side, in which the cut face lies just as it does on the sheet.
 pub fn Pose.facing(plane: Plane) -> Pose {
   toward = plane.toward_viewer()
-  pitch = toward.y.clamp(-1.0, 1.0).asin().to_degrees()
+  pitch = toward.y.atan2(toward.xz().length()).to_degrees()
 
   // From straight above or below, any yaw would do, so take the one that needs no roll.
   front = if toward.xz().length() < 1e-6 { plane.right.cross(upright) } else { toward }

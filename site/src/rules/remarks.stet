@@ -76,8 +76,8 @@ fn explain(flaw: Flaw, shape: Shape, section: Section) -> Text {
     :too_round => "Too round. It’s {measurements(truth)}."
     :too_long => "Too stretched. It’s {measurements(truth)}."
     :wrong_way => "Your oval is turned {drawn.turn_from(truth).to_fixed(0)}° from the true one."
-    :too_small => "Yours is too small."
-    :too_large => "Yours is too large."
+    :too_small => "Too small."
+    :too_large => "Too large."
   }
 }
 

@@ -26,9 +26,9 @@ test "each flaw is explained with its measurements" {
   expect said_of([duct(0.0, 0.0, angle: 160.0)])[1]
     == "1 Duct: Your oval is turned 70° from the true one."
   expect said_of([duct(0.0, 0.0, length: 50.0)])[1]
-    == "1 Duct: Too stretched. It’s 20 by 10 mm. Yours is too large."
+    == "1 Duct: Too stretched. It’s 20 by 10 mm. Too large."
   expect said_of([Shape { ..duct(0.0, 0.0, length: 10.0, width: 5.0), tissue: :vein }])[1]
-    == "1 Duct: You labeled it “vein”. Yours is too small."
+    == "1 Duct: You labeled it “vein”. Too small."
 }
 
 test "missed and extra shapes are counted" {

@@ -2,7 +2,7 @@
 import vectors { vec2, vec3 }
 import ./drawing { Shape }
 import ./oval { Oval }
-import ./space { Point }
+import ./space { Point, Spot }
 import ./specimen { Mass, Specimen, Tissue, Tube }
 
 pub fn straight(tissue: Tissue, from: Point, to: Point, radius: F64) -> Tube {
@@ -47,4 +47,18 @@ pub fn tissue_at(specimen: Specimen, point: Point) -> Tissue? {
   }
 
   none
+}
+
+// This is the even-odd rule.
+pub fn is_inside(outline: [Spot], spot: Spot) -> Bool {
+  var crossings = 0
+  for i, a in outline {
+    b = outline[(i + 1) % outline.size]
+    if (a.y > spot.y) != (b.y > spot.y)
+        and spot.x < a.x + (b.x - a.x) * (spot.y - a.y) / (b.y - a.y) {
+      crossings += 1
+    }
+  }
+
+  crossings % 2 == 1
 }

@@ -2,8 +2,7 @@ import ./drawing { Shape }
 import ./lesson { Step }
 import ./mirror { flipped }
 import ./oval { Oval }
-import ./samples { tissue_at }
-import ./space { Spot }
+import ./samples { is_inside, tissue_at }
 
 test "every lesson gets a cut at its tilt, which a right drawing passes" (
   focus: Skill?,
@@ -32,20 +31,6 @@ test "each drill's cuts catch the slip that they're about" (skill: Skill, step: 
   }
 
   expect mark(question, wrong).outcome(skill) == :slipped
-}
-
-// This is the even-odd rule.
-fn is_inside(outline: [Spot], spot: Spot) -> Bool {
-  var crossings = 0
-  for i, a in outline {
-    b = outline[(i + 1) % outline.size]
-    if (a.y > spot.y) != (b.y > spot.y)
-        and spot.x < a.x + (b.x - a.x) * (spot.y - a.y) / (b.y - a.y) {
-      crossings += 1
-    }
-  }
-
-  crossings % 2 == 1
 }
 
 test "the slice is all of the solid that's in the plane, and no more" (

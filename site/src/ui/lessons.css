@@ -1,3 +1,4 @@
+.lesson { display: grid; gap: 0.5rem; }
 .briefing h2 { outline: none; }
 .briefing p { margin-top: 0.3rem; color: var(--glass-edge); font-size: 0.75rem; font-weight: 700; letter-spacing: 0.04em; }
 .up-next { flex-basis: 100%; }

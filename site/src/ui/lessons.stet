@@ -31,11 +31,13 @@ fn position(lesson: Lesson) -> Text {
 }
 
 pub view Briefing() {
-  <hgroup class="briefing">
-    <h2 id="briefing" tabindex="-1">{title(session.lesson.focus)}</h2>
-    <p>{position(session.lesson)}</p>
-  </hgroup>
-  <p>{advice(session.lesson.focus)}</p>
+  <div class="lesson">
+    <hgroup class="briefing">
+      <h2 id="briefing" tabindex="-1">{title(session.lesson.focus)}</h2>
+      <p>{position(session.lesson)}</p>
+    </hgroup>
+    <p>{advice(session.lesson.focus)}</p>
+  </div>
 }
 
 pub view UpNext() {

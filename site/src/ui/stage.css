@@ -1,7 +1,7 @@
 .stage { position: relative; aspect-ratio: 1; cursor: grab; touch-action: pan-y; user-select: none; }
 .stage:active { cursor: grabbing; }
 canvas, svg { position: absolute; inset: 0; width: 100%; height: 100%; }
-svg { overflow: visible; pointer-events: none; }
+svg { pointer-events: none; }
 
 .top-mark { font: 700 8px var(--font-sans); text-anchor: middle; letter-spacing: 0.8px; fill: var(--glass-edge); }
 

@@ -117,7 +117,7 @@ view Marks() {
 
 // This is drawn with the eye at the origin, looking along x.
 view SightArrow(sight: Sight) {
-  live gaze = sight.corner - sight.eye
+  live gaze = sight.foot - sight.eye
   live tip = @gaze.length() - 1.0
 
   <g class="sight" transform="translate({sight.eye.x} {sight.eye.y})">

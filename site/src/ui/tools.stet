@@ -99,7 +99,7 @@ pub view ShapeEditor(shape: Shape) {
 }
 
 view Slider(name: Str, amount: F64, least: F64, most: F64, unit: Str, on.slide: F64) {
-  <label class="slider">
+  <div class="slider">
     <span>{name}</span>
     <input
       type="range"
@@ -110,5 +110,5 @@ view Slider(name: Str, amount: F64, least: F64, most: F64, unit: Str, on.slide: 
       on.input={on.slide(value)}
     />
     <output>"{amount.to_fixed(0)}{unit}"</output>
-  </label>
+  </div>
 }
