@@ -1,7 +1,7 @@
 import test_tabs { css, open_blank_tab, open_tab, role, wait }
 import ./steps {
   briefing, draw_correctly, draw_first_cut, drawn, labels, numbers, place, press_at, release_at,
-  sketch_loop,
+  sketch_loop, stored,
 }
 
 with test_tabs
@@ -10,6 +10,40 @@ test "the first specimen is named, and its viewing side is marked" {
   tab = open_tab("/")
   expect tab.texts(css(".tag")) == ["Artery", "Vein", "Gland"] and tab.count(css(".sight")) == 2
   expect tab.is_visible(role(:img, "The cut face is seen from above"))
+}
+
+test "each new specimen is painted under its own names" {
+  tab = open_tab("/")
+  scale = tab.bounding_box(css("canvas")).width / 200.0
+  for _ in 0..3 {
+    tab.click("Skip")
+    wait(300ms)
+    at = numbers(tab, ".tag.tissue-gland", "transform").map(n => F64(n + 100) * scale)
+    ocher = tab.color_at(css("canvas"), at[0], at[1])
+    expect ocher.a == 255 and ocher.r > ocher.g > ocher.b + 20
+  }
+}
+
+test "the arrows point up at a face that's seen from below" {
+  tab = open_tab("/")
+  tab.click("Practice: Left and right")
+  expect tab.is_visible("The cut face, seen from below")
+  expect numbers(tab, ".sight:first-of-type > g", "transform") == [-90]
+}
+
+test "the specimen follows a drag, until it's let go" {
+  tab = open_tab("/")
+  opening = numbers(tab, ".tag.tissue-gland", "transform")
+  tab.point_at(css(".stage"), 100.0, 100.0)
+  tab.pointer_down()
+  tab.point_at(css(".stage"), 160.0, 100.0)
+  tab.pointer_up()
+
+  // The near side goes right with the pointer, so the gland at the back goes left.
+  dragged = numbers(tab, ".tag.tissue-gland", "transform")
+  expect dragged[0] < opening[0]
+  tab.point_at(css(".stage"), 20.0, 100.0)
+  expect numbers(tab, ".tag.tissue-gland", "transform") == dragged
 }
 
 test "a sketched loop becomes an oval, which can be moved and stretched" {
@@ -106,6 +140,9 @@ test "each shape gets its own remark" {
     "5 Extra vein. The plane meets the vein in just 1 place.",
   ]
   expect numbers(tab, ".pin:last-of-type", "transform") == [40, 20]
+
+  vein_tie = ["x1", "y1", "x2", "y2"].flat_map(end => numbers(tab, ".tie:nth-of-type(2)", end))
+  expect vein_tie == [-22, -30, -22, -10]
 }
 
 test "a mirrored drawing is called so, and can be flipped back" {
@@ -190,6 +227,7 @@ test "a missed branch is remembered after a reload, which doesn't set the same c
   draw_first_cut(tab, has_branch: false)
   tab.click("Make the cut")
   tab.reload()
+  expect stored(tab).seed != 1
   expect briefing(tab) == "Every branch Step 1 of 4 · 0° tilt"
   expect tab.texts(css(".tally"))
     == ["Mirrored in 0 of 1 cut", "Not tested yet", "One missed in 1 of 1 cut"]

@@ -6,7 +6,7 @@ import ./rules/coach { Progress }
 import ./rules/marking { model_drawing }
 import ./rules/setter { set_question }
 
-data Stored { progress: Progress, seed: Int }
+pub data Stored { progress: Progress, seed: Int }
 Stored is Json
 
 pub fn choose(tab: BrowserTab, label: Str) { tab.click(css(".labels button", text: label)) }
@@ -64,11 +64,14 @@ pub fn draw_first_cut(tab: BrowserTab, x_scale: F64 = 1.0, has_branch: Bool = tr
   if has_branch { place(tab, "Artery", -28.0 * x_scale, 5.0) }
 }
 
+pub fn stored(tab: BrowserTab) -> Stored {
+  json.decode<Stored>(tab.stored(:local, "seeing-the-slice") else panic("nothing is saved"))
+}
+
 // Works out the cut that's showing from what the page has saved, and draws it.
 pub fn draw_correctly(tab: BrowserTab) {
-  stored =
-    json.decode<Stored>(tab.stored(:local, "seeing-the-slice") else panic("nothing is saved"))
-  for shape in model_drawing(set_question(stored.progress.lesson(), stored.seed)) {
+  saved = stored(tab)
+  for shape in model_drawing(set_question(saved.progress.lesson(), saved.seed)) {
     place(tab, shape.tissue.label, shape.oval.center.x, shape.oval.center.y)
     tab.type("Length", shape.oval.length.to_fixed(0))
     tab.type("Width", shape.oval.width.to_fixed(0))

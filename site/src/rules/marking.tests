@@ -87,3 +87,10 @@ test "a mass that's drawn too round isn't a slanted tube" {
   report = mark(question else panic("not set"), [circle(:gland, 0.0, 0.0, across: 34.0)])
   expect report.flaws(0) == [:too_round] and report.outcome(:slant) == :unclear
 }
+
+test "a mirror turns an oval the other way" {
+  leaning = Shape { ..vein, oval: Oval { ..vein.oval, length: 30.0, angle: 45.0 } }
+  expect leaning.oval.contains(vec2(35.0, -20.0))
+  expect leaning.flipped(:sideways).oval.contains(vec2(-35.0, -20.0))
+  expect leaning.flipped(:upside_down).oval.contains(vec2(35.0, 20.0))
+}

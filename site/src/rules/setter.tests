@@ -2,7 +2,7 @@ import ./drawing { Shape }
 import ./lesson { Step }
 import ./mirror { flipped }
 import ./oval { Oval }
-import ./samples { is_inside, tissue_at }
+import ./samples { column, is_inside, tissue_at }
 
 test "every lesson gets a cut at its tilt, which a right drawing passes" (
   focus: Skill?,
@@ -59,4 +59,12 @@ test "the slice is all of the solid that's in the plane, and no more" (
 test "the drill on sides looks from both" {
   sides = [0, 1, 2, 3].map(step => set_question(Lesson { focus: :sides, step }, 5).plane.side())
   expect sides == [:below, :below, :above, :below]
+}
+
+test "a tube isn't added where another would hide its cut" {
+  front = Specimen { tubes: [column(:artery, 0.0, 10.0, 8.0)] }
+  hidden = Specimen { tubes: [column(:vein, 0.0, -10.0, 5.0)] }
+  aside = Specimen { tubes: [column(:vein, 15.0, -10.0, 5.0)] }
+  expect extended(front, Plane(:above), 1, () => hidden) is none
+  expect extended(front, Plane(:above), 1, () => aside) is not none
 }

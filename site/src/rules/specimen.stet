@@ -22,7 +22,7 @@ pub data Mass { tissue: Tissue, center: Point, long: Point, wide: Point, deep: P
 pub data Specimen { tubes: List<Tube> = [], masses: List<Mass> = [] }
 
 pub fn Specimen.joined(self, other: Specimen) -> Specimen {
-  Specimen { tubes: @tubes + other.tubes, masses: @masses + other.masses }
+  Specimen { tubes: (copy @tubes) + other.tubes, masses: (copy @masses) + other.masses }
 }
 
 // The tissues that are in the specimen, whether or not a cut meets them.
