@@ -1,7 +1,9 @@
 import test_tabs { css, open_blank_tab, open_tab, role, wait }
+import vectors { vec2 }
+import ./rules/camera { Camera, opening_pose }
 import ./steps {
-  briefing, draw_correctly, draw_first_cut, drawn, labels, numbers, place, press_at, release_at,
-  sketch_loop, stored,
+  briefing, draw_correctly, draw_first_cut, drawn, labels, numbers, place, place_in_picture,
+  press_at, question_in, release_at, sketch_loop, stored,
 }
 
 with test_tabs
@@ -29,6 +31,39 @@ test "the arrows point up at a face that's seen from below" {
   tab.click("Practice: Left and right")
   expect tab.is_visible("The cut face, seen from below")
   expect numbers(tab, ".sight:first-of-type > g", "transform") == [-90]
+}
+
+test "the words TOP and the eyes follow the glass, from either side and when it's rocked" {
+  tab = open_tab("/")
+  tab.click(each("Practice: Left and right", "Practice: Slanted tubes"))
+  plane = question_in(tab).plane
+  for pose in [opening_pose, opening_pose.rocked(8.0, 0.0, plane)] {
+    camera = Camera(pose)
+
+    // The words stand just outside the top edge, which is at -50.
+    for (word, x) in [("first", -34.0), ("last", 34.0)] {
+      expected = camera.project(plane.point_at(vec2(x, -57.0)))
+      expect (place_in_picture(tab, ".top-mark text:{word}-of-type") - expected).length() < 0.02
+    }
+
+    // Each eye is 26 mm out on the viewing side, and its arrow's head is near the glass.
+    rise = camera.project(plane.toward_viewer() * 26.0)
+    for sight in [".sight:nth-of-type(1)", ".sight:nth-of-type(2)"] {
+      eye = place_in_picture(tab, "{sight} .white")
+      head = place_in_picture(tab, "{sight} > g > path:last-of-type")
+      expect (eye - head - rise).length() < 0.06
+    }
+
+    tab.press_in(css(".stage"), "left")
+  }
+}
+
+test "the sheet has its TOP above the face" {
+  tab = open_tab("/")
+  face = tab.bounding_box(css(".face"))
+  bar = tab.bounding_box(css(".top-bar"))
+  expect (bar.y + bar.height).is_near(face.y, 2.0)
+  expect tab.bounding_box(css(".top-word", text: "TOP")).overlaps(bar)
 }
 
 test "the specimen follows a drag, until it's let go" {

@@ -2,9 +2,12 @@
 import json { Json }
 import math { tau }
 import test_tabs { BrowserTab, css }
+import vectors { vec2 }
 import ./rules/coach { Progress }
 import ./rules/marking { model_drawing }
+import ./rules/question { Question }
 import ./rules/setter { set_question }
+import ./rules/space { Spot }
 
 pub data Stored { progress: Progress, seed: Int }
 Stored is Json
@@ -68,10 +71,21 @@ pub fn stored(tab: BrowserTab) -> Stored {
   json.decode<Stored>(tab.stored(:local, "seeing-the-slice") else panic("nothing is saved"))
 }
 
-// Works out the cut that's showing from what the page has saved, and draws it.
-pub fn draw_correctly(tab: BrowserTab) {
+// Works out the cut that's showing from what the page has saved.
+pub fn question_in(tab: BrowserTab) -> Question {
   saved = stored(tab)
-  for shape in model_drawing(set_question(saved.progress.lesson(), saved.seed)) {
+  set_question(saved.progress.lesson(), saved.seed)
+}
+
+// Where the middle of an element is laid out over the picture, from -1 to 1 each way.
+pub fn place_in_picture(tab: BrowserTab, selector: Str) -> Spot {
+  (box, canvas) = (tab.bounding_box(css(selector)), tab.bounding_box(css("canvas")))
+  middle = vec2(box.x + box.width / 2.0 - canvas.x, box.y + box.height / 2.0 - canvas.y)
+  middle * (2.0 / canvas.width) - vec2(1.0, 1.0)
+}
+
+pub fn draw_correctly(tab: BrowserTab) {
+  for shape in model_drawing(question_in(tab)) {
     place(tab, shape.tissue.label, shape.oval.center.x, shape.oval.center.y)
     tab.type("Length", shape.oval.length.to_fixed(0))
     tab.type("Width", shape.oval.width.to_fixed(0))
