@@ -54,7 +54,7 @@ fn passes_through(heights: [F64], near: F64) -> Bool {
 
 // The rest says what a student must never be shown, with its own numbers.
 
-// No tube ends within 3 mm of the plane, or comes that near only to turn back.
+// No tube ends within 3 mm of the plane, or comes that near only to level off or turn back.
 pub proof fn no_tube_is_grazed(specimen: Specimen, plane: Plane, which: Int, at: Int) {
   require is_clean_cut(specimen, plane)
   require 0 <= which < specimen.tubes.size and 0 <= at < specimen.tubes[which].path.size
@@ -63,8 +63,24 @@ pub proof fn no_tube_is_grazed(specimen: Specimen, plane: Plane, which: Int, at:
   spec height = plane.height_of(path[at])
   claim if height.abs() < specimen.tubes[which].radius + 3.0 {
     0 < at < path.size - 1
-      and (plane.height_of(path[at - 1]) < height) != (plane.height_of(path[at + 1]) < height)
+      and (plane.height_of(path[at - 1]) < height < plane.height_of(path[at + 1])
+        or plane.height_of(path[at - 1]) > height > plane.height_of(path[at + 1]))
   }
+}
+
+// No tube skims the plane between two of its points. A straight piece of it either stays 3 mm clear
+// on one side, or climbs 0.35 mm for each millimeter of its length.
+pub proof fn no_tube_is_skimmed(specimen: Specimen, plane: Plane, which: Int, at: Int) {
+  require is_clean_cut(specimen, plane)
+  require 0 <= which < specimen.tubes.size and 0 < at < specimen.tubes[which].path.size
+
+  spec tube = specimen.tubes[which]
+  spec from = plane.height_of(tube.path[at - 1])
+  spec to = plane.height_of(tube.path[at])
+  spec clear = tube.radius + 3.0
+  claim (from >= clear and to >= clear)
+    or (from <= -clear and to <= -clear)
+    or (to - from).abs() >= (tube.path[at] - tube.path[at - 1]).length() * 0.35
 }
 
 // No mass is missed by less than 3 mm, or cut in the last 30% of the way out from its center.

@@ -30,3 +30,23 @@ test "the top of an arch is never skimmed" {
   expect is_clean_at(arch, 32.9) and is_clean_at(arch, 47.1)
   expect not [33.1, 40.0, 46.9].any(height => is_clean_at(arch, height))
 }
+
+// The tube's radius is 4, and its points are `stride` apart on the level.
+fn is_clean_through(heights: [F64], stride: F64 = 5.0) -> Bool {
+  path = List.filled_by(heights.size, i => vec3(F64(i) * stride, heights[i], 0.0))
+  is_clean_at(Specimen { tubes: [Tube { tissue: :duct, path, radius: 4.0 }] }, 0.0)
+}
+
+test "a tube never levels off or wavers near the plane" {
+  expect is_clean_through([-20.0, -5.0, 5.0, 20.0])
+  expect is_clean_through([-20.0, -7.1, -7.1, -20.0])
+  expect not is_clean_through([-20.0, -5.0, -5.0, -20.0])
+  expect not is_clean_through([20.0, 5.0, 5.0, 20.0])
+  expect not is_clean_through([-20.0, -5.0, -5.0, 20.0])
+  expect not is_clean_through([-20.0, 3.0, -3.0, 20.0])
+}
+
+test "a long piece can't skim the plane between two points that are clear of it" {
+  expect is_clean_through([-8.0, 8.0], stride: 42.0)
+  expect not is_clean_through([-8.0, 8.0], stride: 44.0)
+}

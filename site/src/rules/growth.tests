@@ -23,6 +23,22 @@ test "a mass's axes are at right angles, longest first" (seed: u32) {
   expect mass.long.length() > mass.wide.length() > mass.deep.length()
 }
 
+test "a mass reaches as far as the farthest point of its surface" (seed: u32, tilt: u8) {
+  var rng = random.new(seed)
+  mass = grow_mass(edit rng, :gland, upright).masses[0]
+  direction = rotate(upright, compass(30.0), F64(tilt))
+  var farthest = 0.0
+  for around in 0..360 by 5 {
+    for down in 0..=180 by 5 {
+      on_ball = rotate(upright, compass(F64(around)), F64(down))
+      on_mass = mass.long * on_ball.x + mass.wide * on_ball.y + mass.deep * on_ball.z
+      farthest = max(farthest, on_mass.dot(direction))
+    }
+  }
+
+  expect (mass.reach(direction) - farthest).abs() < 0.1
+}
+
 test "structures need room" {
   artery = column(:artery, 0.0, 0.0, 5.0)
   expect has_room(Specimen { tubes: [artery, column(:vein, 12.1, 0.0, 5.0)] })

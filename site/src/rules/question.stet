@@ -11,6 +11,7 @@ const least_gap = 3.0
 
 pub type Question { pub readonly specimen: Specimen, pub readonly plane: Plane }
   claim is_clean_cut(@specimen, @plane)
+  claim not is_crowded(slice(@specimen, @plane))
 
 // It's none if the cut grazes something, or its shapes are crowded.
 pub fn Question.of(specimen: Specimen, plane: Plane) -> Question? {
@@ -25,6 +26,16 @@ pub fn Question.of(specimen: Specimen, plane: Plane) -> Question? {
 pub fn Question.answer(self) -> List<Section> { slice(@specimen, @plane) }
 
 fn is_crowded(sections: [Section]) -> Bool {
+  // In a slice that isn't crowded, no point of an outline is within 3 mm of the edge of the face,
+  // or of a point of another outline.
+  claim result or every i in 0..sections.size {
+    every spot in sections[i].outline {
+      not (spot.max_abs_component() > 47.0) and every earlier in 0..i {
+        every other in sections[earlier].outline { not ((spot - other).length() < 3.0) }
+      }
+    }
+  }
+
   for i, section in sections {
     if section.outline.any(spot => spot.max_abs_component() > half_face - least_gap) { return true }
     if sections[..i].any(other => are_close(section, other)) { return true }

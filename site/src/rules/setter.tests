@@ -56,6 +56,23 @@ test "the slice is all of the solid that's in the plane, and no more" (
   }
 }
 
+// This doesn't go by graze.stet's formulas. A graze is what a slightly misjudged plane would
+// change.
+test "moving the plane 2 mm either way neither adds a shape nor loses one" (
+  focus: Skill?,
+  step: Step,
+  seed: u32,
+) {
+  set_time_limit(120s)
+  question = set_question(Lesson { focus, step }, seed)
+  plane = question.plane
+  for shift in [-2.0, 2.0] {
+    moved = Plane { ..plane, center: plane.center + plane.toward_viewer() * shift }
+    expect slice(question.specimen, moved).map(section => section.tissue)
+      == question.answer().map(section => section.tissue)
+  }
+}
+
 test "the drill on sides looks from both" {
   sides = [0, 1, 2, 3].map(step => set_question(Lesson { focus: :sides, step }, 5).plane.side())
   expect sides == [:below, :below, :above, :below]
