@@ -16,6 +16,8 @@ const plainly_oval = 1.3
 pub fn is_plainly_oval(oval: Oval) -> Bool { oval.elongation() >= plainly_oval }
 
 pub fn flaws_of(shape: Shape, section: Section) -> List<Flaw> {
+  claim every flaw: Flaw { result.has(flaw) == deserves(flaw, shape, section) }
+
   (drawn, truth) = (shape.oval, section.oval)
   var flaws = List<Flaw>()
   if shape.tissue != section.tissue { flaws.push(:wrong_label) }
@@ -33,4 +35,21 @@ fn outline_flaw(drawn: Oval, truth: Oval) -> Flaw? {
   // A drawing has to show two fifths of the stretch.
   if drawn.elongation() - 1.0 < (truth.elongation() - 1.0) * 0.4 { return :too_round }
   if drawn.turn_from(truth) > turn_tolerance { :wrong_way } else { none }
+}
+
+// README.md's tolerances, with their own numbers.
+pub spec fn deserves(flaw: Flaw, shape: Shape, section: Section) -> Bool {
+  (drawn, truth) = (shape.oval, section.oval)
+  is_too_long = drawn.elongation() > truth.elongation() * 1.5
+  needs_stretch = truth.elongation() >= 1.3 and not is_too_long
+  lacks_stretch = drawn.elongation() - 1.0 < (truth.elongation() - 1.0) * 0.4
+  match flaw {
+    :wrong_label => shape.tissue != section.tissue
+    :misplaced => (drawn.center - truth.center).length() > 10.0
+    :too_round => needs_stretch and lacks_stretch
+    :too_long => is_too_long
+    :wrong_way => needs_stretch and not lacks_stretch and drawn.turn_from(truth) > 30.0
+    :too_small => drawn.size() * 1.5 < truth.size()
+    :too_large => drawn.size() > truth.size() * 1.5
+  }
 }
