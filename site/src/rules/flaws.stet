@@ -15,6 +15,17 @@ const plainly_oval = 1.3
 
 pub fn is_plainly_oval(oval: Oval) -> Bool { oval.elongation() >= plainly_oval }
 
+// A shape can be recognized when it's a little too far out to be marked right.
+pub const roughly_placed = 15.0
+
+pub fn is_in_place(shape: Shape, section: Section) -> Bool {
+  spec distance = (shape.oval.center - section.oval.center).length()
+  claim result == (shape.tissue == section.tissue and distance <= 15.0)
+
+  shape.tissue == section.tissue
+    and (shape.oval.center - section.oval.center).length() <= roughly_placed
+}
+
 pub fn flaws_of(shape: Shape, section: Section) -> List<Flaw> {
   claim every flaw: Flaw { result.has(flaw) == deserves(flaw, shape, section) }
 

@@ -1,6 +1,7 @@
 // Decides which drawn shape was meant for each true one.
 import graph
 import ./drawing { Shape }
+import ./flaws { flaws_of, is_in_place }
 import ./slice { Section }
 
 // A shape with another label has to be this near to count as a try at a true one. With the same
@@ -10,12 +11,19 @@ const mislabeled_reach = 12.0
 const wrong_label_cost = 250.0
 const unmatched_cost: u32 = 1000
 
+// Each of these outweighs all the lesser costs of 50 pairs. So the cheapest pairing has the most
+// shapes in place, then the most that are right, and only then the least distance.
+const flaw_penalty: u32 = 100_000
+const stray_penalty: u32 = 10_000_000
+
 // For each true shape, the position in the drawing of the shape that's matched to it.
 pub fn match_shapes(sections: [Section], drawing: [Shape]) -> List<Int?> {
   claim result.size == sections.size
   claim is_one_to_one(result, drawing.size)
 
-  costs = sections.flat_map(section => drawing.map(shape => cost(section, shape)))
+  costs = sections.flat_map(
+    section => drawing.map(shape => penalty(section, shape) + cost(section, shape))
+  )
   proposals = graph.min_cost_assignment(sections.size, drawing.size, costs)
 
   // The solver only proposes. A pair is kept here if it's plausible and its drawn shape is free.
@@ -41,6 +49,11 @@ pub spec fn is_one_to_one(partners: [Int?], drawn_count: Int) -> Bool {
       0 <= drawn < drawn_count and every earlier in 0..i { partners[earlier] != partners[i] }
     }
   }
+}
+
+fn penalty(section: Section, shape: Shape) -> u32 {
+  if not is_in_place(shape, section) { return stray_penalty }
+  if flaws_of(shape, section).is_empty() { 0 } else { flaw_penalty }
 }
 
 // The cost levels off with distance, so a stray shape can't pull a good pair apart.

@@ -1,7 +1,8 @@
+import random { Rng }
 import ./plane { Plane }
-import ./samples { circle, column }
+import ./samples { circle, column, section_like }
 import ./slice { slice }
-import ./specimen { Specimen }
+import ./specimen { Specimen, Tissue }
 
 // The true shapes are arteries at -20 and -6, and a vein at 30.
 fn partners(drawing: [Shape]) -> List<Int?> {
@@ -30,6 +31,14 @@ test "a drawing that has slid sideways keeps its pairs" {
   expect partners([circle(:artery, -12.0, 0.0), circle(:artery, 2.0, 0.0)]) == [0, 1, none]
 }
 
+test "two shapes that are right aren't swapped because one has landed on its neighbor's place" {
+  expect partners([circle(:artery, -10.1, 0.0), circle(:artery, -6.0, 9.9)]) == [0, 1, none]
+}
+
+test "a stray shape doesn't pull a good pair apart" {
+  expect partners([circle(:artery, -6.0, 0.0), circle(:artery, 10.0, 0.0)]) == [1, 0, none]
+}
+
 test "the right label is matched from afar, and a wrong one only from nearby" {
   expect partners([circle(:vein, -40.0, 40.0)]) == [none, none, 0]
   expect partners([circle(:duct, 30.0, 11.0)]) == [none, none, 0]
@@ -37,3 +46,60 @@ test "the right label is matched from afar, and a wrong one only from nearby" {
 }
 
 test "an empty drawing matches nothing" { expect partners([]) == [none, none, none] }
+
+// The shapes are crowded into a small square, so that they compete for partners.
+fn huddle(edit rng: Rng) -> List<Shape> {
+  List.filled_by(rng.below(5), _ => {
+    tissue = if rng.chance(0.7) { Tissue.artery } else { Tissue.vein }
+    x = rng.float() * 30.0
+    y = rng.float() * 30.0
+    circle(tissue, x, y, across: 7.0 + rng.float() * 8.0)
+  })
+}
+
+// How many of a pairing's circles are within 15 mm of their places, and how many are right.
+fn merit(truths: [Shape], drawing: [Shape], pairing: [Int?]) -> (Int, Int) {
+  var in_place = 0, right = 0
+  for i, partner in pairing {
+    (truth, shape) = (truths[i], drawing[partner else continue])
+    distance = (shape.oval.center - truth.oval.center).length()
+    if shape.tissue != truth.tissue or distance > 15.0 { continue }
+
+    in_place += 1
+    if distance <= 10.0 and 1.0 / 1.5 <= shape.oval.width / truth.oval.width <= 1.5 { right += 1 }
+  }
+
+  (in_place, right)
+}
+
+fn every_pairing(true_count: Int, drawn_count: Int) -> List<List<Int?>> {
+  if true_count == 0 { return [[]] }
+
+  var pairings = List<List<Int?>>()
+  for start in every_pairing(true_count - 1, drawn_count) {
+    pairings.push(start + [none])
+    for drawn in 0..drawn_count {
+      if not start.has(drawn) { pairings.push(start + [some(drawn)]) }
+    }
+  }
+
+  pairings
+}
+
+test "no pairing has more shapes in place, or as many and more of them right" (seed: u32) {
+  var rng = random.new(seed)
+  for _ in 0..20 {
+    truths = huddle(edit rng)
+    drawing = huddle(edit rng)
+    found = match_shapes(truths.map(section_like), drawing)
+    merits = every_pairing(truths.size, drawing.size).map(other => merit(truths, drawing, other))
+    expect merit(truths, drawing, found) == merits.max()
+
+    // Nothing is called missed while a shape with its label is called extra.
+    for i, truth in truths {
+      for drawn, shape in drawing {
+        expect found[i] is not none or found.has(drawn) or shape.tissue != truth.tissue
+      }
+    }
+  }
+}

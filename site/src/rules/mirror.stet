@@ -1,10 +1,8 @@
 // Tells a layout that's mirrored from one that's merely inexact.
 import ./drawing { Flip, Shape }
+import ./flaws { is_in_place }
 import ./matching { match_shapes }
 import ./slice { Section }
-
-// A layout can be recognized from shapes that are a little too far out to be marked right.
-const roughly_placed = 15.0
 
 // The flip that makes sense of a drawing, if it needs one. Flipping has to bring two shapes or
 // more, and most of the drawing, roughly into place, which has to be more than were in place
@@ -35,9 +33,7 @@ pub fn flipped(drawing: [Shape], flip: Flip?) -> List<Shape> {
 fn count_in_place(drawing: [Shape], sections: [Section]) -> Int {
   var count = 0
   for i, partner in match_shapes(sections, drawing) {
-    shape = drawing[partner else continue]
-    distance = (shape.oval.center - sections[i].oval.center).length()
-    if shape.tissue == sections[i].tissue and distance <= roughly_placed { count += 1 }
+    if is_in_place(drawing[partner else continue], sections[i]) { count += 1 }
   }
 
   count

@@ -2,6 +2,7 @@
 import vectors { vec2, vec3 }
 import ./drawing { Shape }
 import ./oval { Oval }
+import ./slice { Section }
 import ./space { Point, Spot }
 import ./specimen { Mass, Specimen, Tissue, Tube }
 
@@ -27,6 +28,11 @@ pub fn egg(center: Point) -> Mass {
 
 pub fn circle(tissue: Tissue, x: F64, y: F64, across: F64 = 10.0) -> Shape {
   Shape { tissue, oval: Oval { center: vec2(x, y), length: across, width: across } }
+}
+
+// A true shape that wasn't cut from anything, and so has no outline.
+pub fn section_like(shape: Shape) -> Section {
+  Section { tissue: shape.tissue, source: :mass, outline: [], oval: shape.oval }
 }
 
 // The tissue at a point, found by distances alone. It leaves the ends of tubes round.

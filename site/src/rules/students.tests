@@ -1,0 +1,58 @@
+// Generated cuts, drawn as inexactly as README.md's tolerances allow.
+import random { Rng }
+import ./drawing { Flip, Shape }
+import ./growth { between }
+import ./lesson { Lesson, Step }
+import ./marking { Skill, mark }
+import ./mirror { flipped }
+import ./oval { Oval }
+import ./question { Question }
+import ./setter { set_question }
+import ./slice { Section }
+import ./space { heading }
+
+// Half of these are at one end or the other, where a mistake in the marking is likeliest to show.
+fn leaning_to_ends(edit rng: Rng, low: F64, high: F64) -> F64 {
+  low + (high - low) * between(edit rng, -0.5, 1.5).clamp(0.0, 1.0)
+}
+
+fn roughly(edit rng: Rng, section: Section) -> Shape {
+  truth = section.oval
+  true_stretch = truth.length / truth.width
+  (least_stretch, most_turn) = if true_stretch < 1.3 {
+    (1.0, 90.0)
+  } else {
+    (1.0 + (true_stretch - 1.0) * 0.41, 29.9)
+  }
+
+  stretch = leaning_to_ends(edit rng, least_stretch, true_stretch * 1.49)
+  size = (truth.length * truth.width).sqrt() * leaning_to_ends(edit rng, 0.67, 1.49)
+  direction = heading(between(edit rng, 0.0, 360.0))
+  center = truth.center + direction * leaning_to_ends(edit rng, 0.0, 9.9)
+  angle = truth.angle + leaning_to_ends(edit rng, -most_turn, most_turn)
+  Shape {
+    tissue: section.tissue,
+    oval: Oval { center, length: size * stretch.sqrt(), width: size / stretch.sqrt(), angle },
+  }
+}
+
+// Forty drawings that are all right, each with its shapes in an order of its own.
+fn rough_drawings(question: Question, seed: Int) -> List<List<Shape>> {
+  var rng = random.new(seed)
+  sections = question.answer()
+  List.filled_by(40, _ => {
+    var drawing = sections.map(section => roughly(edit rng, section))
+    rng.shuffle(edit drawing)
+    drawing
+  })
+}
+
+test "a drawing that's inside the tolerances is flawless" (focus: Skill?, step: Step, seed: u32) {
+  set_time_limit(120s)
+  question = set_question(Lesson { focus, step }, seed)
+  for drawing in rough_drawings(question, seed) {
+    report = mark(question, drawing)
+    expect report.is_perfect()
+    expect Skill.all.all(skill => report.outcome(skill) != :slipped)
+  }
+}
