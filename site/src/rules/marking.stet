@@ -28,6 +28,8 @@ pub type Report {
 pub fn mark(question: Question, drawing: [Shape]) -> Report {
   claim identical(result.sections, slice(question.specimen, question.plane))
   claim result.shapes.size == drawing.size
+  claim result.flip == flip_in(drawing, result.sections)
+  claim identical(result.shapes, flipped(drawing, result.flip))
 
   sections = question.answer()
   flip = flip_in(drawing, sections)

@@ -8,6 +8,9 @@ import ./slice { Section }
 // more, and most of the drawing, roughly into place, which has to be more than were in place
 // before.
 pub fn flip_in(drawing: [Shape], sections: [Section]) -> Flip? {
+  claim (result is none) == (every flip: Flip { not makes_sense(flip, drawing, sections) })
+  claim if result is some(flip) { makes_sense(flip, drawing, sections) }
+
   var best: Flip? = none
   var to_beat = max(count_in_place(drawing, sections), max(drawing.size / 2, 1))
   for flip in Flip.all {
@@ -21,6 +24,11 @@ pub fn flip_in(drawing: [Shape], sections: [Section]) -> Flip? {
   best
 }
 
+pub spec fn makes_sense(flip: Flip, drawing: [Shape], sections: [Section]) -> Bool {
+  in_place = count_in_place(flipped(drawing, flip), sections)
+  in_place > count_in_place(drawing, sections) and in_place >= 2 and in_place * 2 > drawing.size
+}
+
 // Whether the drawing is the right way round, and its mirror image would have been caught.
 pub fn shows_its_side(drawing: [Shape], sections: [Section]) -> Bool {
   flip_in(flipped(drawing, :sideways), sections) == :sideways
@@ -31,6 +39,10 @@ pub fn flipped(drawing: [Shape], flip: Flip?) -> List<Shape> {
 }
 
 fn count_in_place(drawing: [Shape], sections: [Section]) -> Int {
+  spec partners = match_shapes(sections, drawing)
+  claim result == range_list(0, sections.size)
+    .count(at => partners[at] is some(drawn) and is_in_place(drawing[drawn], sections[at]))
+
   var count = 0
   for i, partner in match_shapes(sections, drawing) {
     if is_in_place(drawing[partner else continue], sections[i]) { count += 1 }

@@ -1,0 +1,45 @@
+import ./samples { circle, section_like }
+
+// Each has its own label, and is far from both of its mirror images.
+const layout: List<Shape> = [
+  circle(:artery, -30.0, -20.0), circle(:vein, 25.0, -30.0), circle(:duct, -20.0, 25.0),
+  circle(:gland, 35.0, 30.0),
+]
+
+const mirrored = flipped(layout, :sideways)
+const stray = circle(:node, 0.0, 0.0)
+
+fn flip_of(drawing: [Shape]) -> Flip? { flip_in(drawing, layout.map(section_like)) }
+
+test "a flip has to bring shapes within 15 mm of their places" {
+  expect flip_of([mirrored[0], circle(:vein, -25.0, -15.1)]) == :sideways
+  expect flip_of([mirrored[0], circle(:vein, -25.0, -14.9)]) is none
+}
+
+test "a flip has to bring in two shapes, with their own labels" {
+  expect flip_of(mirrored[..2]) == :sideways
+  expect flip_of(mirrored[..1]) is none and flip_of([]) is none
+  expect flip_of([mirrored[0], Shape { ..mirrored[1], tissue: :node }]) is none
+}
+
+test "a flip has to bring in most of the drawing" {
+  expect flip_of(mirrored[..2] + [stray]) == :sideways
+  expect flip_of(mirrored[..2] + [stray, stray]) is none
+  expect flip_of(mirrored[..3] + [stray, stray]) == :sideways
+  expect flip_of(mirrored[..3] + [stray, stray, stray]) is none
+}
+
+test "a layout that's as good either way isn't mirrored, and doesn't show its side" {
+  even = [circle(:artery, -7.0, -30.0), circle(:vein, 7.0, 30.0)]
+  expect flip_in(flipped(even, :sideways), even.map(section_like)) is none
+  expect not shows_its_side(even, even.map(section_like))
+  expect shows_its_side(layout, layout.map(section_like))
+}
+
+test "of two flips that help, the one that brings in more is named" {
+  // Flipping the arteries either way gives the same pair, so only the vein can tell.
+  truth = [circle(:artery, -30.0, -30.0), circle(:artery, 30.0, 30.0), circle(:vein, 30.0, -30.0)]
+  flip = each(Flip.sideways, Flip.upside_down)
+  expect flip_in(flipped(truth, flip), truth.map(section_like)) == flip
+  expect flip_in(flipped(truth[..2], flip), truth.map(section_like)) == :sideways
+}
