@@ -1,7 +1,7 @@
 // Marks a drawing against the true slice, and says what that shows about each skill.
 import json { Json }
 import ./drawing { Flip, Shape }
-import ./flaws { Flaw, flaws_of, is_plainly_oval }
+import ./flaws { Flaw, deserves, flaws_of, is_in_place, is_plainly_oval }
 import ./matching { is_one_to_one, match_shapes }
 import ./mirror { flip_in, flipped, shows_its_side }
 import ./question { Question }
@@ -68,10 +68,25 @@ pub fn Report.extras(self) -> List<Int> {
 }
 
 pub fn Report.is_perfect(self) -> Bool {
+  claim result
+    == (@flip is none and @has_no_extras() and every at in 0..@sections.size {
+      @partners[at] is some(drawn) and flaws_of(@shapes[drawn], @sections[at]).is_empty()
+    })
+
   @flip is none and @right_count() == @sections.size and @extras().is_empty()
 }
 
 pub fn Report.outcome(self, skill: Skill) -> Outcome {
+  claim (result == :slipped) == @slips_on(skill)
+  claim (result == :shown) == (not @slips_on(skill) and @has_evidence_of(skill))
+
+  // Whatever those rules say, a drawing that has nothing near its place never earns a step.
+  claim if result == :shown {
+    any shape in @shapes {
+      any section in @sections { is_in_place(shape, section) }
+    }
+  }
+
   match skill {
     :sides => outcome_of(@flip is not none, shows_its_side(@shapes, @sections))
     :slant => @slant_outcome()
@@ -82,18 +97,24 @@ pub fn Report.outcome(self, skill: Skill) -> Outcome {
 fn Report.slant_outcome(self) -> Outcome {
   slanted = @positions()
     .filter(at => @sections[at].source is :tube(_, _) and is_plainly_oval(@sections[at].oval))
-  is_any_amiss =
-    slanted.any(at => @is_missed(at) or @flaws(at).any(flaw => flaw is :too_long | :wrong_way))
+  is_any_amiss = slanted.any(at => @flaws(at).has(:too_long) or @flaws(at).has(:wrong_way))
   outcome_of(
     slanted.any(at => @flaws(at).has(:too_round)),
-    not slanted.is_empty() and not is_any_amiss,
+    @has_found(slanted) and not is_any_amiss,
   )
 }
 
-// Scattering spare shapes would find every branch too, so a drawing with extras shows nothing.
 fn Report.branches_outcome(self) -> Outcome {
   branches = @positions().filter(at => @is_branch(at))
-  outcome_of(branches.any(at => @is_missed(at)), not branches.is_empty() and @extras().is_empty())
+  outcome_of(branches.any(at => @is_missed(at)), @has_found(branches))
+}
+
+// Whether there are true shapes to find, and each is drawn in place. Scattering spare shapes would
+// do that too, so a drawing with extras has found nothing.
+fn Report.has_found(self, wanted: [Int]) -> Bool {
+  not wanted.is_empty()
+    and wanted.all(at => @shape_for(at) is some(shape) and is_in_place(shape, @sections[at]))
+    and @extras().is_empty()
 }
 
 table outcome_of(has_slipped: Bool, is_shown: Bool) -> Outcome {
@@ -103,3 +124,59 @@ table outcome_of(has_slipped: Bool, is_shown: Bool) -> Outcome {
 }
 
 fn Report.positions(self) -> List<Int> { List.filled_by(@sections.size, at => at) }
+
+// The rest says what README.md calls a slip, and what shows a skill.
+
+spec fn Report.slips_on(self, skill: Skill) -> Bool {
+  match skill {
+    :sides => @flip is not none
+    :slant => any at in 0..@sections.size { @is_slanted_tube(at) and @has_flaw(at, :too_round) }
+    :branches => any at in 0..@sections.size { @is_limb(at) and @partners[at] is none }
+  }
+}
+
+spec fn Report.has_evidence_of(self, skill: Skill) -> Bool {
+  match skill {
+    :sides => shows_its_side(@shapes, @sections)
+    :slant => @has_no_extras()
+      and (any at in 0..@sections.size { @is_slanted_tube(at) })
+      and every at in 0..@sections.size {
+        if @is_slanted_tube(at) {
+          @is_placed(at) and not @has_flaw(at, :too_long) and not @has_flaw(at, :wrong_way)
+        }
+      }
+    :branches => @has_no_extras()
+      and (any at in 0..@sections.size { @is_limb(at) })
+      and every at in 0..@sections.size {
+        if @is_limb(at) { @is_placed(at) }
+      }
+  }
+}
+
+spec fn Report.has_no_extras(self) -> Bool {
+  every drawn in 0..@shapes.size { @partners.has(drawn) }
+}
+
+spec fn Report.is_slanted_tube(self, at: Int) -> Bool {
+  @sections.get(at) is some(section)
+    and section.source is :tube(_, _)
+    and section.oval.elongation() >= 1.3
+}
+
+spec fn Report.is_limb(self, at: Int) -> Bool {
+  @sections.get(at) is some(section) and any other in @sections {
+    other.tissue == section.tissue and other.source is :tube(_, true)
+  }
+}
+
+spec fn Report.is_placed(self, at: Int) -> Bool {
+  require 0 <= at < @sections.size
+
+  @partners[at] is some(drawn) and is_in_place(@shapes[drawn], @sections[at])
+}
+
+spec fn Report.has_flaw(self, at: Int, flaw: Flaw) -> Bool {
+  require 0 <= at < @sections.size
+
+  @partners[at] is some(drawn) and deserves(flaw, @shapes[drawn], @sections[at])
+}

@@ -16,12 +16,18 @@ const limb = circle(:artery, -14.0, 20.0)
 const vein = circle(:vein, 25.0, -30.0)
 
 // The true shape is 20 high and 10 wide.
-fn slanted(length: F64, width: F64, angle: F64) -> Report {
+fn slanted_duct(drawing: [Shape]) -> Report {
   question =
     Question.of(Specimen { tubes: [column(:duct, 0.0, 0.0, 5.0)] }, Plane(:above, tilt: 60.0))
-  mark(question else panic("not set"), [
-    Shape { tissue: :duct, oval: Oval { center: vec2(0.0, 0.0), length, width, angle } },
-  ])
+  mark(question else panic("not set"), drawing)
+}
+
+fn duct(length: F64, width: F64, angle: F64, x: F64 = 0.0) -> Shape {
+  Shape { tissue: :duct, oval: Oval { center: vec2(x, 0.0), length, width, angle } }
+}
+
+fn slanted(length: F64, width: F64, angle: F64) -> Report {
+  slanted_duct([duct(length, width, angle)])
 }
 
 fn outcomes(report: Report) -> List<Outcome> { Skill.all.map(skill => report.outcome(skill)) }
@@ -62,6 +68,24 @@ test "an empty drawing shows no skill, and spare shapes find no branches" {
   report = fork([trunk, circle(:artery, 0.0, 40.0), limb, vein])
   expect report.extras() == [1] and not report.is_perfect()
   expect report.outcome(:branches) == :unclear
+}
+
+test "shapes that are heaped in a corner find no branches" {
+  heap = [circle(:artery, 45.0, 45.0), circle(:artery, 45.0, 45.0), circle(:vein, 45.0, 45.0)]
+  expect outcomes(fork(heap)) == [:unclear, :unclear, :unclear]
+}
+
+test "a skill is shown by shapes that have their labels, within 15 mm of their places" {
+  expect fork([trunk, circle(:artery, -14.0, 34.9)]).outcome(:branches) == :shown
+  expect fork([trunk, circle(:artery, -14.0, 35.1)]).outcome(:branches) == :unclear
+  expect fork([trunk, Shape { ..limb, tissue: :duct }]).outcome(:branches) == :unclear
+  expect slanted_duct([duct(20.0, 10.0, 90.0, x: 14.9)]).outcome(:slant) == :shown
+  expect slanted_duct([duct(20.0, 10.0, 90.0, x: 15.1)]).outcome(:slant) == :unclear
+}
+
+test "stacking an oval at each angle doesn't show a slant" {
+  stack = [0.0, 45.0, 90.0, 135.0].map(angle => duct(20.0, 10.0, angle))
+  expect slanted_duct(stack).outcome(:slant) == :unclear
 }
 
 test "a shape's label, place and size are each judged" {

@@ -12,7 +12,7 @@ pub fn flip_in(drawing: [Shape], sections: [Section]) -> Flip? {
   claim if result is some(flip) { makes_sense(flip, drawing, sections) }
 
   var best: Flip? = none
-  var to_beat = max(count_in_place(drawing, sections), max(drawing.size / 2, 1))
+  var to_beat = max(count_in_place(drawing, sections), too_few(drawing))
   for flip in Flip.all {
     in_place = count_in_place(flipped(drawing, flip), sections)
     if in_place > to_beat {
@@ -31,17 +31,34 @@ pub spec fn makes_sense(flip: Flip, drawing: [Shape], sections: [Section]) -> Bo
 
 // Whether the drawing is the right way round, and its mirror image would have been caught.
 pub fn shows_its_side(drawing: [Shape], sections: [Section]) -> Bool {
-  flip_in(flipped(drawing, :sideways), sections) == :sideways
+  spec placed = count_in_place(drawing, sections)
+  claim if result { placed >= 2 and placed * 2 > drawing.size }
+  claim if result {
+    any shape in drawing {
+      any section in sections { is_in_place(shape, section) }
+    }
+  }
+
+  count_in_place(drawing, sections) > too_few(drawing)
+    and flip_in(flipped(drawing, :sideways), sections) == :sideways
 }
 
 pub fn flipped(drawing: [Shape], flip: Flip?) -> List<Shape> {
   drawing.map(shape => if flip is some(way) { shape.flipped(way) } else { shape })
 }
 
+// A layout can't be recognized from this many shapes in place.
+fn too_few(drawing: [Shape]) -> Int { max(drawing.size / 2, 1) }
+
 fn count_in_place(drawing: [Shape], sections: [Section]) -> Int {
   spec partners = match_shapes(sections, drawing)
   claim result == range_list(0, sections.size)
     .count(at => partners[at] is some(drawn) and is_in_place(drawing[drawn], sections[at]))
+  claim if result > 0 {
+    any shape in drawing {
+      any section in sections { is_in_place(shape, section) }
+    }
+  }
 
   var count = 0
   for i, partner in match_shapes(sections, drawing) {

@@ -1,9 +1,10 @@
 // Generated cuts, drawn as inexactly as README.md's tolerances allow.
 import random { Rng }
+import vectors { vec2 }
 import ./drawing { Flip, Shape }
 import ./growth { between }
 import ./lesson { Lesson, Step }
-import ./marking { Skill, mark }
+import ./marking { Skill, mark, model_drawing }
 import ./mirror { flipped }
 import ./oval { Oval }
 import ./question { Question }
@@ -54,5 +55,19 @@ test "a drawing that's inside the tolerances is flawless" (focus: Skill?, step: 
     report = mark(question, drawing)
     expect report.is_perfect()
     expect Skill.all.all(skill => report.outcome(skill) != :slipped)
+  }
+}
+
+test "right shapes that are heaped in a corner never pass a drill" (
+  skill: Skill,
+  step: Step,
+  seed: u32,
+) {
+  set_time_limit(120s)
+  question = set_question(Lesson { focus: skill, step }, seed)
+  for center in [vec2(50.0, 50.0), vec2(50.0, -50.0), vec2(-50.0, 50.0), vec2(-50.0, -50.0)] {
+    heap =
+      model_drawing(question).map(shape => Shape { ..shape, oval: Oval { ..shape.oval, center } })
+    expect mark(question, heap).outcome(skill) != :shown
   }
 }
