@@ -25,6 +25,9 @@ pub type Progress {
 pub Progress is Json
 
 pub fn Verdict.of(report: Report) -> Verdict {
+  claim every skill: Skill { result.outcome(skill) == report.outcome(skill) }
+  claim result.is_perfect == report.is_perfect()
+
   Verdict {
     sides: report.outcome(:sides),
     slant: report.outcome(:slant),
@@ -56,6 +59,7 @@ pub fn Progress.lesson(self) -> Lesson {
   // Mixed practice waits until no drill is open, so a slip is never passed over.
   claim (result.focus is none) == (every skill: Skill { @track(skill).step is none })
   claim if result.focus is some(skill) { @track(skill).step == result.step }
+  claim if result.focus is none { result.step == @mixed_step }
 
   @drill(@preferred)
     else @drill(:sides)
@@ -84,6 +88,26 @@ pub fn Progress.record(edit self, lesson: Lesson, verdict: Verdict) {
       }
       else => after == before
     }
+  }
+
+  // A drill that's under way isn't interrupted by another.
+  claim if lesson == (old self).lesson() and lesson.focus is some(skill) {
+    @track(skill).step is none or @lesson().focus == skill
+  }
+
+  // Mixed practice goes up a level just after a flawless cut of its own.
+  spec earns_level = verdict.is_perfect and lesson.focus is none and lesson == (old self).lesson()
+  claim @mixed_step == if earns_level { min(lesson.step + 1, 3) } else { old @mixed_step }
+
+  // Each card counts its own skill.
+  claim every skill: Skill {
+    (before, after) = ((old self).track(skill), @track(skill))
+    (after.times_shown - before.times_shown, after.times_slipped - before.times_slipped)
+      == match verdict.outcome(skill) {
+        :shown => (1, 0)
+        :slipped => (0, 1)
+        :unclear => (0, 0)
+      }
   }
 
   is_due = lesson == @lesson()
@@ -117,10 +141,16 @@ fn Track.record(edit self, outcome: Outcome, is_drilled: Bool) {
 // Turns to a drill that the student has asked for. One that's already open keeps its step.
 pub fn Progress.practice(edit self, skill: Skill) {
   claim @lesson() == Lesson { focus: skill, step: (old self).track(skill).step else 0 }
+  claim every other: Skill { other == skill or @track(other) == (old self).track(other) }
 
   edit track = @track(skill)
   track.step = track.step else 0
   @preferred = skill
 }
 
-pub fn Progress.set_aside(edit self, skill: Skill) { @track(skill).step = none }
+pub fn Progress.set_aside(edit self, skill: Skill) {
+  claim @track(skill) == Track { ..(old self).track(skill), step: none }
+  claim every other: Skill { other == skill or @track(other) == (old self).track(other) }
+
+  @track(skill).step = none
+}
