@@ -1,6 +1,7 @@
 // Tells a layout that's mirrored from one that's merely inexact.
+import vectors { vec2 }
 import ./drawing { Flip, Shape }
-import ./flaws { is_in_place }
+import ./flaws { is_in_place, place_tolerance, roughly_placed }
 import ./matching { match_shapes }
 import ./slice { Section }
 
@@ -41,6 +42,19 @@ pub fn shows_its_side(drawing: [Shape], sections: [Section]) -> Bool {
 
   count_in_place(drawing, sections) > too_few(drawing)
     and flip_in(flipped(drawing, :sideways), sections) == :sideways
+}
+
+// Whether every drawing that's inside the tolerances can be told from its mirror image. That takes
+// a shape whose mirror image is out of place, even if it's drawn as far off as a right shape can
+// be.
+pub fn is_lopsided(sections: [Section]) -> Bool {
+  sections.any(section => {
+    image = section.oval.center * vec2(-1.0, 1.0)
+    sections.all(
+      other => other.tissue != section.tissue
+        or (other.oval.center - image).length() > roughly_placed + place_tolerance
+    )
+  })
 }
 
 pub fn flipped(drawing: [Shape], flip: Flip?) -> List<Shape> {

@@ -43,3 +43,11 @@ test "of two flips that help, the one that brings in more is named" {
   expect flip_in(flipped(truth, flip), truth.map(section_like)) == flip
   expect flip_in(flipped(truth[..2], flip), truth.map(section_like)) == :sideways
 }
+
+test "a layout is lopsided if a shape's mirror image is over 25 mm from any with its label" {
+  expect is_lopsided([circle(:artery, 12.6, 30.0), circle(:vein, -12.6, 30.0)].map(section_like))
+  expect not is_lopsided(
+    [circle(:artery, 12.4, 30.0), circle(:vein, -12.4, 30.0)].map(section_like)
+  )
+  expect not is_lopsided([circle(:vein, 30.0, 0.0), circle(:vein, -30.0, 24.0)].map(section_like))
+}

@@ -6,6 +6,7 @@ import ./camera { Camera, opening_pose }
 import ./growth { between, grow_mass, grow_vessel, has_room }
 import ./lesson { Lesson }
 import ./marking { Skill, mark, model_drawing }
+import ./mirror { is_lopsided }
 import ./plane { Plane, Side }
 import ./question { Question }
 import ./slice { Section, slice }
@@ -150,7 +151,8 @@ fn share_in_sight(section: Section, plane: Plane, parts: [Part]) -> F64 {
   F64(in_sight) / F64(just_outside.size)
 }
 
-// A right answer has to show the skill. So a layout mustn't be its own mirror image, for one.
+// A right answer has to show the skill. So a layout mustn't be near its own mirror image, for one.
 fn tests_skill(question: Question, skill: Skill) -> Bool {
+  if skill == :sides and not is_lopsided(question.answer()) { return false }
   mark(question, model_drawing(question)).outcome(skill) == :shown
 }

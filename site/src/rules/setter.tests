@@ -2,7 +2,7 @@ import ./drawing { Shape }
 import ./lesson { Step }
 import ./mirror { flipped }
 import ./oval { Oval }
-import ./samples { column, is_inside, tissue_at }
+import ./samples { circle, column, is_inside, tissue_at }
 
 test "every lesson gets a cut at its tilt, which a right drawing passes" (
   focus: Skill?,
@@ -76,6 +76,14 @@ test "moving the plane 2 mm either way neither adds a shape nor loses one" (
 test "the drill on sides looks from both" {
   sides = [0, 1, 2, 3].map(step => set_question(Lesson { focus: :sides, step }, 5).plane.side())
   expect sides == [:below, :below, :above, :below]
+}
+
+test "a layout that a right drawing could leave unclear isn't set for sides" {
+  tubes = [column(:artery, 9.0, -30.0, 5.0), column(:vein, -9.0, 30.0, 5.0)]
+  question = Question.of(Specimen { tubes }, Plane(:above)) else panic("not set")
+  on_the_midline = mark(question, [circle(:artery, 0.0, -30.0), circle(:vein, 0.0, 30.0)])
+  expect on_the_midline.is_perfect() and on_the_midline.outcome(:sides) == :unclear
+  expect not tests_skill(question, :sides)
 }
 
 test "a tube isn't added where another would hide its cut" {

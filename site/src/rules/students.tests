@@ -4,7 +4,7 @@ import vectors { vec2 }
 import ./drawing { Flip, Shape }
 import ./growth { between }
 import ./lesson { Lesson, Step }
-import ./marking { Skill, mark, model_drawing }
+import ./marking { Report, Skill, mark, model_drawing }
 import ./mirror { flipped }
 import ./oval { Oval }
 import ./question { Question }
@@ -48,13 +48,53 @@ fn rough_drawings(question: Question, seed: Int) -> List<List<Shape>> {
   })
 }
 
-test "a drawing that's inside the tolerances is flawless" (focus: Skill?, step: Step, seed: u32) {
+fn slips_in(report: Report) -> List<Skill> {
+  Skill.all.filter(skill => report.outcome(skill) == :slipped)
+}
+
+test "a drawing that's inside the tolerances is flawless, and passes" (
+  focus: Skill?,
+  step: Step,
+  seed: u32,
+) {
   set_time_limit(120s)
   question = set_question(Lesson { focus, step }, seed)
   for drawing in rough_drawings(question, seed) {
     report = mark(question, drawing)
     expect report.is_perfect()
-    expect Skill.all.all(skill => report.outcome(skill) != :slipped)
+    expect slips_in(report) == []
+    expect report.outcome(focus else :sides) == :shown
+  }
+}
+
+test "an inexact drawing that's mirrored is called so" (is_mixed: Bool, step: Step, seed: u32) {
+  set_time_limit(120s)
+  focus: Skill? = if is_mixed { none } else { :sides }
+  question = set_question(Lesson { focus, step }, seed)
+  for drawing in rough_drawings(question, seed) {
+    report = mark(question, flipped(drawing, :sideways))
+    expect report.flip == :sideways and report.right_count() == drawing.size
+  }
+}
+
+test "an inexact drawing that's all circles slips on slant alone" (step: Step, seed: u32) {
+  set_time_limit(120s)
+  question = set_question(Lesson { focus: :slant, step }, seed)
+  for drawing in rough_drawings(question, seed) {
+    round =
+      drawing.map(shape => Shape { ..shape, oval: Oval { ..shape.oval, length: shape.oval.width } })
+    expect slips_in(mark(question, round)) == [:slant]
+  }
+}
+
+test "an inexact drawing that lacks a limb slips on branches alone" (step: Step, seed: u32) {
+  set_time_limit(120s)
+  question = set_question(Lesson { focus: :branches, step }, seed)
+  for drawing in rough_drawings(question, seed) {
+    limb = drawing.find_where(shape => drawing.count(other => other.tissue == shape.tissue) > 1)
+      else panic("no vessel is cut twice")
+    report = mark(question, drawing[..limb] + drawing[limb + 1..])
+    expect slips_in(report) == [:branches] and report.right_count() == drawing.size - 1
   }
 }
 
