@@ -47,6 +47,9 @@ test "every structure is named in the opening picture" (focus: Skill?, step: Ste
 }
 
 test "a gland that's mostly hidden is still named" {
-  question = set_question(Lesson { focus: :slant, step: 2 }, 1_623_893_836)
+  question = set_question(Lesson { focus: :slant, step: 2 }, 1164)
+  parts = parts_of(question.specimen)
+  expect tag_points(question, :gland)
+    .all(point => tissue_seen(parts, point, Camera(opening_pose)) != :gland)
   expect tags(question, Camera(opening_pose)).map(tag => tag.tissue) == [:artery, :duct, :gland]
 }

@@ -37,11 +37,15 @@ table recipe_for(focus: Skill?, step: Int) -> Recipe {
 
 // The same lesson and seed always give the same question.
 pub fn set_question(lesson: Lesson, seed: Int) -> Question {
+  claim lesson.allows_slant(steepest_slant(result))
+    and tests_skill(result, lesson.focus else :sides)
+
   var rng = random.new(seed)
   for _ in 0..10_000 {
     plane = choose_plane(edit rng, lesson) else continue
     specimen = grow_specimen(edit rng, recipe_for(lesson.focus, lesson.step), plane) else continue
     question = Question.of(specimen, plane) else continue
+    if not lesson.allows_slant(steepest_slant(question)) { continue }
     if tests_skill(question, lesson.focus else :sides) { return question }
   }
 
@@ -149,6 +153,16 @@ fn share_in_sight(section: Section, plane: Plane, parts: [Part]) -> F64 {
   })
 
   F64(in_sight) / F64(just_outside.size)
+}
+
+// The greatest slant at which a tube is cut, or 0 if none is.
+fn steepest_slant(question: Question) -> F64 {
+  var steepest = 0.0
+  for section in question.answer() {
+    if section.source is :tube(slant, _) { steepest = max(steepest, slant) }
+  }
+
+  steepest
 }
 
 // A right answer has to show the skill. So a layout mustn't be near its own mirror image, for one.

@@ -73,6 +73,32 @@ test "moving the plane 2 mm either way neither adds a shape nor loses one" (
   }
 }
 
+test "the drill on slant cuts a tube at each step's tilt, and stretches it so" (
+  step: Step,
+  seed: u32,
+) {
+  set_time_limit(120s)
+  tilt = [42.0, 50.0, 57.0, 63.0][step]
+  var steepest = 0.0, longest = 1.0
+  for section in set_question(Lesson { focus: :slant, step }, seed).answer() {
+    :tube(slant, _) = section.source else continue
+    steepest = max(steepest, slant)
+    longest = max(longest, section.oval.elongation())
+  }
+
+  expect steepest.is_near(tilt, 3.0)
+
+  // This is the slant that the outline shows. It differs a little where the tube bends.
+  expect (1.0 / longest).acos().to_degrees().is_near(tilt, 6.0)
+}
+
+test "each drill starts simple" (seed: u32) {
+  set_time_limit(120s)
+  first = Skill.all.map(skill => set_question(Lesson { focus: skill, step: 0 }, seed).specimen)
+  expect first.map(specimen => (specimen.tubes.size, specimen.masses.size))
+    == [(2, 0), (1, 0), (2, 0)]
+}
+
 test "the drill on sides looks from both" {
   sides = [0, 1, 2, 3].map(step => set_question(Lesson { focus: :sides, step }, 5).plane.side())
   expect sides == [:below, :below, :above, :below]
