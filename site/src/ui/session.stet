@@ -1,12 +1,12 @@
 // The cut that's being worked on, and the progress that's kept in the browser.
 import json { Json }
 import storage
-import ../rules/coach { Progress, Verdict }
+import ../rules/coach { Progress }
 import ../rules/drawing { Shape }
 import ../rules/lesson { Lesson }
-import ../rules/marking { Report, Skill, mark }
+import ../rules/marking { Report, Skill }
 import ../rules/question { Question }
-import ../rules/setter { set_question }
+import ../rules/turn { Turn }
 
 // The seed is saved so that a reload brings back the same specimen.
 data Saved { progress: Progress = Progress(), seed: Int = 1 }
@@ -16,19 +16,16 @@ live saved = storage.slot("seeing-the-slice", Saved {})
 
 pub live progress = @saved.value.progress
 
-// These are vars, so that progress in another tab can't change the specimen under a drawing.
-pub var lesson: Lesson = @progress.lesson()
-pub var question: Question = set_question(@lesson, @saved.value.seed)
+// This is a var, so that progress in another tab can't change the specimen under a drawing.
+var turn = Turn(@progress.lesson(), @saved.value.seed)
 
-// This is none until the drawing has been handed in.
-pub var report: Report? = none
+pub live lesson: Lesson = @turn.lesson
+pub live question: Question = @turn.question
+pub live report: Report? = @turn.report
 
 pub fn hand_in(drawing: [Shape]) {
-  if @report is not none { return }
-
-  marked = mark(@question, drawing)
-  (set_for, verdict, seed) = (@lesson, Verdict.of(marked), fresh_seed())
-  @report = marked
+  verdict = @turn.hand_in(drawing) else return
+  (set_for, seed) = (@lesson, fresh_seed())
 
   // The seed moves on now, so a reload can't bring back a cut whose answer has been seen.
   @saved.change(it => {
@@ -40,9 +37,7 @@ pub fn hand_in(drawing: [Shape]) {
 pub fn set_next_cut() {
   seed = fresh_seed()
   @saved.change(it => it.seed = seed)
-  @lesson = @progress.lesson()
-  @question = set_question(@lesson, seed)
-  @report = none
+  @turn = Turn(@progress.lesson(), seed)
 }
 
 pub fn practice(skill: Skill) { @saved.change(it => it.progress.practice(skill)) }
