@@ -37,6 +37,7 @@ test "however it's rocked, both eyes are in the picture and the camera keeps its
     pose = pose.rocked(F64(yaw) / 4.0, F64(pitch) / 4.0, plane)
     expect sights(plane, Camera(pose)).count(sight => sight.eye.max_abs_component() < 93.0) == 2
     expect (Camera(pose).facing(plane) > 0.0) == (plane.side() == :above)
+    expect 0.15 <= Camera(pose).facing(plane).abs() <= 0.88
   }
 }
 

@@ -44,6 +44,10 @@ pub fn Pose.turned(self, yaw: F64, pitch: F64) -> Pose {
 // Until the cut is made, the specimen can only be rocked enough to show its depth. A turn is
 // refused if it would give the answer away, by going round the plane or looking squarely at it.
 pub fn Pose.rocked(self, yaw: F64, pitch: F64, plane: Plane) -> Pose {
+  spec before = Camera(self).facing(plane)
+  spec after = Camera(result).facing(plane)
+  claim identical(result, self) or 0.15 <= after * before.sign() <= 0.88
+
   pose = Pose {
     ..self,
     yaw: (@yaw + yaw).clamp(-45.0, 45.0),

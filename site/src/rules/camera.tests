@@ -13,3 +13,13 @@ test "facing a plane shows its face as the sheet does" (side: Side, tilt: u8, hi
   spot = vec2(31.0, -12.0)
   expect (camera.project(plane.point_at(spot)) * camera.half_width - spot).length() < 1e-4
 }
+
+test "rocking stops short of looking squarely at the glass, or along it" {
+  toward = Plane(:above, tilt: 25.0)
+  expect opening_pose.rocked(0.0, 10.0, toward).pitch == 36.0
+  expect opening_pose.rocked(0.0, 11.0, toward) == opening_pose
+
+  away = Plane(:below, tilt: -10.0)
+  expect opening_pose.rocked(0.0, -7.0, away).pitch == 19.0
+  expect opening_pose.rocked(0.0, -8.0, away) == opening_pose
+}
