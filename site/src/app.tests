@@ -30,6 +30,7 @@ test "the arrows point up at a face that's seen from below" {
   tab = open_tab("/")
   tab.click("Practice: Left and right")
   expect tab.is_visible("The cut face, seen from below")
+  expect tab.is_visible(role(:img, "The cut face is seen from below"))
   expect numbers(tab, ".sight:first-of-type > g", "transform") == [-90]
 }
 
@@ -191,6 +192,40 @@ test "a mirrored drawing is called so, and can be flipped back" {
   tab.set_reduced_motion(true)
   tab.click("Flip my drawing back")
   expect tab.bounding_box(css(".drawn.tissue-vein")).overlaps(true_vein)
+}
+
+test "an upside-down drawing is flipped back the other way, and told the viewing side" {
+  tab = open_tab("/")
+  tab.set_reduced_motion(true)
+  place(tab, "Vein", -22.0, 30.0)
+  place(tab, "Artery", 14.0, -34.0)
+  tab.click("Make the cut")
+  expect tab.texts(css(".headline")) == ["Mirrored top to bottom"]
+  expect tab.has_text(css(".mirror-note"), "This one is seen from above, where the eyes are.")
+  expect tab.has_text(css(".mirror-note"), "Flipped back, you have 2 of 4 right.")
+
+  true_vein = tab.bounding_box(css(".truth.tissue-vein"))
+  tab.click("Flip my drawing back")
+  expect tab.bounding_box(css(".drawn.tissue-vein")).overlaps(true_vein)
+}
+
+test "the next specimen is shown whole, and not from where the last cut was faced" {
+  tab = open_tab("/")
+  tab.set_reduced_motion(true)
+  tab.click("Add a shape")
+  tab.click("Make the cut")
+  wait(2s)
+  tab.click("Next cut")
+  wait(300ms)
+
+  // Both ends of every tube are painted where the opening pose puts them.
+  half_width = tab.bounding_box(css("canvas")).width / 2.0
+  for tube in question_in(tab).specimen.tubes {
+    for point in [tube.path[1], tube.path[tube.path.size - 2]] {
+      at = (Camera(opening_pose).project(point) + vec2(1.0, 1.0)) * half_width
+      expect tab.color_at(css("canvas"), at.x, at.y).a == 255
+    }
+  }
 }
 
 test "the specimen can be rocked, but not turned to its far side, until it's cut" {

@@ -30,6 +30,7 @@ pub fn mark(question: Question, drawing: [Shape]) -> Report {
   claim result.shapes.size == drawing.size
   claim result.flip == flip_in(drawing, result.sections)
   claim identical(result.shapes, flipped(drawing, result.flip))
+  claim result.partners == match_shapes(result.sections, result.shapes)
 
   sections = question.answer()
   flip = flip_in(drawing, sections)

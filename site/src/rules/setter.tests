@@ -19,6 +19,19 @@ test "every lesson gets a cut at its tilt, which a right drawing passes" (
   if focus is some(skill) { expect report.outcome(skill) == :shown }
 }
 
+test "every specimen fits the picture, with room for each structure and its cuts in sight" (
+  focus: Skill?,
+  step: Step,
+  seed: u32,
+) {
+  set_time_limit(120s)
+  question = set_question(Lesson { focus, step }, seed)
+  expect has_room(question.specimen) and is_in_sight(question)
+  for tube in question.specimen.tubes {
+    expect tube.path.all(point => point.length() + tube.radius < 80.0)
+  }
+}
+
 test "each drill's cuts catch the slip that they're about" (skill: Skill, step: Step, seed: u32) {
   set_time_limit(120s)
   question = set_question(Lesson { focus: skill, step }, seed)
