@@ -33,38 +33,68 @@ The brief leaves these open, so they're choices. They haven't been tried on stud
   within a factor of 1.5 of its size, and is at most 1.5 times as elongated as it should be.
 - If a true shape is 1.3 times as long as it's wide, or more, yours has to show two fifths of that
   stretch, and lie within 30° of its direction.
-- A layout is mirrored if flipping it, either way, brings more shapes within 15 mm of their places.
-  That has to be at least two, and most of the drawing. It's then judged as flipped back.
+- A shape is *in place* if it has the right label and is within 15 mm of its place.
+- Shapes are paired to put the most in place, then to make the most right, and then by nearness.
+  A wrong label is only matched from within 12 mm.
+- A layout is mirrored if flipping it, either way, puts more shapes in place. That has to be at
+  least two, and most of the drawing. It's then judged as flipped back.
+- A tube is slanted if its shape is 1.3 times as long as it's wide, or more.
 - Where a side branch is cut, every limb of that vessel counts as a branch, including its trunk.
+
+| Skill | It's a slip if | Otherwise it's shown if |
+|-|-|-|
+| Left and right | the layout is mirrored | two shapes or more, and most of the drawing, are in place, and its left-to-right mirror image would have been called so |
+| Slanted tubes | a slanted tube is too round | the cut has slanted tubes, each is in place with its stretch and direction right, and no shape is extra |
+| Every branch | a branch has no shape | the cut has branches, each is in place, and no shape is extra |
+
+A drawing that does neither leaves that drill where it is.
 
 ## The rules that it keeps
 
+A proof says nothing about a call that panics, or about what a view draws.
+
 **The answer comes from the solid that was displayed, with the viewing side marked.**
-- Proved: a drawing is marked against the slice of its question's own specimen and plane.
+- Proved: a drawing is marked against the slice of its question's own specimen and plane. A report
+  is only ever kept beside that question, and a second drawing can't replace it. Rocking never takes
+  the camera through the glass, or to where it's seen nearly edge on or nearly squarely.
 - Only tested: that the slice is geometrically right, by hand and against a plain model; that the
-  picture's cut face is the same as the answer; that the page shows the question that it marks; and
-  that until the cut is made, both eyes stay in the picture and on the viewing side.
+  picture's cut face is the same as the answer; that the views paint the question that's kept, and
+  only let it be rocked until it's cut; the camera's formulas; that both eyes stay in the picture
+  and on the viewing side until then; and that the heavy bar and the words TOP are on the top edge.
 
 **Each drawn shape is matched to at most one true shape.**
 - Proved: in any report, no drawn shape serves two true ones, and no true shape has two drawn ones.
-  The shapes that are called extra are exactly those that are unmatched.
-- Only tested: that shapes get matched at all, and to the right partners.
+  The shapes that are called extra are exactly those that are unmatched. A pair gets a fault just
+  when it's outside that tolerance above, and a cut is flawless just when nothing is mirrored,
+  missed, extra or faulted.
+- Only tested: that shapes get matched at all, and to the best partners, against every pairing of up
+  to four; measuring an oval's size, stretch and direction; and that on generated cuts, a drawing
+  that's anywhere inside the tolerances is flawless and passes its drill.
 
 **Cuts that barely graze a structure are never set.**
 - Proved, of every question that can be built: wherever a point of a tube's center line is less than
-  its radius and 3 mm from the plane, the tube neither ends there nor turns back. No mass is missed
-  by less than 3 mm, or cut in the last 30% of the way out from its center.
-- Only tested: the formulas for those distances, which the proofs share with the code; that no tube
-  is cut at a slant of more than 70°; that shapes keep 3 mm from each other and from the edge; and
-  that each one's place can be seen in the opening picture.
+  its radius and 3 mm from the plane, the tube doesn't end, level off or turn back there. A straight
+  piece between two points that comes that near climbs at least 0.35 mm in each millimeter, which is
+  a slant of under 70°. No mass is missed by less than 3 mm, or cut in the last 30% of the way out
+  from its center. The points of each outline keep 3 mm from the edge and from other outlines' points.
+- Only tested: the formulas for those distances, which the proofs share with the code; that fair
+  cuts are accepted; that moving the plane 2 mm neither adds a shape nor loses one; and that each
+  shape's place can be seen in the opening picture.
 
 **Each slip leads to cuts that start simple and tilt further.**
+- Proved: given the pairing of shapes, a layout is called mirrored, and each slip is called, just as
+  above. So is showing "Slanted tubes" or "Every branch". No skill is shown with no shape in place.
 - Proved: a slip puts its drill at the first step, or back one if it's the drill in hand. A marked
   cut moves a drill up only if it was that drill's and showed its skill, and then by one step. Mixed
-  practice is due just when no drill is open. Each step calls for more tilt than the one before.
-- Only tested: telling the slips apart in a drawing, and that the search for a specimen finds one
-  that has the step's tilt and can catch its slip. The search gives up, with a panic, after 10,000
-  tries, which no test has reached.
+  practice is due just when no drill is open, and only a flawless cut of its own raises its level.
+  Each step calls for more tilt than the one before, and in "Slanted tubes" for a more slanted tube.
+- Checked on every call, by the search for a specimen: that an exact drawing shows the drill's
+  skill, and that in "Slanted tubes" the most slanted tube is cut within 3° of the step's tilt. The
+  search gives up, with a panic, after 10,000 tries, which no test has reached.
+- Only tested: flipping a drawing; that "Left and right" is shown just when the mirror image would
+  have been caught; that the plane has the step's tilt; measuring a tube's slant; that first steps
+  have just one or two tubes; that each drill's cuts catch its slip in an inexact drawing; and that
+  the page hands each verdict to the coach and sets the lesson that's due.
 
 ## The code
 
