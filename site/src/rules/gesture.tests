@@ -23,6 +23,16 @@ test "a tap, a line and a loop each make an oval" {
   expect described(oval_from_stroke(spots)) == "7 -3 24 8 90"
 }
 
+test "a loop that runs on past its start is still that loop" {
+  spots = List.filled_by(each(45, 54, 63), i => heading(F64(i) * 10.0) * vec2(5.0, 10.0))
+  expect described(oval_from_stroke(spots)) == "0 0 20 10 90"
+}
+
+test "a loop that stops a quarter short still shows its stretch" {
+  oval = oval_from_stroke(List.filled_by(28, i => heading(F64(i) * 10.0) * vec2(5.0, 10.0)))
+  expect oval.elongation().is_near(2.0, 0.2) and oval.angle.is_near(90.0, 10.0)
+}
+
 test "any scribble makes an oval that's on the sheet" (first: (i8, i8), rest: List<(i8, i8)>) {
   oval = oval_from_stroke(([first] + rest).map(((x, y)) => vec2(F64(x), F64(y))))
   expect oval.center.max_abs_component() <= 50.0
