@@ -1,3 +1,5 @@
+import random
+import ./growth { between }
 import ./samples { circle }
 
 fn described(oval: Oval) -> Text {
@@ -31,6 +33,34 @@ test "a loop that runs on past its start is still that loop" {
 test "a loop that stops a quarter short still shows its stretch" {
   oval = oval_from_stroke(List.filled_by(28, i => heading(F64(i) * 10.0) * vec2(5.0, 10.0)))
   expect oval.elongation().is_near(2.0, 0.2) and oval.angle.is_near(90.0, 10.0)
+}
+
+test "a loop settles into the oval that it went round, wherever it starts and ends" (seed: u32) {
+  var rng = random.new(seed)
+  center = vec2(between(edit rng, -30.0, 30.0), between(edit rng, -30.0, 30.0))
+  (width, stretch) = (between(edit rng, 6.0, 25.0), between(edit rng, 1.0, 3.0))
+  meant = Oval { center, length: width * stretch, width, angle: between(edit rng, 0.0, 180.0) }
+
+  // The pen goes either way, for anything from most of a lap to three, and shakes a little.
+  (start, stride) = (between(edit rng, 0.0, 360.0), if rng.chance(0.5) { 5.0 } else { -5.0 })
+  spots = List.filled_by(rng.between(62, 216), i => {
+    offset = heading(start + F64(i) * stride) * vec2(meant.length, meant.width) / 2.0
+    center + offset.rotate(heading(meant.angle)) * between(edit rng, 0.97, 1.03)
+  })
+
+  oval = oval_from_stroke(spots)
+  expect (oval.center - center).length() < meant.length * 0.03
+  expect (oval.size() / meant.size()).is_near(1.0, 0.05)
+  expect (oval.elongation() / stretch).is_near(1.0, 0.08)
+  expect stretch < 1.3 or oval.turn_from(meant) < 10.0
+}
+
+test "a line is as wide as a tube, however it points or bows" (angle: u8, bow: i8) {
+  along = heading(F64(angle) * 1.5)
+  spots = List.filled_by(31, i => vec2(F64(i), F64(i * (30 - i)) * F64(bow) / 4000.0).rotate(along))
+  oval = oval_from_stroke(spots)
+  expect oval.width == 11.0 and oval.length.is_near(30.0, 0.01)
+  expect (oval.center - along * 15.0).length() < 0.01
 }
 
 test "any scribble makes an oval that's on the sheet" (first: (i8, i8), rest: List<(i8, i8)>) {
