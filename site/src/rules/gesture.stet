@@ -85,14 +85,13 @@ fn dragged(oval: Oval, grip: Grip, from: Spot, to: Spot) -> Oval {
 pub fn oval_from_stroke(spots: [Spot]) -> Oval {
   require not spots.is_empty()
 
-  (start, end) = (spots[0], spots[spots.size - 1])
+  start = spots[0]
   extent = (spots.max_by(spot => (spot - start).length()) else start) - start
   if extent.length() < narrowest {
     return on_sheet(Oval { center: start, length: usual_width, width: usual_width })
   }
 
-  comes_back = (end - start).length() < extent.length() * 0.8
-  if comes_back and Oval.fitted_to(spots) is some(oval) { return on_sheet(oval) }
+  if loop_in(spots) is some(laps) and Oval.fitted_to(laps) is some(oval) { return on_sheet(oval) }
 
   width = min(extent.length(), usual_width)
   on_sheet(Oval {
@@ -101,6 +100,23 @@ pub fn oval_from_stroke(spots: [Spot]) -> Oval {
     width,
     angle: angle_of(extent),
   })
+}
+
+// A stroke as far as where it best closes, since a pen seldom lifts just where it began. It's none
+// for a line, whose pen is always about as far from its start as the box around it is across.
+fn loop_in(spots: [Spot]) -> [Spot]? {
+  var low = spots[0], high = spots[0], closes_at = 0, farthest_back = 0.0
+  for i, spot in spots {
+    low = low.min(spot)
+    high = high.max(spot)
+    back = (high - low).length() - (spot - spots[0]).length()
+    if back > farthest_back {
+      closes_at = i
+      farthest_back = back
+    }
+  }
+
+  if farthest_back > (high - low).length() * 0.2 { spots[..=closes_at] } else { none }
 }
 
 // Keeps an oval where it can be seen and picked up again.
