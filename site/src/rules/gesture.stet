@@ -102,9 +102,12 @@ pub fn oval_from_stroke(spots: [Spot]) -> Oval {
   })
 }
 
-// A stroke as far as where it best closes, since a pen seldom lifts just where it began. It's none
-// for a line, whose pen is always about as far from its start as the box around it is across.
-fn loop_in(spots: [Spot]) -> [Spot]? {
+// A stroke's laps without its loose ends, since a pen seldom lifts just where it began.
+fn loop_in(spots: [Spot]) -> List<Spot>? { until_closed((try until_closed(spots)).reversed()) }
+
+// A stroke as far as where it best closes. It's none for a line, whose pen is always about as far
+// from its start as the box around it is across.
+fn until_closed(spots: [Spot]) -> List<Spot>? {
   var low = spots[0], high = spots[0], closes_at = 0, farthest_back = 0.0
   for i, spot in spots {
     low = low.min(spot)

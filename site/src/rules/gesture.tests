@@ -35,6 +35,12 @@ test "a loop that stops a quarter short still shows its stretch" {
   expect oval.elongation().is_near(2.0, 0.2) and oval.angle.is_near(90.0, 10.0)
 }
 
+test "a tail at either end of a loop doesn't stretch it" {
+  spots = [vec2(8.0, -6.0), vec2(6.0, -3.0)] + List.filled_by(37, i => heading(F64(i) * 10.0) * 5.0)
+  expect oval_from_stroke(spots).elongation() < 1.1
+  expect oval_from_stroke(spots.reversed()).elongation() < 1.1
+}
+
 test "a loop settles into the oval that it went round, wherever it starts and ends" (seed: u32) {
   var rng = random.new(seed)
   center = vec2(between(edit rng, -30.0, 30.0), between(edit rng, -30.0, 30.0))
