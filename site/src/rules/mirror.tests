@@ -44,6 +44,11 @@ test "of two flips that help, the one that brings in more is named" {
   expect flip_in(flipped(truth[..2], flip), truth.map(section_like)) == :sideways
 }
 
+test "an exact drawing that's upside down is called so, though the other flip comes near" {
+  truth = [circle(:artery, -26.0, -20.0), circle(:artery, 14.0, 20.0)]
+  expect flip_in(flipped(truth, :upside_down), truth.map(section_like)) == :upside_down
+}
+
 test "a layout is lopsided if a shape's mirror image is over 25 mm from any with its label" {
   expect is_lopsided([circle(:artery, 12.6, 30.0), circle(:vein, -12.6, 30.0)].map(section_like))
   expect not is_lopsided(
