@@ -1,7 +1,7 @@
 // Tells a layout that's mirrored from one that's merely inexact.
 import vectors { vec2 }
 import ./drawing { Flip, Shape }
-import ./flaws { is_in_place, place_tolerance, roughly_placed }
+import ./flaws { flaws_of, is_in_place, place_tolerance, roughly_placed }
 import ./matching { match_shapes }
 import ./slice { Section }
 
@@ -11,6 +11,13 @@ import ./slice { Section }
 pub fn flip_in(drawing: [Shape], sections: [Section]) -> Flip? {
   claim (result is none) == (every flip: Flip { not makes_sense(flip, drawing, sections) })
   claim if result is some(flip) { makes_sense(flip, drawing, sections) }
+
+  // She's never told of one flip when the other would have given her more credit.
+  claim every other: Flip {
+    if result is some(flip) and makes_sense(other, drawing, sections) {
+      credit(flipped(drawing, flip), sections) >= credit(flipped(drawing, other), sections)
+    }
+  }
 
   var best: Flip? = none
   var to_beat = max(count_in_place(drawing, sections), too_few(drawing))
@@ -63,6 +70,18 @@ pub fn flipped(drawing: [Shape], flip: Flip?) -> List<Shape> {
 
 // A layout can't be recognized from this many shapes in place.
 fn too_few(drawing: [Shape]) -> Int { max(drawing.size / 2, 1) }
+
+// A shape earns one point for being in place, and another for being right.
+fn credit(drawing: [Shape], sections: [Section]) -> Int {
+  count_in_place(drawing, sections) + count_right(drawing, sections)
+}
+
+fn count_right(drawing: [Shape], sections: [Section]) -> Int {
+  partners = match_shapes(sections, drawing)
+  List
+    .filled_by(sections.size, at => at)
+    .count(at => partners[at] is some(drawn) and flaws_of(drawing[drawn], sections[at]).is_empty())
+}
 
 fn count_in_place(drawing: [Shape], sections: [Section]) -> Int {
   spec partners = match_shapes(sections, drawing)

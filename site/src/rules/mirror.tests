@@ -1,3 +1,5 @@
+import random { Rng }
+import ./growth { between }
 import ./samples { circle, section_like }
 
 // Each has its own label, and is far from both of its mirror images.
@@ -47,6 +49,26 @@ test "of two flips that help, the one that brings in more is named" {
 test "an exact drawing that's upside down is called so, though the other flip comes near" {
   truth = [circle(:artery, -26.0, -20.0), circle(:artery, 14.0, 20.0)]
   expect flip_in(flipped(truth, :upside_down), truth.map(section_like)) == :upside_down
+}
+
+// Two or three limbs of one vessel, near enough to the middle that a flip may seem to fit by
+// chance.
+fn limbs(edit rng: Rng) -> List<Shape> {
+  List.filled_by(
+    rng.between(2, 3),
+    _ => circle(:artery, between(edit rng, -20.0, 20.0), between(edit rng, -20.0, 20.0)),
+  )
+}
+
+test "an exact drawing that's called mirrored is all right once it's flipped back" (seed: u32) {
+  var rng = random.new(seed)
+  truth = limbs(edit rng)
+  sections = truth.map(section_like)
+  for flip in Flip.all {
+    drawing = flipped(truth, flip)
+    named = flip_in(drawing, sections) else continue
+    expect count_right(flipped(drawing, named), sections) == truth.size
+  }
 }
 
 test "a layout is lopsided if a shape's mirror image is over 25 mm from any with its label" {
