@@ -36,8 +36,10 @@ The brief leaves these open, so they're choices. They haven't been tried on stud
 - A shape is *in place* if it has the right label and is within 15 mm of its place.
 - Shapes are paired to put the most in place, then to make the most right, and then by nearness.
   A wrong label is only matched from within 12 mm.
+- A shape earns a point of *credit* for being in place, and another for being right.
 - A layout is mirrored if flipping it, either way, puts more shapes in place. That has to be at
-  least two, and most of the drawing. It's then judged as flipped back.
+  least two, and most of the drawing. It's then judged as flipped back, by the flip that earns more
+  credit.
 - A tube is slanted if its shape is 1.3 times as long as it's wide, or more.
 - Where a side branch is cut, every limb of that vessel counts as a branch, including its trunk.
 

@@ -19,17 +19,10 @@ pub fn flip_in(drawing: [Shape], sections: [Section]) -> Flip? {
     }
   }
 
-  var best: Flip? = none
-  var to_beat = max(count_in_place(drawing, sections), too_few(drawing))
-  for flip in Flip.all {
-    in_place = count_in_place(flipped(drawing, flip), sections)
-    if in_place > to_beat {
-      best = flip
-      to_beat = in_place
-    }
-  }
-
-  best
+  to_beat = max(count_in_place(drawing, sections), too_few(drawing))
+  Flip.all
+    .filter(flip => count_in_place(flipped(drawing, flip), sections) > to_beat)
+    .max_by(flip => credit(flipped(drawing, flip), sections))
 }
 
 pub spec fn makes_sense(flip: Flip, drawing: [Shape], sections: [Section]) -> Bool {
