@@ -51,6 +51,12 @@ test "an exact drawing that's upside down is called so, though the other flip co
   expect flip_in(flipped(truth, :upside_down), truth.map(section_like)) == :upside_down
 }
 
+test "one misplaced shape doesn't turn two exact ones into a mirrored layout" {
+  exact: List<Shape> = [circle(:artery, -30.0, 6.0), circle(:duct, 0.0, -6.0)]
+  truth = exact + [circle(:vein, 25.0, -10.0)]
+  expect flip_in(exact + [circle(:vein, 37.0, 10.0)], truth.map(section_like)) is none
+}
+
 // Two or three limbs of one vessel, near enough to the middle that a flip may seem to fit by
 // chance.
 fn limbs(edit rng: Rng) -> List<Shape> {
