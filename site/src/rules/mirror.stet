@@ -12,6 +12,11 @@ pub fn flip_in(drawing: [Shape], sections: [Section]) -> Flip? {
   claim (result is none) == (every flip: Flip { not makes_sense(flip, drawing, sections) })
   claim if result is some(flip) { makes_sense(flip, drawing, sections) }
 
+  // One shape that's out of place never costs a student the others that she had right.
+  claim if result is some(flip) and count_in_place(drawing, sections) >= sections.size - 1 {
+    count_right(flipped(drawing, flip), sections) >= count_right(drawing, sections)
+  }
+
   // She's never told of one flip when the other would have given her more credit.
   claim every other: Flip {
     if result is some(flip) and makes_sense(other, drawing, sections) {

@@ -77,6 +77,17 @@ test "an exact drawing that's called mirrored is all right once it's flipped bac
   }
 }
 
+test "wherever one shape has strayed, a flip never leaves fewer right" (seed: u32) {
+  var rng = random.new(seed)
+  truth = limbs(edit rng)
+  sections = truth.map(section_like)
+  for stray_limb in limbs(edit rng) {
+    drawing = truth[1..] + [stray_limb]
+    named = flip_in(drawing, sections) else continue
+    expect count_right(flipped(drawing, named), sections) >= truth.size - 1
+  }
+}
+
 test "a layout is lopsided if a shape's mirror image is over 25 mm from any with its label" {
   expect is_lopsided([circle(:artery, 12.6, 30.0), circle(:vein, -12.6, 30.0)].map(section_like))
   expect not is_lopsided(
