@@ -7,7 +7,7 @@ import ./slice { Section }
 
 // The flip that makes sense of a drawing, if it needs one. Flipping has to bring two shapes or
 // more, and most of the drawing, roughly into place, which has to be more than were in place
-// before.
+// before. It also has to earn more credit, or a flip that fits by chance would spoil right shapes.
 pub fn flip_in(drawing: [Shape], sections: [Section]) -> Flip? {
   claim (result is none) == (every flip: Flip { not makes_sense(flip, drawing, sections) })
   claim if result is some(flip) { makes_sense(flip, drawing, sections) }
@@ -27,12 +27,15 @@ pub fn flip_in(drawing: [Shape], sections: [Section]) -> Flip? {
   to_beat = max(count_in_place(drawing, sections), too_few(drawing))
   Flip.all
     .filter(flip => count_in_place(flipped(drawing, flip), sections) > to_beat)
+    .filter(flip => credit(flipped(drawing, flip), sections) > credit(drawing, sections))
     .max_by(flip => credit(flipped(drawing, flip), sections))
 }
 
 pub spec fn makes_sense(flip: Flip, drawing: [Shape], sections: [Section]) -> Bool {
   in_place = count_in_place(flipped(drawing, flip), sections)
-  in_place > count_in_place(drawing, sections) and in_place >= 2 and in_place * 2 > drawing.size
+  gained = in_place - count_in_place(drawing, sections)
+  spoiled = count_right(drawing, sections) - count_right(flipped(drawing, flip), sections)
+  gained > 0 and gained > spoiled and in_place >= 2 and in_place * 2 > drawing.size
 }
 
 // Whether the drawing is the right way round, and its mirror image would have been caught.
