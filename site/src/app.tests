@@ -26,6 +26,19 @@ test "each new specimen is painted under its own names" {
   }
 }
 
+test "a name doesn't cover the place where a half-hidden tube meets the glass" {
+  tab = open_blank_tab()
+  tab.store(:local, "seeing-the-slice", `{"progress":{"sides":{"step":0}},"seed":13}`)
+  tab.visit("/")
+  question = question_in(tab)
+  artery = question.answer().first_where(section => section.tissue == :artery) else panic("uncut")
+  crossing = Camera(opening_pose).project(question.plane.point_at(artery.oval.center))
+
+  // A name is 0.19 wide and 0.076 high.
+  apart = place_in_picture(tab, ".tag.tissue-artery rect") - crossing
+  expect apart.x.abs() > 0.095 or apart.y.abs() > 0.038
+}
+
 test "the arrows point up at a face that's seen from below" {
   tab = open_tab("/")
   tab.click("Practice: Left and right")
