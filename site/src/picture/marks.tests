@@ -41,6 +41,28 @@ test "however it's rocked, both eyes are in the picture and the camera keeps its
   }
 }
 
+test "however it's rocked, no name covers a line where the glass meets the specimen" (
+  focus: Skill?,
+  step: Step,
+  seed: u32,
+  yaw: i8,
+  pitch: i8,
+) {
+  set_time_limit(120s)
+  question = set_question(Lesson { focus, step }, seed)
+  spots = question.answer().flat_map(section => section.outline)
+  rim = spots.map(spot => question.plane.point_at(spot))
+  rocked = opening_pose.rocked(F64(yaw) / 3.0, F64(pitch) / 8.0, question.plane)
+  for camera in [Camera(opening_pose), Camera(rocked)] {
+    for tag in tags(question, camera) {
+      // A name is 19 wide and 7.6 high.
+      gaps = rim.map(point => place_of(point, camera) - tag.place)
+      expect gaps.all(gap => gap.x.abs() > 9.5 or gap.y.abs() > 3.8)
+      expect tag.place.x.abs() < 100.0 - 9.5 and tag.place.y.abs() < 100.0 - 3.8
+    }
+  }
+}
+
 test "every structure is named in the opening picture" (focus: Skill?, step: Step, seed: u32) {
   set_time_limit(120s)
   question = set_question(Lesson { focus, step }, seed)
