@@ -81,7 +81,7 @@ A proof says nothing about a call that panics, or about what a view draws.
   from its center. The points of each outline keep 3 mm from the edge and from other outlines' points.
 - Only tested: the formulas for those distances, which the proofs share with the code; that fair
   cuts are accepted; that moving the plane 2 mm neither adds a shape nor loses one; and that each
-  shape's place can be seen in the opening picture.
+  shape's place can be seen in the opening picture, and is never covered by a name.
 
 **Each slip leads to cuts that start simple and tilt further.**
 - Proved: given the pairing of shapes, a layout is called mirrored, and each slip is called, just as

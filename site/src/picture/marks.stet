@@ -3,15 +3,19 @@ import vectors { vec2 }
 import ../rules/camera { Camera, nearly_square }
 import ../rules/plane { Plane, half_face }
 import ../rules/question { Question }
+import ../rules/slice { Section }
 import ../rules/solid { Part, parts_of }
-import ../rules/space { Point, Spot }
+import ../rules/space { Point, Spot, heading }
 import ../rules/specimen { Mass, Tissue }
 
 // An arrow that runs from an eye on the viewing side, squarely to the plane.
 pub data Sight { eye: Spot, foot: Spot }
 
-// A structure's name, and where to write it.
-pub data Tag { key tissue: Tissue, place: Spot }
+// A structure's name is written at `place`, and points to `anchor`, where the structure is in view.
+// They're the same unless the name has had to stand aside.
+pub data Tag { key tissue: Tissue, anchor: Spot, place: Spot }
+
+pub const tag_size: Spot = vec2(19.0, 7.6)
 
 const eye_height = 26.0
 
@@ -46,38 +50,56 @@ pub fn face_transform(plane: Plane, camera: Camera) -> Text {
   "matrix({right.x} {right.y} {down.x} {down.y} {middle.x} {middle.y})"
 }
 
-// Each name is written on a part of its structure that's in view, away from the other names.
+// Each name is written on a part of its structure that's in view, or else beside one. It keeps off
+// the other names, and off the lines where the plane meets the specimen, which are what's asked
+// for.
 pub fn tags(question: Question, camera: Camera) -> List<Tag> {
-  parts = parts_of(question.specimen)
+  (parts, sections) = (parts_of(question.specimen), question.answer())
+  rims = sections.flat_map(
+    section => section.outline.map(spot => place_of(question.plane.point_at(spot), camera))
+  )
+
   var placed = List<Tag>()
   for tissue in question.specimen.tissues() {
-    clear_point = tag_points(question, tissue).first_where(point => {
-      room_at(place_of(point, camera), placed) > 1.0 and tissue_seen(parts, point, camera) == tissue
-    })
+    points = tag_points(question, tissue)
+    clear_point = points.first_where(
+      point => is_clear(place_of(point, camera), rims, placed)
+        and tissue_seen(parts, point, camera) == tissue
+    )
 
     // A structure may be mostly hidden, but some of its rim always shows in the opening picture.
     point = clear_point
-      else rim_points(question, tissue)
-        .filter(point => tissue_seen(parts, point, camera) == tissue)
-        .max_by(point => room_at(place_of(point, camera), placed))
+      else (points + rim_points(sections, question.plane, tissue)).first_where(
+        point => tissue_seen(parts, point, camera) == tissue
+      )
       else continue
-    placed.push(Tag { tissue, place: place_of(point, camera) })
+    anchor = place_of(point, camera)
+    place = places_near(anchor).first_where(place => is_clear(place, rims, placed)) else continue
+    placed.push(Tag { tissue, anchor, place })
   }
 
   placed
 }
 
-// How many tags' breadths a place is from the nearest tag.
-fn room_at(place: Spot, placed: [Tag]) -> F64 {
-  gaps = placed.map(tag => ((tag.place - place) / vec2(22.0, 10.0)).max_abs_component())
-  gaps.min() else F64.infinity()
+// Whether a name that's written here is in the picture, and a little clear of all else.
+fn is_clear(place: Spot, rims: [Spot], placed: [Tag]) -> Bool {
+  room = tag_size + vec2(3.0, 2.4)
+  (place.abs() + room / 2.0).max_abs_component() < 100.0
+    and placed.all(tag => ((tag.place - place) / room).max_abs_component() > 1.0)
+    and rims.all(rim => ((rim - place) / room).max_abs_component() > 0.5)
+}
+
+// The anchor itself, and then ever wider rings around it.
+fn places_near(anchor: Spot) -> List<Spot> {
+  [anchor][..] + List.filled_by(72, i => {
+    anchor + heading(F64(i) * 30.0) * vec2(17.0, 11.0) * (1.0 + F64(i / 12) / 2.0)
+  })
 }
 
 // These are just inside the line where a structure meets the plane.
-fn rim_points(question: Question, tissue: Tissue) -> List<Point> {
-  sections = question.answer().filter(section => section.tissue == tissue)
-  spots = sections.flat_map(section => section.outline_scaled(0.98))
-  spots.map(spot => question.plane.point_at(spot))
+fn rim_points(sections: [Section], plane: Plane, tissue: Tissue) -> List<Point> {
+  own = sections.filter(section => section.tissue == tissue)
+  own.flat_map(section => section.outline_scaled(0.98)).map(spot => plane.point_at(spot))
 }
 
 // The best places come first. They're far from the plane, where a name hides nothing that matters.

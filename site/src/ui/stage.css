@@ -9,6 +9,8 @@ svg { pointer-events: none; }
 .sight .shaft { stroke: var(--glass-edge); stroke-width: 1.4; }
 .sight .white { fill: var(--paper); }
 
+.tag line { stroke: var(--ink); stroke-width: 0.35; }
+.tag circle { fill: var(--ink); stroke: var(--paper); stroke-width: 0.3; }
 .tag rect { fill: var(--paper); stroke: var(--tissue); stroke-width: 0.5; }
 .tag text { font: italic 5px var(--font-heading); text-anchor: middle; fill: var(--ink); }
 

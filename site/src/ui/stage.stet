@@ -1,7 +1,7 @@
 // The picture of the specimen, which can be turned by dragging or by the arrow keys.
 import browser
 import worker
-import ../picture/marks { Sight, face_transform, sights, tags }
+import ../picture/marks { Sight, Tag, face_transform, sights, tag_size, tags }
 import ../picture/paint { paint }
 import ../picture/scene { Scene }
 import ../rules/plane { half_face }
@@ -105,14 +105,26 @@ view Marks() {
   >
     for i, sight in sights(@plane, viewer.camera) key i { <SightArrow sight={sight}/> }
     if viewer.blade_height == viewer.blade_clear {
-      for tag in tags(session.question, viewer.camera) {
-        <g class="tag tissue-{tag.tissue.name}" transform="translate({tag.place.x} {tag.place.y})">
-          <rect x="-9.5" y="-3.8" width="19" height="7.6" rx="3.8"/>
-          <text y="1.7">{tag.tissue.label}</text>
-        </g>
-      }
+      for tag in tags(session.question, viewer.camera) { <NameTag tag={tag}/> }
     }
   </svg>
+}
+
+view NameTag(tag: Tag) {
+  live aside = tag.place - tag.anchor
+
+  <g class="tag tissue-{tag.tissue.name}" transform="translate({tag.anchor.x} {tag.anchor.y})">
+    <line x2={@aside.x} y2={@aside.y}/>
+    <circle r="0.8"/>
+    <rect
+      x={@aside.x - tag_size.x / 2.0}
+      y={@aside.y - tag_size.y / 2.0}
+      width={tag_size.x}
+      height={tag_size.y}
+      rx={tag_size.y / 2.0}
+    />
+    <text x={@aside.x} y={@aside.y + 1.7}>{tag.tissue.label}</text>
+  </g>
 }
 
 // This is drawn with the eye at the origin, looking along x.
