@@ -1,5 +1,6 @@
 // A drawing that hasn't been handed in is never lost without a word.
 import test_tabs { css, open_tab }
+import ./rules/marking { Skill }
 import ./steps { draw_first_cut, labels }
 
 with test_tabs
@@ -10,4 +11,22 @@ test "choosing a drill doesn't wipe an unfinished drawing" {
   tab.click("Practice: Every branch")
   tab.press("escape")
   expect labels(tab) == ["Gland", "Vein", "Artery", "Artery"]
+}
+
+test "no button takes a drawing away for good, unless she's asked first" {
+  set_time_limit(120s)
+  tab = open_tab("/")
+  tab.set_frame_rate(2)
+  tab.click("Practice: Slanted tubes")
+  tab.click("Add a shape")
+
+  worded = tab.texts(css("button:enabled:not(.skill *)")).map(text => css("button", text: text))
+  on_cards = Skill.all.map(skill => css(".skill-{skill.name} button"))
+  tab.click(each(worded + on_cards))
+  tab.press("escape")
+  if tab.count(css(".drawn")) == 0 {
+    tab.press(if tab.is_disabled("Redo") { "ctrl+z" } else { "ctrl+shift+z" })
+  }
+
+  expect tab.count(css(".drawn")) > 0
 }
