@@ -1,7 +1,7 @@
 // A drawing that hasn't been handed in is never lost without a word.
 import test_tabs { css, open_tab }
 import ./rules/marking { Skill }
-import ./steps { draw_first_cut, labels }
+import ./steps { briefing, draw_first_cut, labels }
 
 with test_tabs
 
@@ -11,6 +11,19 @@ test "choosing a drill doesn't wipe an unfinished drawing" {
   tab.click("Practice: Every branch")
   tab.press("escape")
   expect labels(tab) == ["Gland", "Vein", "Artery", "Artery"]
+}
+
+test "she can keep drawing, which changes no drill, or leave the cut" {
+  tab = open_tab("/")
+  tab.click("Add a shape")
+  tab.click("Practice: Every branch")
+  tab.click("Keep drawing")
+  expect labels(tab) == ["Artery"] and tab.count(css("[aria-current=step]")) == 0
+
+  tab.click("Practice: Every branch")
+  tab.click("Leave it")
+  expect labels(tab) == [] and briefing(tab) == "Every branch Step 1 of 4 · 0° tilt"
+  expect tab.is_focused(css("#briefing"))
 }
 
 test "no button takes a drawing away for good, unless she's asked first" {

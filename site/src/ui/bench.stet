@@ -40,7 +40,7 @@ view Asking() {
       <button class="primary" disabled={not drill.can_cut} on.click={drill.make_the_cut()}>
         <Icon name={icons.slice}/>"Make the cut"
       </button>
-      <button class="ghost" on.click={drill.next_cut()}>"Skip"</button>
+      <button class="ghost" on.click={await drill.move_on()}>"Skip"</button>
     </footer>
   </section>
 }
@@ -56,7 +56,7 @@ view Answered(report: Report) {
     <Feedback report={report} is_flipped_back={edit @is_flipped_back}/>
     <footer>
       <UpNext/>
-      <button class="primary" on.click={drill.next_cut()}>
+      <button class="primary" on.click={await drill.move_on()}>
         "Next cut"<Icon name={icons.arrow_right}/>
       </button>
     </footer>

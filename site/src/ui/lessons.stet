@@ -72,12 +72,12 @@ view SkillCard(skill: Skill, track: Track) {
         <button
           class="link"
           aria-label="Set aside: {title(skill)}"
-          on.click={drill.set_aside(skill)}
+          on.click={await drill.set_aside(skill)}
         >
           "Set aside"
         </button>
       } else {
-        <button class="link" aria-label="Practice: {title(skill)}" on.click={drill.practice(skill)}>
+        <button class="link" aria-label="Practice: {title(skill)}" on.click={await drill.practice(skill)}>
           "Practice"
         </button>
       }
