@@ -43,3 +43,10 @@ test "no button takes a drawing away for good, unless she's asked first" {
 
   expect tab.count(css(".drawn")) > 0
 }
+
+test "a reload keeps an unfinished drawing" {
+  tab = open_tab("/")
+  draw_first_cut(tab)
+  tab.reload()
+  expect labels(tab) == ["Gland", "Vein", "Artery", "Artery"]
+}
