@@ -1,7 +1,7 @@
 // A drawing that hasn't been handed in is never lost without a word.
-import test_tabs { css, open_tab }
+import test_tabs { BrowserTab, css, open_tab }
 import ./rules/marking { Skill }
-import ./steps { briefing, draw_first_cut, labels }
+import ./steps { briefing, draw_first_cut, drawn, labels, place, press_at, release_at }
 
 with test_tabs
 
@@ -49,4 +49,56 @@ test "a reload keeps an unfinished drawing" {
   draw_first_cut(tab)
   tab.reload()
   expect labels(tab) == ["Gland", "Vein", "Artery", "Artery"]
+}
+
+// The labels, and each shape's place and size.
+fn sheet(tab: BrowserTab) -> (List<Text>, List<List<Int>>) {
+  shapes = List.filled_by(labels(tab).size, i => drawn(tab, ".drawn:nth-of-type({i + 1})"))
+  (labels(tab), shapes)
+}
+
+test "whatever was last done to a drawing, a reload shows it as it was" {
+  set_time_limit(120s)
+  tab = open_tab("/")
+  tab.set_frame_rate(2)
+  place(tab, "Vein", 20.0, -10.0)
+  tab.click("Add a shape")
+  tab.press("left")
+  match each(0..6) {
+    0 => tab.press("down")
+    1 => tab.type("Length", "30")
+    2 => tab.type("Label of the selected shape", "Gland")
+    3 => tab.click("Erase")
+    4 => tab.click("Undo")
+    else => {
+      press_at(tab, 20.0, -10.0)
+      release_at(tab, 30.0, 30.0)
+    }
+  }
+
+  before = sheet(tab)
+  tab.reload()
+  expect sheet(tab) == before
+}
+
+test "each tab gets back its own drawing and specimen, though the other has moved on" {
+  set_time_limit(120s)
+  (first, second) = (open_tab("/"), open_tab("/"))
+  draw_first_cut(first)
+  second.click("Practice: Slanted tubes")
+  second.click("Add a shape")
+  first.reload()
+  second.reload()
+  expect labels(second).size == 1 and briefing(second) == "Slanted tubes Step 1 of 4 · 42° tilt"
+
+  first.click("Make the cut")
+  expect first.texts(css(".headline")) == ["You saw the slice"]
+}
+
+test "a reload doesn't bring back a drawing that was marked or left" {
+  tab = open_tab("/")
+  tab.click("Add a shape")
+  for button in each(["Make the cut"][..], ["Skip", "Leave it"][..]) { tab.click(button) }
+  tab.reload()
+  expect labels(tab) == [] and tab.is_disabled("Make the cut")
 }
