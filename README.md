@@ -23,9 +23,8 @@ steps. Showing that skill moves up a step, and the same slip again goes back one
 count how often you've made each slip, and let you start a drill or set it aside. With no drill
 open you get mixed practice, which goes up a level after each flawless cut.
 
-Leaving a cut asks first if there's an unmarked drawing on the sheet.
-
-Progress is kept in the browser. A reload keeps the specimen, but not an unfinished drawing.
+Progress is kept in the browser. An unfinished drawing is kept with its specimen until its tab is
+closed, so a reload loses only its Undo history. Leaving that cut for another asks first.
 
 ## How a drawing is marked
 

@@ -1,9 +1,11 @@
 // What the student puts on the cut face: labeled ovals.
+import json { Json }
 import vectors { vec2 }
 import ./oval { Oval }
 import ./specimen { Tissue }
 
 pub data Shape { tissue: Tissue, oval: Oval }
+pub Shape is Json
 
 pub table Flip | words: Str      | x: F64 | y: F64 {
   sideways     | "left to right" | -1.0   | 1.0

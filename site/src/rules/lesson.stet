@@ -1,4 +1,5 @@
 // What a cut is meant to teach, and how hard it is.
+import json { Json }
 import ./marking { Skill }
 
 pub const last_step = 3
@@ -6,6 +7,7 @@ pub type Step = Int where 0 <= it <= last_step
 
 // A lesson with no focus is mixed practice, which looks for slips of every kind.
 pub data Lesson { focus: Skill?, step: Step }
+pub Lesson is Json
 
 // How far the plane is tilted, in degrees. A drill on slant can't start level, since its first cut
 // already has to be plainly oval.

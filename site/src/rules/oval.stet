@@ -1,10 +1,12 @@
 // An ellipse on the cut face. Drawn shapes are ovals, and true ones are compared as ovals.
+import json { Json }
 import vectors { vec2 }
 import ./space { Spot, angle_of, heading }
 
 // `length` is the whole way across, along the line that is `angle` degrees clockwise from the
 // right, and `width` is the whole way across that line. Either may be the greater.
 pub data Oval { center: Spot, length: F64, width: F64, angle: F64 = 0.0 }
+pub Oval is Json
 
 // The longest way across over the shortest, which is 1 for a circle.
 pub fn Oval.elongation(self) -> F64 { max(@length, @width) / min(@length, @width) }

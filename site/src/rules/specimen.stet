@@ -1,4 +1,5 @@
 // An invented specimen, which is made of tubes and rounded masses.
+import json { Json }
 import vectors { vec3 }
 import ./space { Point }
 
@@ -10,6 +11,8 @@ pub table Tissue | label: Str | is_hollow: Bool {
   gland          | "Gland"    | false
   node           | "Node"     | false
 }
+
+pub Tissue is Json
 
 // A tube is all that lies within `radius` of its path, trimmed flat at each free end. A branch's
 // path starts inside the tube that it leaves.

@@ -10,6 +10,7 @@ import ./slice { slice }
 // `report` is none until the drawing has been handed in.
 pub type Turn {
   pub readonly lesson: Lesson,
+  pub readonly seed: Int,
   pub readonly question: Question,
   pub readonly report: Report? = none,
 }
@@ -19,7 +20,7 @@ pub type Turn {
   }
 
 pub fn Turn.new(lesson: Lesson, seed: Int) -> Turn {
-  Turn { lesson, question: set_question(lesson, seed) }
+  Turn { lesson, seed, question: set_question(lesson, seed) }
 }
 
 // It's none if a drawing has been handed in already, since the answer has then been seen.

@@ -12,16 +12,35 @@ import ../rules/turn { Turn }
 data Saved { progress: Progress = Progress(), seed: Int = 1 }
 Saved is Json
 
+// A drawing that hasn't been handed in, with what it takes to set its cut again.
+data Draft { lesson: Lesson, seed: Int, drawing: List<Shape> }
+Draft is Json
+
 live saved = storage.slot("seeing-the-slice", Saved {})
+
+// Each tab has its own, since another may have moved on to a different cut.
+live draft = storage.slot<Draft?>("seeing-the-slice-draft", none, area: :session)
 
 pub live progress = @saved.value.progress
 
 // This is a var, so that progress in another tab can't change the specimen under a drawing.
-var turn = Turn(@progress.lesson(), @saved.value.seed)
+var turn =
+  Turn(@draft.value?.lesson else @progress.lesson(), @draft.value?.seed else @saved.value.seed)
 
 pub live lesson: Lesson = @turn.lesson
 pub live question: Question = @turn.question
 pub live report: Report? = @turn.report
+
+pub fn kept_drawing() -> List<Shape> { @draft.value?.drawing else [] }
+
+// Keeps a drawing for a reload to bring back, until it's been marked or the sheet is blank.
+pub fn keep(drawing: [Shape]) {
+  if @report is none and not drawing.is_empty() {
+    @draft.set(Draft { lesson: @lesson, seed: @turn.seed, drawing })
+  } else if @draft.value is not none {
+    @draft.set(none)
+  }
+}
 
 pub fn hand_in(drawing: [Shape]) {
   verdict = @turn.hand_in(drawing) else return

@@ -11,7 +11,7 @@ import ./session
 // A gesture belongs to the pointer that began it, so a resting palm can't take it over.
 data Press { pointer: Int, gesture: Gesture }
 
-pub var drawing: List<Shape> = []
+pub var drawing: List<Shape> = session.kept_drawing()
 pub var selected: Int? = none
 var history = undo.History<List<Shape>>.new()
 var press: Press? = none
@@ -28,6 +28,12 @@ pub live selected_shape: Shape? = @selected.map(index => @shown[index])
 pub live stroke: List<Spot> = if @press?.gesture is some(:stroke(spots)) { spots } else { [] }
 pub live can_undo = @history.can_undo()
 pub live can_redo = @history.can_redo()
+
+task keep_for_a_reload {
+  restart on @drawing, session.report
+
+  session.keep(@drawing)
+}
 
 pub fn press_at(pointer: Int, spot: Spot) {
   if @press is some(press) and press.pointer != pointer { return }
