@@ -41,13 +41,14 @@ pub fn start_over() {
 
 // Undo can't bring a drawing back once its specimen has gone.
 fn may_clear_sheet() -> Bool {
-  not @can_cut or await dialog.confirm(
-    "Leave this cut?",
-    detail: "Your drawing hasn’t been marked, and will be thrown away.",
-    accept: "Leave it",
-    decline: "Keep drawing",
-    is_destructive: true,
-  )
+  not @can_cut
+    or await dialog.confirm(
+      "Leave this cut?",
+      detail: "Your drawing hasn’t been marked, and will be thrown away.",
+      accept: "Leave it",
+      decline: "Keep drawing",
+      is_destructive: true,
+    )
 }
 
 fn next_cut() {

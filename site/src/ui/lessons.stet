@@ -77,7 +77,11 @@ view SkillCard(skill: Skill, track: Track) {
           "Set aside"
         </button>
       } else {
-        <button class="link" aria-label="Practice: {title(skill)}" on.click={await drill.practice(skill)}>
+        <button
+          class="link"
+          aria-label="Practice: {title(skill)}"
+          on.click={await drill.practice(skill)}
+        >
           "Practice"
         </button>
       }
