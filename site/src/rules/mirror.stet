@@ -78,10 +78,16 @@ fn credit(drawing: [Shape], sections: [Section]) -> Int {
 }
 
 fn count_right(drawing: [Shape], sections: [Section]) -> Int {
-  partners = match_shapes(sections, drawing)
-  List
-    .filled_by(sections.size, at => at)
+  spec partners = match_shapes(sections, drawing)
+  claim result == range_list(0, sections.size)
     .count(at => partners[at] is some(drawn) and flaws_of(drawing[drawn], sections[at]).is_empty())
+
+  var count = 0
+  for i, partner in match_shapes(sections, drawing) {
+    if flaws_of(drawing[partner else continue], sections[i]).is_empty() { count += 1 }
+  }
+
+  count
 }
 
 fn count_in_place(drawing: [Shape], sections: [Section]) -> Int {
