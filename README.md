@@ -10,18 +10,40 @@ shaves the specimen down to the glass, and lays your drawing over the true slice
 
 It's written in Stet, whose pages are experimental. It has only been tried in Chromium.
 
+## Questions for the owner
+
+The brief leaves these open. Each says what the page does today, and then the alternative.
+
+1. **Should an exact shape always keep its partner?** If one limb is drawn exactly, and its
+   neighbor is drawn beyond it, both can be read as having slid. The exact one is then marked wrong,
+   and now and then "too round". Pairing for the most right shapes first would prevent that, but a
+   drawing that really has slid would then fail "Every branch".
+2. **How sure should the page be of a mirror?** With two or three shapes, one that's misplaced can
+   still fit a flip by chance. And a mirrored layout isn't called so if it has just one shape, or is
+   all in place anyway. The page could call mirrors only in "Left and right" and mixed practice,
+   whose layouts are chosen to be lopsided.
+3. **Should a drill ask for more than its own skill?** An oval of four times the true size passes
+   "Slanted tubes", and a mirrored drawing can pass that or "Every branch". Each could need shapes
+   that are right.
+4. **Is a branch missed if a shape with its label is anywhere on the sheet?** Today that's only
+   misplaced, and opens no drill. There could be a limit on the distance.
+5. **Should a waiting drill keep its step?** A slip on it during another drill, or setting it aside,
+   sends it back to the first step. It could go back one, or stay where it was.
+6. **Should a cut that's open in two tabs count twice?** It does, even if its answer has been seen
+   in the other. The second drawing could be marked but not counted.
+
 ## Using it
 
 1. Drag the specimen to rock it. The eyes mark the viewing side, and the heavy edge is the top.
 2. Choose a label and sketch a loop for each shape, or tap for a circle. Each becomes an oval that
    you can move, stretch and turn. "How it works" lists the keys.
 3. Press **Make the cut**. Each shape gets a remark, and you can then turn the specimen freely and
-   slide the blade through it.
+   slide the blade down to the glass.
 
 A mirrored layout, a round outline for a slanted tube and a missed branch each open a drill of four
-steps. Showing that skill moves up a step, and the same slip again goes back one. The three cards
-count how often you've made each slip, and let you start a drill or set it aside. With no drill
-open you get mixed practice, which goes up a level after each flawless cut.
+steps. In that drill, showing the skill moves up a step, and the same slip again goes back one. The
+three cards count how often you've made each slip, and let you start a drill or set it aside. With
+no drill open you get mixed practice, which goes up a level after each flawless cut.
 
 Progress is kept in the browser. An unfinished drawing is kept with its specimen until its tab is
 closed, so a reload loses only its Undo history. Leaving that cut for another asks first.
@@ -71,8 +93,8 @@ A proof says nothing about a call that panics, or about what a view draws.
   when it's outside that tolerance above, and a cut is flawless just when nothing is mirrored,
   missed, extra or faulted.
 - Only tested: that shapes get matched at all, and to the best partners, against every pairing of up
-  to four; measuring an oval's size, stretch and direction; and that on generated cuts, a drawing
-  that's anywhere inside the tolerances is flawless and passes its drill.
+  to four; turning a stroke into an oval; measuring an oval's size, stretch and direction; and that
+  on generated cuts, a drawing that's anywhere inside the tolerances is flawless and passes its drill.
 
 **Cuts that barely graze a structure are never set.**
 - Proved, of every question that can be built: wherever a point of a tube's center line is less than
@@ -99,6 +121,8 @@ A proof says nothing about a call that panics, or about what a view draws.
   have been caught; that the plane has the step's tilt; measuring a tube's slant; that first steps
   have just one or two tubes; that each drill's cuts catch its slip in an inexact drawing; and that
   the page hands each verdict to the coach and sets the lesson that's due.
+
+**An unfinished drawing isn't lost to a button or a reload.** This is only tested.
 
 ## The code
 
