@@ -1,0 +1,58 @@
+// She's told of the mistakes that she made and of no others, and is sent to the drills for them.
+import vectors { vec2, vec3 }
+import ./coach { Progress, Verdict }
+import ./drawing { Shape }
+import ./marking { Skill, mark }
+import ./oval { Oval }
+import ./plane { Plane }
+import ./question { Question }
+import ./remarks { headline, remarks }
+import ./samples { circle, column, straight }
+import ./specimen { Specimen, Tube }
+
+// What she reads, and then how each open drill stands, after the first step of a drill.
+fn told(tubes: [Tube], drill: Skill, drawing: [Shape]) -> (List<Text>, List<Text>) {
+  report = mark(Question.of(Specimen { tubes }, Plane(:above)) else panic("not set"), drawing)
+  var progress = Progress()
+  progress.practice(drill)
+  progress.record(progress.lesson(), Verdict.of(report))
+  drills = Skill.all.filter_map(skill => {
+    track = progress.track(skill)
+    "{skill.name} at step {(try track.step) + 1}, {track.times_slipped} slipped"
+  })
+
+  ([headline(report)] + remarks(report).map(remark => remark.words), drills)
+}
+
+// A vein whose cut is `length` from top to bottom, and `width` across.
+fn leaning_vein(x: F64, y: F64, length: F64, width: F64) -> Tube {
+  reach = vec3(0.0, width, (length * length - width * width).sqrt()) * (60.0 / length)
+  straight(:vein, vec3(x, 0.0, y) - reach, vec3(x, 0.0, y) + reach, width / 2.0)
+}
+
+fn vein(x: F64, y: F64, length: F64, width: F64, angle: F64 = 90.0) -> Shape {
+  Shape { tissue: :vein, oval: Oval { center: vec2(x, y), length, width, angle } }
+}
+
+const forked_artery: List<Tube> = [
+  column(:artery, 21.0, 2.0, 5.5),
+  Tube { ..column(:artery, 31.0, -9.0, 4.0), is_branch: true },
+]
+
+const trunk = circle(:artery, 21.0, 2.0, across: 11.0)
+
+fn limb(x: F64, y: F64) -> Shape { circle(:artery, x, y, across: 8.0) }
+
+const no_slip: List<Text> = ["branches at step 1, 0 slipped"]
+
+test "an exact trunk is well seen, though its branch is drawn beyond it" {
+  expect told(forked_artery, :branches, [trunk, limb(12.0, -5.0)])
+    == (["1 of 2 right", "Well seen.", "Yours is 19 mm out, too far left."], no_slip)
+}
+
+test "an exact slanted trunk isn't too round, though its round branch is drawn on it" {
+  branch = Tube { ..column(:vein, 11.0, 22.0, 3.5), is_branch: true }
+  drawing = [vein(23.0, 14.0, 16.0, 10.0), circle(:vein, 24.0, 8.0, across: 7.0)]
+  expect told([leaning_vein(23.0, 14.0, 16.0, 10.0), branch], :branches, drawing)
+    == (["1 of 2 right", "Well seen.", "Yours is 19 mm out, too far up."], no_slip)
+}
