@@ -57,7 +57,7 @@ fn huddle(edit rng: Rng) -> List<Shape> {
   })
 }
 
-// How many of a pairing's circles are within 15 mm of their places, and how many are right.
+// How many of a pairing's circles are right, and how many are within 15 mm of their places.
 fn merit(truths: [Shape], drawing: [Shape], pairing: [Int?]) -> (Int, Int) {
   var in_place = 0, right = 0
   for i, partner in pairing {
@@ -69,7 +69,7 @@ fn merit(truths: [Shape], drawing: [Shape], pairing: [Int?]) -> (Int, Int) {
     if distance <= 10.0 and 1.0 / 1.5 <= shape.oval.width / truth.oval.width <= 1.5 { right += 1 }
   }
 
-  (in_place, right)
+  (right, in_place)
 }
 
 fn every_pairing(true_count: Int, drawn_count: Int) -> List<List<Int?>> {
@@ -86,7 +86,7 @@ fn every_pairing(true_count: Int, drawn_count: Int) -> List<List<Int?>> {
   pairings
 }
 
-test "no pairing has more shapes in place, or as many and more of them right" (seed: u32) {
+test "no pairing has more shapes right, or as many and more in place" (seed: u32) {
   var rng = random.new(seed)
   for _ in 0..20 {
     truths = huddle(edit rng)

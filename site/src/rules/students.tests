@@ -48,6 +48,13 @@ fn rough_drawings(question: Question, seed: Int) -> List<List<Shape>> {
   })
 }
 
+// Every shape but the first is left as it is. That one slides by up to 45 mm.
+fn with_a_stray(edit rng: Rng, drawing: [Shape]) -> List<Shape> {
+  slide = heading(between(edit rng, 0.0, 360.0)) * between(edit rng, 0.0, 45.0)
+  oval = Oval { ..drawing[0].oval, center: drawing[0].oval.center + slide }
+  drawing[1..] + [Shape { ..drawing[0], oval }]
+}
+
 fn slips_in(report: Report) -> List<Skill> {
   Skill.all.filter(skill => report.outcome(skill) == :slipped)
 }
@@ -64,6 +71,16 @@ test "a drawing that's inside the tolerances is flawless, and passes" (
     expect report.is_perfect()
     expect slips_in(report) == []
     expect report.outcome(focus else :sides) == :shown
+  }
+}
+
+test "one stray shape never costs her the others" (focus: Skill?, step: Step, seed: u32) {
+  set_time_limit(120s)
+  var rng = random.new(seed)
+  question = set_question(Lesson { focus, step }, seed)
+  for drawing in rough_drawings(question, seed) {
+    report = mark(question, with_a_stray(edit rng, drawing))
+    expect report.right_count() >= drawing.size - 1
   }
 }
 
