@@ -14,10 +14,6 @@ It's written in Stet, whose pages are experimental. It has only been tried in Ch
 
 The brief leaves these open. Each says what the page does today, and then the alternative.
 
-1. **Should an exact shape always keep its partner?** If one limb is drawn exactly, and its
-   neighbor is drawn beyond it, both can be read as having slid. The exact one is then marked wrong,
-   and now and then "too round". Pairing for the most right shapes first would prevent that, but a
-   drawing that really has slid would then fail "Every branch".
 2. **How sure should the page be of a mirror?** With two or three shapes, one that's misplaced can
    still fit a flip by chance. And a mirrored layout isn't called so if it has just one shape, or is
    all in place anyway. The page could call mirrors only in "Left and right" and mixed practice,
@@ -57,8 +53,9 @@ The brief leaves these open, so they're choices. They haven't been tried on stud
 - If a true shape is 1.3 times as long as it's wide, or more, yours has to show two fifths of that
   stretch, and lie within 30° of its direction.
 - A shape is *in place* if it has the right label and is within 15 mm of its place.
-- Shapes are paired to put the most in place, then to make the most right, and then by nearness.
-  A wrong label is only matched from within 12 mm.
+- Shapes are paired to make the most right, then to put the most in place, and then by nearness.
+  So a drawing that has slid as a whole may fail to show "Every branch".
+- A wrong label is only matched from within 12 mm.
 - A shape earns a point of *credit* for being in place, and another for being right.
 - A layout is mirrored if flipping it, either way, earns more credit and puts more shapes in place.
   That has to be at least two shapes, and most of the drawing. It's then judged as flipped back, by

@@ -12,9 +12,9 @@ const wrong_label_cost = 250.0
 const unmatched_cost: u32 = 1000
 
 // Each of these outweighs all the lesser costs of 50 pairs. So the cheapest pairing has the most
-// shapes in place, then the most that are right, and only then the least distance.
-const flaw_penalty: u32 = 100_000
-const stray_penalty: u32 = 10_000_000
+// shapes that are right, then the most in place, and only then the least distance.
+const flaw_penalty: u32 = 10_000_000
+const stray_penalty: u32 = 100_000
 
 // For each true shape, the position in the drawing of the shape that's matched to it.
 pub fn match_shapes(sections: [Section], drawing: [Shape]) -> List<Int?> {
@@ -52,7 +52,7 @@ pub spec fn is_one_to_one(partners: [Int?], drawn_count: Int) -> Bool {
 }
 
 fn penalty(section: Section, shape: Shape) -> u32 {
-  if not is_in_place(shape, section) { return stray_penalty }
+  if not is_in_place(shape, section) { return flaw_penalty + stray_penalty }
   if flaws_of(shape, section).is_empty() { 0 } else { flaw_penalty }
 }
 
