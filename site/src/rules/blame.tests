@@ -56,3 +56,17 @@ test "an exact slanted trunk isn't too round, though its round branch is drawn o
   expect told([leaning_vein(23.0, 14.0, 16.0, 10.0), branch], :branches, drawing)
     == (["1 of 2 right", "Well seen.", "Yours is 19 mm out, too far up."], no_slip)
 }
+
+test "one misplaced shape isn't a mirror, though a flip would bring it into place" {
+  expect told(forked_artery, :branches, [trunk, limb(31.0, 20.0)])
+    == (["1 of 2 right", "Well seen.", "Yours is 29 mm out, too far down."], no_slip)
+}
+
+test "two shapes that are exact but flipped are a mirror" {
+  drawing = [circle(:artery, -21.0, 2.0, across: 11.0), limb(-31.0, -9.0)]
+  expect told(forked_artery, :branches, drawing)
+    == (
+      ["Mirrored left to right", "Well seen.", "Well seen."],
+      ["sides at step 1, 1 slipped", "branches at step 2, 0 slipped"],
+    )
+}
