@@ -12,6 +12,9 @@ pub fn flip_in(drawing: [Shape], sections: [Section]) -> Flip? {
   claim (result is none) == (every flip: Flip { not makes_sense(flip, drawing, sections) })
   claim if result is some(flip) { makes_sense(flip, drawing, sections) }
 
+  // A student who has all of her shapes right but one is never told that they're mirrored.
+  claim if count_right(drawing, sections) >= drawing.size - 1 { result is none }
+
   // One shape that's out of place never costs a student the others that she had right.
   claim if result is some(flip) and count_in_place(drawing, sections) >= sections.size - 1 {
     count_right(flipped(drawing, flip), sections) >= count_right(drawing, sections)

@@ -77,14 +77,13 @@ test "an exact drawing that's called mirrored is all right once it's flipped bac
   }
 }
 
-test "wherever one shape has strayed, a flip never leaves fewer right" (seed: u32) {
+test "wherever one shape has strayed, the layout isn't mirrored" (seed: u32) {
   var rng = random.new(seed)
   truth = limbs(edit rng)
   sections = truth.map(section_like)
   for stray_limb in limbs(edit rng) {
     drawing = truth[1..] + [stray_limb]
-    named = flip_in(drawing, sections) else continue
-    expect count_right(flipped(drawing, named), sections) >= truth.size - 1
+    expect flip_in(drawing, sections) is none and count_right(drawing, sections) >= truth.size - 1
   }
 }
 

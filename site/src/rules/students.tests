@@ -74,13 +74,17 @@ test "a drawing that's inside the tolerances is flawless, and passes" (
   }
 }
 
-test "one stray shape never costs her the others" (focus: Skill?, step: Step, seed: u32) {
+test "one stray shape is no mirror, and never costs her the others" (
+  focus: Skill?,
+  step: Step,
+  seed: u32,
+) {
   set_time_limit(120s)
   var rng = random.new(seed)
   question = set_question(Lesson { focus, step }, seed)
   for drawing in rough_drawings(question, seed) {
     report = mark(question, with_a_stray(edit rng, drawing))
-    expect report.right_count() >= drawing.size - 1
+    expect report.flip is none and report.right_count() >= drawing.size - 1
   }
 }
 
