@@ -57,9 +57,9 @@ The brief leaves these open, so they're choices. They haven't been tried on stud
   So a drawing that has slid as a whole may fail to show "Every branch".
 - A wrong label is only matched from within 12 mm.
 - A shape earns a point of *credit* for being in place, and another for being right.
-- A layout is mirrored if flipping it, either way, earns more credit and puts more shapes in place.
-  That has to be at least two shapes, and most of the drawing. It's then judged as flipped back, by
-  the flip that earns the most.
+- A layout is mirrored if at least two of its shapes aren't right as drawn, and flipping it, either
+  way, earns more credit and puts more shapes in place. That has to be at least two shapes, and most
+  of the drawing. It's then judged as flipped back, by the flip that earns the most.
 - A tube is slanted if its shape is 1.3 times as long as it's wide, or more.
 - Where a side branch is cut, every limb of that vessel counts as a branch, including its trunk.
 
@@ -106,7 +106,8 @@ A proof says nothing about a call that panics, or about what a view draws.
 **Each slip leads to cuts that start simple and tilt further.**
 - Proved: given the pairing of shapes, a layout is called mirrored, and each slip is called, just as
   above. So is showing "Slanted tubes" or "Every branch". No skill is shown with no shape in place.
-  If all but one of the true shapes are drawn in place, a flip never leaves fewer of them right.
+  A drawing whose shapes are all right but one is never called mirrored. If all but one of the true
+  shapes are drawn in place, a flip never leaves fewer of them right.
 - Proved: a slip puts its drill at the first step, or back one if it's the drill in hand. A marked
   cut moves a drill up only if it was that drill's and showed its skill, and then by one step. Mixed
   practice is due just when no drill is open, and only a flawless cut of its own raises its level.

@@ -5,9 +5,10 @@ import ./flaws { flaws_of, is_in_place, place_tolerance, roughly_placed }
 import ./matching { match_shapes }
 import ./slice { Section }
 
-// The flip that makes sense of a drawing, if it needs one. Flipping has to bring two shapes or
-// more, and most of the drawing, roughly into place, which has to be more than were in place
-// before. It also has to earn more credit, or a flip that fits by chance would spoil right shapes.
+// The flip that makes sense of a drawing, if it needs one. It does only if two of its shapes or
+// more aren't right. Flipping has to bring two shapes or more, and most of the drawing, roughly
+// into place, which has to be more than were in place before. It also has to earn more credit, or a
+// flip that fits by chance would spoil right shapes.
 pub fn flip_in(drawing: [Shape], sections: [Section]) -> Flip? {
   claim (result is none) == (every flip: Flip { not makes_sense(flip, drawing, sections) })
   claim if result is some(flip) { makes_sense(flip, drawing, sections) }
@@ -27,6 +28,8 @@ pub fn flip_in(drawing: [Shape], sections: [Section]) -> Flip? {
     }
   }
 
+  if drawing.size - count_right(drawing, sections) < 2 { return none }
+
   to_beat = max(count_in_place(drawing, sections), too_few(drawing))
   Flip.all
     .filter(flip => count_in_place(flipped(drawing, flip), sections) > to_beat)
@@ -38,7 +41,8 @@ pub spec fn makes_sense(flip: Flip, drawing: [Shape], sections: [Section]) -> Bo
   in_place = count_in_place(flipped(drawing, flip), sections)
   gained = in_place - count_in_place(drawing, sections)
   spoiled = count_right(drawing, sections) - count_right(flipped(drawing, flip), sections)
-  gained > 0 and gained > spoiled and in_place >= 2 and in_place * 2 > drawing.size
+  not_right = drawing.size - count_right(drawing, sections)
+  not_right >= 2 and gained > 0 and gained > spoiled and in_place >= 2 and in_place * 2 > drawing.size
 }
 
 // Whether the drawing is the right way round, and its mirror image would have been caught.
