@@ -125,6 +125,11 @@ test "a layout that a right drawing could leave unclear isn't set for sides" {
   expect not tests_skill(question, :sides)
 }
 
+test "a mirrored drawing isn't flawless at the first step on branches" {
+  question = set_question(Lesson { focus: :branches, step: 0 }, each(1, 26))
+  expect mark(question, flipped(model_drawing(question), :sideways)).flip == :sideways
+}
+
 test "a tube isn't added where another would hide its cut" {
   front = Specimen { tubes: [column(:artery, 0.0, 10.0, 8.0)] }
   hidden = Specimen { tubes: [column(:vein, 0.0, -10.0, 5.0)] }
