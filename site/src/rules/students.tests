@@ -48,6 +48,19 @@ fn rough_drawings(question: Question, seed: Int) -> List<List<Shape>> {
   })
 }
 
+// Right drawings whose mirror images are as near to right as they can be. Each shape leans toward
+// the mirror image of one with its label, and each takes a turn at leaning toward each of those.
+fn misleading_drawings(question: Question) -> List<List<Shape>> {
+  exact = model_drawing(question)
+  List.filled_by(exact.size, turn => exact.map(shape => {
+    images = flipped(exact.filter(other => other.tissue == shape.tissue), :sideways)
+    ways = images.map(image => image.oval.center - shape.oval.center).sorted_by(way => way.length())
+    way = ways[turn % ways.size]
+    center = shape.oval.center + way.normalize_or_zero() * min(way.length(), 9.99)
+    Shape { ..shape, oval: Oval { ..shape.oval, center } }
+  }))
+}
+
 // Every shape but the first is left as it is. That one slides by up to 45 mm.
 fn with_a_stray(edit rng: Rng, drawing: [Shape]) -> List<Shape> {
   slide = heading(between(edit rng, 0.0, 360.0)) * between(edit rng, 0.0, 45.0)
@@ -88,11 +101,16 @@ test "one stray shape is no mirror, and never costs her the others" (
   }
 }
 
-test "an inexact drawing that's mirrored is called so" (is_mixed: Bool, step: Step, seed: u32) {
+test "in any lesson, a right drawing of two shapes or more that's mirrored is called so" (
+  focus: Skill?,
+  step: Step,
+  seed: u32,
+) {
   set_time_limit(120s)
-  focus: Skill? = if is_mixed { none } else { :sides }
   question = set_question(Lesson { focus, step }, seed)
-  for drawing in rough_drawings(question, seed) {
+  if question.answer().size == 1 { return }
+
+  for drawing in rough_drawings(question, seed) + misleading_drawings(question) {
     report = mark(question, flipped(drawing, :sideways))
     expect report.flip == :sideways and report.right_count() == drawing.size
   }
