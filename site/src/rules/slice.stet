@@ -33,12 +33,23 @@ fn tube_sections(tube: Tube, plane: Plane) -> List<Section> {
     (before, after) = (plane.height_of(start), plane.height_of(end))
     if (before < 0.0) == (after < 0.0) { continue }
 
-    outline = trace_outline(rods_of(tube), plane, start.mix(end, before / (before - after)))
+    outline =
+      trace_outline(rods_near(tube, plane), plane, start.mix(end, before / (before - after)))
     source = Source.tube(plane.slant_of((end - start).normalize_or_zero()), tube.is_branch)
     if section_of(tube.tissue, source, outline) is some(section) { sections.push(section) }
   }
 
   sections
+}
+
+// A ray along the plane can only meet these. Leaving out the rest makes a slice much quicker, and
+// the search for a specimen takes hundreds of slices.
+fn rods_near(tube: Tube, plane: Plane) -> List<Part> {
+  rods_of(tube).filter(part => {
+    :rod(rod) = part else panic("a tube has only rods")
+    (before, after) = (plane.height_of(rod.start), plane.height_of(rod.end))
+    min(before, after) <= rod.radius and max(before, after) >= -rod.radius
+  })
 }
 
 fn mass_section(mass: Mass, plane: Plane) -> Section? {
