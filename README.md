@@ -14,10 +14,6 @@ It's written in Stet, whose pages are experimental. It has only been tried in Ch
 
 The brief leaves these open. Each says what the page does today, and then the alternative.
 
-2. **How sure should the page be of a mirror?** With two or three shapes, one that's misplaced can
-   still fit a flip by chance. And a mirrored layout isn't called so if it has just one shape, or is
-   all in place anyway. The page could call mirrors only in "Left and right" and mixed practice,
-   whose layouts are chosen to be lopsided.
 3. **Should a drill ask for more than its own skill?** An oval of four times the true size passes
    "Slanted tubes", and a mirrored drawing can pass that or "Every branch". Each could need shapes
    that are right.
@@ -60,6 +56,9 @@ The brief leaves these open, so they're choices. They haven't been tried on stud
 - A layout is mirrored if at least two of its shapes aren't right as drawn, and flipping it, either
   way, earns more credit and puts more shapes in place. That has to be at least two shapes, and most
   of the drawing. It's then judged as flipped back, by the flip that earns the most.
+- Every lesson sets only cuts on which a flawless drawing, flipped left to right, is called mirrored,
+  apart from cuts with a single shape. One shape is never a mirror, and an upside-down drawing isn't
+  always caught.
 - A tube is slanted if its shape is 1.3 times as long as it's wide, or more.
 - Where a side branch is cut, every limb of that vessel counts as a branch, including its trunk.
 
@@ -113,9 +112,11 @@ A proof says nothing about a call that panics, or about what a view draws.
   practice is due just when no drill is open, and only a flawless cut of its own raises its level.
   Each step calls for more tilt than the one before, and in "Slanted tubes" for a more slanted tube.
 - Checked on every call, by the search for a specimen: that an exact drawing shows the drill's
-  skill, and that in "Slanted tubes" the most slanted tube is cut within 3° of the step's tilt. The
-  search gives up, with a panic, after 10,000 tries, which no test has reached.
-- Only tested: flipping a drawing; that "Left and right" is shown just when the mirror image would
+  skill, that a layout of two shapes or more is far from its own mirror image, and that in "Slanted
+  tubes" the most slanted tube is cut within 3° of the step's tilt. The search gives up, with a
+  panic, after 10,000 tries, which no test has reached.
+- Only tested: that this is far enough for any flawless drawing to be caught when it's flipped left
+  to right; flipping a drawing; that "Left and right" is shown just when the mirror image would
   have been caught; that the plane has the step's tilt; measuring a tube's slant; that first steps
   have just one or two tubes; that each drill's cuts catch its slip in an inexact drawing; and that
   the page hands each verdict to the coach and sets the lesson that's due.

@@ -42,7 +42,11 @@ pub spec fn makes_sense(flip: Flip, drawing: [Shape], sections: [Section]) -> Bo
   gained = in_place - count_in_place(drawing, sections)
   spoiled = count_right(drawing, sections) - count_right(flipped(drawing, flip), sections)
   not_right = drawing.size - count_right(drawing, sections)
-  not_right >= 2 and gained > 0 and gained > spoiled and in_place >= 2 and in_place * 2 > drawing.size
+  not_right >= 2
+    and gained > 0
+    and gained > spoiled
+    and in_place >= 2
+    and in_place * 2 > drawing.size
 }
 
 // Whether the drawing is the right way round, and its mirror image would have been caught.
@@ -60,14 +64,19 @@ pub fn shows_its_side(drawing: [Shape], sections: [Section]) -> Bool {
 }
 
 // Whether every drawing that's inside the tolerances can be told from its mirror image. That takes
-// a shape whose mirror image is out of place, even if it's drawn as far off as a right shape can
-// be.
+// two shapes whose mirror images aren't right, and one of them out of place, even if they're drawn
+// as far off as a right shape can be.
 pub fn is_lopsided(sections: [Section]) -> Bool {
-  sections.any(section => {
+  count_images_beyond(place_tolerance + place_tolerance, sections) >= 2
+    and count_images_beyond(roughly_placed + place_tolerance, sections) >= 1
+}
+
+// How many true shapes have a mirror image that's farther than this from each with their label.
+fn count_images_beyond(distance: F64, sections: [Section]) -> Int {
+  sections.count(section => {
     image = section.oval.center * vec2(-1.0, 1.0)
     sections.all(
-      other => other.tissue != section.tissue
-        or (other.oval.center - image).length() > roughly_placed + place_tolerance
+      other => other.tissue != section.tissue or (other.oval.center - image).length() > distance
     )
   })
 }

@@ -38,6 +38,7 @@ table recipe_for(focus: Skill?, step: Int) -> Recipe {
 // The same lesson and seed always give the same question.
 pub fn set_question(lesson: Lesson, seed: Int) -> Question {
   claim lesson.allows_slant(steepest_slant(result))
+    and catches_mirror(result.answer())
     and tests_skill(result, lesson.focus else :sides)
 
   var rng = random.new(seed)
@@ -46,6 +47,7 @@ pub fn set_question(lesson: Lesson, seed: Int) -> Question {
     specimen = grow_specimen(edit rng, recipe_for(lesson.focus, lesson.step), plane) else continue
     question = Question.of(specimen, plane) else continue
     if not lesson.allows_slant(steepest_slant(question)) { continue }
+    if not catches_mirror(question.answer()) { continue }
     if tests_skill(question, lesson.focus else :sides) { return question }
   }
 
@@ -165,8 +167,10 @@ fn steepest_slant(question: Question) -> F64 {
   steepest
 }
 
-// A right answer has to show the skill. So a layout mustn't be near its own mirror image, for one.
+// One shape is never called mirrored, so it may be anywhere.
+fn catches_mirror(sections: [Section]) -> Bool { sections.size == 1 or is_lopsided(sections) }
+
+// A right answer has to show the skill.
 fn tests_skill(question: Question, skill: Skill) -> Bool {
-  if skill == :sides and not is_lopsided(question.answer()) { return false }
   mark(question, model_drawing(question)).outcome(skill) == :shown
 }

@@ -117,12 +117,12 @@ test "the drill on sides looks from both" {
   expect sides == [:below, :below, :above, :below]
 }
 
-test "a layout that a right drawing could leave unclear isn't set for sides" {
+test "a layout that a right drawing could leave unclear isn't set" {
   tubes = [column(:artery, 9.0, -30.0, 5.0), column(:vein, -9.0, 30.0, 5.0)]
   question = Question.of(Specimen { tubes }, Plane(:above)) else panic("not set")
   on_the_midline = mark(question, [circle(:artery, 0.0, -30.0), circle(:vein, 0.0, 30.0)])
   expect on_the_midline.is_perfect() and on_the_midline.outcome(:sides) == :unclear
-  expect not tests_skill(question, :sides)
+  expect not catches_mirror(question.answer())
 }
 
 test "a mirrored drawing isn't flawless at the first step on branches" {
