@@ -70,3 +70,26 @@ test "two shapes that are exact but flipped are a mirror" {
       ["sides at step 1, 1 slipped", "branches at step 2, 0 slipped"],
     )
 }
+
+test "a branch that's drawn 29 mm out is only misplaced" {
+  expect told(forked_artery, :branches, [trunk, limb(31.0, -38.0)])
+    == (["1 of 2 right", "Well seen.", "Yours is 29 mm out, too far up."], no_slip)
+}
+
+test "a stray shape doesn't stand for a branch that was left out" {
+  stray = each(limb(31.0, -40.0), limb(-30.0, 35.0))
+  (words, drills) = told(forked_artery, :branches, [trunk, stray])
+  expect drills == ["branches at step 1, 1 slipped"]
+  expect words == [
+    "1 of 2 right, and 1 extra",
+    "Well seen.",
+    "Missed. The plane meets the artery in 2 places.",
+    "The plane doesn't meet the artery here.",
+  ]
+}
+
+test "a shape too many is put down to their number" {
+  drawing = [trunk, limb(31.0, -9.0), limb(-30.0, 35.0)]
+  expect told(forked_artery, :branches, drawing).0[3]
+    == "The plane meets the artery in just 2 places."
+}
