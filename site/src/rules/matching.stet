@@ -21,6 +21,16 @@ pub fn match_shapes(sections: [Section], drawing: [Shape]) -> List<Int?> {
   claim result.size == sections.size
   claim is_one_to_one(result, drawing.size)
 
+  // Where a side branch is cut, a shape that's over 30 mm from a limb never stands for it.
+  claim every at, section in sections {
+    if result[at] is some(drawn)
+        and sections.any(
+          other => other.tissue == section.tissue and other.source is :tube(_, true)
+        ) {
+      not ((drawing[drawn].oval.center - section.oval.center).length() > 30.0)
+    }
+  }
+
   costs = sections.flat_map(
     section => drawing.map(shape => penalty(section, shape) + cost(section, shape))
   )

@@ -45,14 +45,31 @@ test "the right label is matched from afar, and a wrong one only from nearby" {
   expect partners([circle(:duct, 30.0, 13.0)]) == [none, none, none]
 }
 
+test "a limb of a forked vessel is matched from 30 mm and no farther, and others from anywhere" {
+  sections =
+    forked([circle(:artery, -40.0, 0.0), circle(:artery, 40.0, 0.0), circle(:vein, 0.0, 0.0)])
+  expect match_shapes(sections, [circle(:artery, -22.0, 24.0), circle(:artery, 40.0, 30.0)])
+    == [0, 1, none]
+  expect match_shapes(sections, [circle(:artery, -22.0, 24.1), circle(:artery, 40.0, 30.1)])
+    == [none, none, none]
+  expect match_shapes(sections, [circle(:vein, 50.0, 50.0)]) == [none, none, 0]
+}
+
+// The first of these is cut from a side branch.
+fn forked(truths: [Shape]) -> List<Section> {
+  var sections = truths.map(section_like)
+  if not sections.is_empty() { sections[0].source = :tube(0.0, true) }
+  sections
+}
+
 test "an empty drawing matches nothing" { expect partners([]) == [none, none, none] }
 
-// The shapes are crowded into a small square, so that they compete for partners.
-fn huddle(edit rng: Rng) -> List<Shape> {
+// In a small square, the shapes compete for partners. In a larger one, some are out of reach.
+fn huddle(edit rng: Rng, across: F64) -> List<Shape> {
   List.filled_by(rng.below(5), _ => {
     tissue = if rng.chance(0.7) { Tissue.artery } else { Tissue.vein }
-    x = rng.float() * 30.0
-    y = rng.float() * 30.0
+    x = rng.float() * across
+    y = rng.float() * across
     circle(tissue, x, y, across: 7.0 + rng.float() * 8.0)
   })
 }
@@ -86,19 +103,25 @@ fn every_pairing(true_count: Int, drawn_count: Int) -> List<List<Int?>> {
   pairings
 }
 
-test "no pairing has more shapes right, or as many and more in place" (seed: u32) {
+test "no pairing has more shapes right, or as many and more in place" (seed: u32, is_forked: Bool) {
   var rng = random.new(seed)
-  for _ in 0..20 {
-    truths = huddle(edit rng)
-    drawing = huddle(edit rng)
-    found = match_shapes(truths.map(section_like), drawing)
+  for round in 0..30 {
+    across = if round < 20 { 30.0 } else { 60.0 }
+    truths = huddle(edit rng, across)
+    drawing = huddle(edit rng, across)
+    found = match_shapes(if is_forked { forked(truths) } else { truths.map(section_like) }, drawing)
     merits = every_pairing(truths.size, drawing.size).map(other => merit(truths, drawing, other))
     expect merit(truths, drawing, found) == merits.max()
 
-    // Nothing is called missed while a shape with its label is called extra.
+    // Nothing is called missed while a shape with its label, and in reach, is called extra.
     for i, truth in truths {
+      reach = if is_forked and truth.tissue == truths[0].tissue { 30.0 } else { F64.infinity() }
       for drawn, shape in drawing {
-        expect found[i] is not none or found.has(drawn) or shape.tissue != truth.tissue
+        if (shape.oval.center - truth.oval.center).length() > reach {
+          expect found[i] != drawn
+        } else {
+          expect found[i] is not none or found.has(drawn) or shape.tissue != truth.tissue
+        }
       }
     }
   }

@@ -137,6 +137,27 @@ test "an inexact drawing that lacks a limb slips on branches alone" (step: Step,
   }
 }
 
+test "a limb that's left out is missed, though a shape with its label is far from any" (
+  step: Step,
+  seed: u32,
+) {
+  set_time_limit(120s)
+  var rng = random.new(seed)
+  question = set_question(Lesson { focus: :branches, step }, seed)
+  for drawing in rough_drawings(question, seed) {
+    limb = drawing.find_where(shape => drawing.count(other => other.tissue == shape.tissue) > 1)
+      else panic("no vessel is cut twice")
+    center = vec2(between(edit rng, -50.0, 50.0), between(edit rng, -50.0, 50.0))
+    if question.answer().any(section => (section.oval.center - center).length() <= 30.0) {
+      continue
+    }
+
+    stray = Shape { ..drawing[limb], oval: Oval { ..drawing[limb].oval, center } }
+    report = mark(question, drawing[..limb] + drawing[limb + 1..] + [stray])
+    expect slips_in(report) == [:branches] and report.extras() == [drawing.size - 1]
+  }
+}
+
 test "right shapes that are heaped in a corner never pass a drill" (
   skill: Skill,
   step: Step,
