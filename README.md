@@ -17,8 +17,6 @@ The brief leaves these open. Each says what the page does today, and then the al
 3. **Should a drill ask for more than its own skill?** An oval of four times the true size passes
    "Slanted tubes", and a mirrored drawing can pass that or "Every branch". Each could need shapes
    that are right.
-4. **Is a branch missed if a shape with its label is anywhere on the sheet?** Today that's only
-   misplaced, and opens no drill. There could be a limit on the distance.
 5. **Should a waiting drill keep its step?** A slip on it during another drill, or setting it aside,
    sends it back to the first step. It could go back one, or stay where it was.
 6. **Should a cut that's open in two tabs count twice?** It does, even if its answer has been seen
@@ -51,7 +49,12 @@ The brief leaves these open, so they're choices. They haven't been tried on stud
 - A shape is *in place* if it has the right label and is within 15 mm of its place.
 - Shapes are paired to make the most right, then to put the most in place, and then by nearness.
   So a drawing that has slid as a whole may fail to show "Every branch".
-- A wrong label is only matched from within 12 mm.
+- A wrong label is only matched from within 12 mm, and a branch from within 30 mm, inclusive. Any
+  other shape is matched from anywhere. A true shape with no partner is missed, and a drawn one is
+  extra.
+- An extra shape's remark blames the number of shapes only if you've drawn more with its label than
+  the cut has. Otherwise it says that the plane doesn't meet that structure there. But if it's in
+  place for a true shape, or centered inside one, it says that another of yours stands for that.
 - A shape earns a point of *credit* for being in place, and another for being right.
 - A layout is mirrored if at least two of its shapes aren't right as drawn, and flipping it, either
   way, earns more credit and puts more shapes in place. That has to be at least two shapes, and most
@@ -85,9 +88,9 @@ A proof says nothing about a call that panics, or about what a view draws.
 
 **Each drawn shape is matched to at most one true shape.**
 - Proved: in any report, no drawn shape serves two true ones, and no true shape has two drawn ones.
-  The shapes that are called extra are exactly those that are unmatched. A pair gets a fault just
-  when it's outside that tolerance above, and a cut is flawless just when nothing is mirrored,
-  missed, extra or faulted.
+  No branch is matched from over 30 mm. The shapes that are called extra are exactly those that are
+  unmatched. A pair gets a fault just when it's outside that tolerance above, and a cut is flawless
+  just when nothing is mirrored, missed, extra or faulted.
 - Only tested: that shapes get matched at all, and to the best partners, against every pairing of up
   to four; turning a stroke into an oval; measuring an oval's size, stretch and direction; and that
   on generated cuts, a drawing that's anywhere inside the tolerances is flawless and passes its drill.

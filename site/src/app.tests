@@ -194,6 +194,19 @@ test "each shape gets its own remark" {
   expect vein_tie == [-22, -30, -22, -10]
 }
 
+test "a stray shape is extra, and the branch that was left out opens its drill" {
+  tab = open_tab("/")
+  draw_first_cut(tab, has_branch: false)
+  place(tab, "Artery", 44.0, 4.0)
+  tab.click("Make the cut")
+  expect tab.texts(css(".headline")) == ["3 of 4 right, and 1 extra"]
+  expect tab.texts(css(".remarks li:not(.right)")) == [
+    "2 Artery branch. Missed. The plane meets the artery in 2 places.",
+    "5 Extra artery. The plane doesn't meet the artery here.",
+  ]
+  expect tab.texts(css(".up-next")) == ["Up next: Every branch Step 1 of 4 · 0° tilt"]
+}
+
 test "a mirrored drawing is called so, and can be flipped back" {
   tab = open_tab("/")
   draw_first_cut(tab, x_scale: -1.0)

@@ -93,3 +93,9 @@ test "a shape too many is put down to their number" {
   expect told(forked_artery, :branches, drawing).0[3]
     == "The plane meets the artery in just 2 places."
 }
+
+test "a second shape on the trunk isn't told that there's no artery there" {
+  far_branch = Tube { ..column(:artery, -20.0, 2.0, 4.0), is_branch: true }
+  expect told([forked_artery[0], far_branch], :branches, [trunk, limb(22.0, 3.0)]).0[3]
+    == "Another of your shapes already stands for the artery here."
+}

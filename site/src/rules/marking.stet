@@ -53,11 +53,7 @@ pub fn Report.flaws(self, at: Int) -> List<Flaw> {
 
 pub fn Report.is_missed(self, at: Int) -> Bool { @partners[at] is none }
 pub fn Report.is_right(self, at: Int) -> Bool { not @is_missed(at) and @flaws(at).is_empty() }
-
-// Once a vessel has forked, each of its limbs counts as a branch.
-pub fn Report.is_branch(self, at: Int) -> Bool {
-  @sections.any(other => other.tissue == @sections[at].tissue and other.source is :tube(_, true))
-}
+pub fn Report.is_branch(self, at: Int) -> Bool { @sections[at].is_limb_among(@sections) }
 
 pub fn Report.right_count(self) -> Int { @positions().count(at => @is_right(at)) }
 

@@ -72,7 +72,7 @@ test "an empty drawing shows no skill, and spare shapes find no branches" {
 
 test "shapes that are heaped in a corner find no branches" {
   heap = [circle(:artery, 45.0, 45.0), circle(:artery, 45.0, 45.0), circle(:vein, 45.0, 45.0)]
-  expect outcomes(fork(heap)) == [:unclear, :unclear, :unclear]
+  expect outcomes(fork(heap)) == [:unclear, :unclear, :slipped]
 }
 
 test "a skill is shown by shapes that have their labels, within 15 mm of their places" {

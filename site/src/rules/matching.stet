@@ -4,9 +4,12 @@ import ./drawing { Shape }
 import ./flaws { flaws_of, is_in_place }
 import ./slice { Section }
 
-// A shape with another label has to be this near to count as a try at a true one. With the same
-// label it counts from anywhere, so a branch that's badly placed isn't called a missed branch.
+// A shape with another label has to be this near to count as a try at a true one.
 const mislabeled_reach = 12.0
+
+// With the same label it counts from anywhere, except for a limb of a forked vessel. Otherwise a
+// stray shape would hide a missed branch.
+const limb_reach = 30.0
 
 const wrong_label_cost = 250.0
 const unmatched_cost: u32 = 1000
@@ -32,7 +35,7 @@ pub fn match_shapes(sections: [Section], drawing: [Shape]) -> List<Int?> {
   }
 
   costs = sections.flat_map(
-    section => drawing.map(shape => penalty(section, shape) + cost(section, shape))
+    section => drawing.map(shape => penalty(section, shape) + cost(section, shape, sections))
   )
   proposals = graph.min_cost_assignment(sections.size, drawing.size, costs)
 
@@ -41,7 +44,7 @@ pub fn match_shapes(sections: [Section], drawing: [Shape]) -> List<Int?> {
   for i, section in sections {
     if proposals[i] is some(drawn)
         and drawn < drawing.size
-        and cost(section, drawing[drawn]) < unmatched_cost
+        and cost(section, drawing[drawn], sections) < unmatched_cost
         and not partners.has(Int(drawn)) {
       partners.push(Int(drawn))
     } else {
@@ -67,10 +70,11 @@ fn penalty(section: Section, shape: Shape) -> u32 {
 }
 
 // The cost levels off with distance, so a stray shape can't pull a good pair apart.
-fn cost(section: Section, shape: Shape) -> u32 {
+fn cost(section: Section, shape: Shape, sections: [Section]) -> u32 {
   distance = (shape.oval.center - section.oval.center).length()
   is_mislabeled = shape.tissue != section.tissue
   if is_mislabeled and distance > mislabeled_reach { return unmatched_cost }
+  if distance > limb_reach and section.is_limb_among(sections) { return unmatched_cost }
 
   for_distance = F64(unmatched_cost) * distance / (distance + 20.0)
   for_label = if is_mislabeled { wrong_label_cost } else { 0.0 }

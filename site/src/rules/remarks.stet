@@ -1,6 +1,6 @@
 // Puts a report into words.
 import ./drawing { Shape }
-import ./flaws { Flaw }
+import ./flaws { Flaw, is_in_place }
 import ./marking { Report }
 import ./oval { Oval }
 import ./slice { Section }
@@ -36,7 +36,7 @@ pub fn remarks(report: Report) -> List<Remark> {
     all.push(Remark {
       number: all.size + 1,
       title: "Extra {shape.tissue.name}",
-      words: "The plane meets the {shape.tissue.name} in just {places(report, shape.tissue)}.",
+      words: words_on_extra(report, shape),
       tissue: shape.tissue,
       spot: shape.oval.center,
     })
@@ -64,6 +64,21 @@ fn words_on(report: Report, at: Int) -> Text {
   shape = report.shape_for(at)
     else return "Missed. The plane meets the {section.tissue.name} in {places(report, section.tissue)}."
   report.flaws(at).map(flaw => explain(flaw, shape, section)).join(" ")
+}
+
+// Their number is only to blame if she has drawn more shapes with this label than the cut has.
+fn words_on_extra(report: Report, shape: Shape) -> Text {
+  name = shape.tissue.name
+  own = report.sections.filter(section => section.tissue == shape.tissue)
+  if report.shapes.count(other => other.tissue == shape.tissue) > own.size {
+    "The plane meets the {name} in just {places(report, shape.tissue)}."
+  } else if own.any(
+    section => is_in_place(shape, section) or section.oval.contains(shape.oval.center)
+  ) {
+    "Another of your shapes already stands for the {name} here."
+  } else {
+    "The plane doesn't meet the {name} here."
+  }
 }
 
 fn explain(flaw: Flaw, shape: Shape, section: Section) -> Text {

@@ -19,6 +19,11 @@ pub fn Section.outline_scaled(self, scale: F64) -> List<Spot> {
   @outline.map(spot => @oval.center.mix(spot, scale))
 }
 
+// Once a vessel has forked, each of its limbs counts as a branch.
+pub fn Section.is_limb_among(self, sections: [Section]) -> Bool {
+  sections.any(other => other.tissue == @tissue and other.source is :tube(_, true))
+}
+
 // There's one shape for each time that a tube passes through the plane, and one for each mass that
 // the plane cuts. That's the whole slice only if the cut is clean, as graze.stet defines it.
 pub fn slice(specimen: Specimen, plane: Plane) -> List<Section> {
