@@ -99,3 +99,12 @@ test "a second shape on the trunk isn't told that there's no artery there" {
   expect told([forked_artery[0], far_branch], :branches, [trunk, limb(22.0, 3.0)]).0[3]
     == "Another of your shapes already stands for the artery here."
 }
+
+const slanted_vein: List<Tube> = [leaning_vein(7.0, -1.0, 17.0, 12.0)]
+
+test "a slanted tube has to be about its true size to earn a step, but a wrong size is no slip" {
+  expect told(slanted_vein, :slant, [vein(7.0, -1.0, 68.0, 48.0)])
+    == (["0 of 1 right", "Too large."], ["slant at step 1, 0 slipped"])
+  expect told(slanted_vein, :slant, [vein(7.0, -1.0, 23.0, 17.0)])
+    == (["You saw the slice", "Well seen."], ["slant at step 2, 0 slipped"])
+}
