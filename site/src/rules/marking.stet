@@ -139,7 +139,7 @@ spec fn Report.has_evidence_of(self, skill: Skill) -> Bool {
       and (any at in 0..@sections.size { @is_slanted_tube(at) })
       and every at in 0..@sections.size {
         if @is_slanted_tube(at) {
-          @is_placed(at) and not @has_flaw(at, :too_long) and not @has_flaw(at, :wrong_way)
+          @is_placed(at) and every flaw: Flaw { flaw == :misplaced or not @has_flaw(at, flaw) }
         }
       }
     :branches => @has_no_extras()

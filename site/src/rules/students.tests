@@ -126,6 +126,22 @@ test "an inexact drawing that's all circles slips on slant alone" (step: Step, s
   }
 }
 
+test "ovals that are all too large or too small neither pass the drill on slant nor slip" (
+  step: Step,
+  seed: u32,
+) {
+  set_time_limit(120s)
+  question = set_question(Lesson { focus: :slant, step }, seed)
+  for scale in [0.25, 0.66, 1.51, 4.0] {
+    scaled = model_drawing(question).map(shape => {
+      (length, width) = (shape.oval.length * scale, shape.oval.width * scale)
+      Shape { ..shape, oval: Oval { ..shape.oval, length, width } }
+    })
+
+    expect mark(question, scaled).outcome(:slant) == :unclear
+  }
+}
+
 test "an inexact drawing that lacks a limb slips on branches alone" (step: Step, seed: u32) {
   set_time_limit(120s)
   question = set_question(Lesson { focus: :branches, step }, seed)
