@@ -14,9 +14,6 @@ It's written in Stet, whose pages are experimental. It has only been tried in Ch
 
 The brief leaves these open. Each says what the page does today, and then the alternative.
 
-3. **Should a drill ask for more than its own skill?** An oval of four times the true size passes
-   "Slanted tubes", and a mirrored drawing can pass that or "Every branch". Each could need shapes
-   that are right.
 5. **Should a waiting drill keep its step?** A slip on it during another drill, or setting it aside,
    sends it back to the first step. It could go back one, or stay where it was.
 6. **Should a cut that's open in two tabs count twice?** It does, even if its answer has been seen
@@ -68,7 +65,7 @@ The brief leaves these open, so they're choices. They haven't been tried on stud
 | Skill | It's a slip if | Otherwise it's shown if |
 |-|-|-|
 | Left and right | the layout is mirrored | two shapes or more, and most of the drawing, are in place, and its left-to-right mirror image would have been called so |
-| Slanted tubes | a slanted tube is too round | the cut has slanted tubes, each is in place with its stretch and direction right, and no shape is extra |
+| Slanted tubes | a slanted tube is too round | the cut has slanted tubes, each is in place with its size, stretch and direction right, and no shape is extra |
 | Every branch | a branch has no shape | the cut has branches, each is in place, and no shape is extra |
 
 A drawing that does neither leaves that drill where it is.

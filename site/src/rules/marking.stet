@@ -94,7 +94,7 @@ pub fn Report.outcome(self, skill: Skill) -> Outcome {
 fn Report.slant_outcome(self) -> Outcome {
   slanted = @positions()
     .filter(at => @sections[at].source is :tube(_, _) and is_plainly_oval(@sections[at].oval))
-  is_any_amiss = slanted.any(at => @flaws(at).has(:too_long) or @flaws(at).has(:wrong_way))
+  is_any_amiss = slanted.any(at => @flaws(at).any(flaw => flaw != :misplaced))
   outcome_of(
     slanted.any(at => @flaws(at).has(:too_round)),
     @has_found(slanted) and not is_any_amiss,
