@@ -108,3 +108,15 @@ test "a slanted tube has to be about its true size to earn a step, but a wrong s
   expect told(slanted_vein, :slant, [vein(7.0, -1.0, 23.0, 17.0)])
     == (["You saw the slice", "Well seen."], ["slant at step 2, 0 slipped"])
 }
+
+fn remark_on_vein(shape: Shape) -> Text { told(slanted_vein, :slant, [shape]).0[1] }
+
+test "a shape that's just outside a tolerance isn't given a figure inside it" {
+  expect remark_on_vein(vein(-3.3, -1.0, 17.0, 12.0)) == "Yours is 11 mm out, too far left."
+  expect remark_on_vein(vein(7.0, -1.0, 17.0, 12.0, angle: 120.3))
+    == "Your oval is turned 31° from the true one."
+}
+
+test "a vessel with no branch is matched from afar" {
+  expect remark_on_vein(vein(-33.0, -1.0, 17.0, 12.0)) == "Yours is 40 mm out, too far left."
+}
