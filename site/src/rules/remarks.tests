@@ -31,6 +31,21 @@ test "each flaw is explained with its measurements" {
     == "1 Duct: You labeled it “vein”. Too small."
 }
 
+// These go up by tenths, and keep off the halves, where rounding could go either way.
+test "a distance is to the nearest millimeter, but always over the 10 that's allowed" {
+  hundredths = 1001 + each(0..100) * 10
+  figure = max((hundredths + 50) / 100, 11)
+  expect said_of([duct(F64(hundredths) / 100.0, 0.0)])[1]
+    == "1 Duct: Yours is {figure} mm out, too far right."
+}
+
+test "a turn is to the nearest degree, but always over the 30 that's allowed" {
+  hundredths = 3001 + each(0..100) * 10
+  figure = max((hundredths + 50) / 100, 31)
+  expect said_of([duct(0.0, 0.0, angle: 90.0 - F64(hundredths) / 100.0)])[1]
+    == "1 Duct: Your oval is turned {figure}° from the true one."
+}
+
 test "missed and extra shapes are counted" {
   expect said_of([]) == ["0 of 1 right", "1 Duct: Missed. The plane meets the duct in 1 place."]
   expect said_of([duct(30.0, 0.0), duct(0.0, 0.0)]) == [
