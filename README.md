@@ -43,6 +43,8 @@ The brief leaves these open, so they're choices. They haven't been tried on stud
   within a factor of 1.5 of its size, and is at most 1.5 times as elongated as it should be.
 - If a true shape is 1.3 times as long as it's wide, or more, yours has to show two fifths of that
   stretch, and lie within 30° of its direction.
+- A remark's figures are rounded to the nearest whole number, but a misplaced shape is said to be at
+  least 11 mm out, and a turned one at least 31°.
 - A shape is *in place* if it has the right label and is within 15 mm of its place.
 - Shapes are paired to make the most right, then to put the most in place, and then by nearness.
   So a drawing that has slid as a whole may fail to show "Every branch".

@@ -8,7 +8,7 @@ pub type Flaw = wrong_label | misplaced | too_round | too_long | wrong_way | too
 // The tolerances are what a careful eye can manage without a ruler.
 pub const place_tolerance = 10.0
 const size_tolerance = 1.5
-const turn_tolerance = 30.0
+pub const turn_tolerance = 30.0
 
 // A true shape that's at least this elongated is plainly not a circle.
 const plainly_oval = 1.3

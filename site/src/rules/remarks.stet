@@ -1,6 +1,6 @@
 // Puts a report into words.
 import ./drawing { Shape }
-import ./flaws { Flaw, is_in_place }
+import ./flaws { Flaw, is_in_place, place_tolerance, turn_tolerance }
 import ./marking { Report }
 import ./oval { Oval }
 import ./slice { Section }
@@ -85,16 +85,19 @@ fn explain(flaw: Flaw, shape: Shape, section: Section) -> Text {
   (drawn, truth) = (shape.oval, section.oval)
   match flaw {
     :wrong_label => "You labeled it “{shape.tissue.name}”."
-    :misplaced => "Yours is {(drawn.center - truth.center).length().to_fixed(0)} mm out, too far {direction(drawn.center - truth.center)}."
+    :misplaced => "Yours is {figure_past(place_tolerance, (drawn.center - truth.center).length())} mm out, too far {direction(drawn.center - truth.center)}."
     :too_round if section.source is :tube(slant, _) =>
       "Too round. A {slant.to_fixed(0)}° slant stretches it to {measurements(truth)}."
     :too_round => "Too round. It’s {measurements(truth)}."
     :too_long => "Too stretched. It’s {measurements(truth)}."
-    :wrong_way => "Your oval is turned {drawn.turn_from(truth).to_fixed(0)}° from the true one."
+    :wrong_way => "Your oval is turned {figure_past(turn_tolerance, drawn.turn_from(truth))}° from the true one."
     :too_small => "Too small."
     :too_large => "Too large."
   }
 }
+
+// A fault's figure is never rounded down into the tolerance that it's outside.
+fn figure_past(tolerance: F64, amount: F64) -> Text { max(amount, tolerance + 1.0).to_fixed(0) }
 
 fn places(report: Report, tissue: Tissue) -> Text {
   report.sections.count(section => section.tissue == tissue).with_noun("place", "places")
