@@ -2,6 +2,8 @@
 import test_tabs { BrowserTab, css, open_blank_tab, wait }
 import vectors { vec2 }
 import ./rules/camera { Camera, opening_pose }
+import ./rules/lesson { Step }
+import ./rules/marking { Skill }
 import ./rules/plane { Plane }
 import ./steps { numbers, place_in_picture, question_in }
 
@@ -81,4 +83,24 @@ test "a specimen that's in front of both ends of the top edge doesn't hide every
   // This is about those two specimens, so it has to notice if their seeds come to give others.
   expect question_in(tab).answer().any(section => (section.oval.center - gland).length() < 0.1)
   look_for_top(tab, ["up", "left", "down", "right", "up"])
+}
+
+test "in any lesson, however it's rocked, a whole TOP shows" (
+  focus: Skill?,
+  step: Step,
+  seed: u32,
+  goes_left: Bool,
+  goes_up: Bool,
+) {
+  set_time_limit(240s)
+  progress = if focus is some(skill) {
+    "\{\"{skill.name}\":\{\"step\":{step}}}"
+  } else {
+    "\{\"mixed_step\":{step}}"
+  }
+
+  look_for_top(open_at(progress, seed), [
+    if goes_left { "left" } else { "right" },
+    if goes_up { "up" } else { "down" },
+  ])
 }
