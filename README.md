@@ -21,7 +21,9 @@ The brief leaves these open. Each says what the page does today, and then the al
 
 ## Using it
 
-1. Drag the specimen to rock it. The eyes mark the viewing side, and the heavy edge is the top.
+1. Drag the specimen to rock it. The eyes mark the viewing side, and the heavy edge is the top. Until
+   the cut is made, one TOP beside that edge is framed, and nothing is ever in front of it. It moves
+   along the edge to cover as little as it can.
 2. Choose a label and sketch a loop for each shape, or tap for a circle. Each becomes an oval that
    you can move, stretch and turn. "How it works" lists the keys.
 3. Press **Make the cut**. Each shape gets a remark, and you can then turn the specimen freely and
@@ -83,7 +85,9 @@ A proof says nothing about a call that panics, or about what a view draws.
 - Only tested: that the slice is geometrically right, by hand and against a plain model; that the
   picture's cut face is the same as the answer; that the views paint the question that's kept, and
   only let it be rocked until it's cut; the camera's formulas; that both eyes stay in the picture
-  and on the viewing side until then; and that the heavy bar and the words TOP are on the top edge.
+  and on the viewing side until then; that the heavy bar and the words TOP are on the top edge; and
+  that until then one TOP shows whole, and covers no name or eye. It can cross an arrow's shaft when
+  the top edge is seen nearly end on.
 
 **Each drawn shape is matched to at most one true shape.**
 - Proved: in any report, no drawn shape serves two true ones, and no true shape has two drawn ones.

@@ -2,8 +2,6 @@
 import test_tabs { BrowserTab, css, open_blank_tab, wait }
 import vectors { vec2 }
 import ./rules/camera { Camera, opening_pose }
-import ./rules/lesson { Step }
-import ./rules/marking { Skill }
 import ./rules/plane { Plane }
 import ./steps { numbers, place_in_picture, question_in }
 
@@ -85,22 +83,24 @@ test "a specimen that's in front of both ends of the top edge doesn't hide every
   look_for_top(tab, ["up", "left", "down", "right", "up"])
 }
 
-test "in any lesson, however it's rocked, a whole TOP shows" (
-  focus: Skill?,
-  step: Step,
-  seed: u32,
-  goes_left: Bool,
-  goes_up: Bool,
-) {
+// marks.tests tries many more specimens, without the page.
+test "in any lesson, however it's rocked, a whole TOP shows" {
   set_time_limit(240s)
-  progress = if focus is some(skill) {
-    "\{\"{skill.name}\":\{\"step\":{step}}}"
-  } else {
+  (drill, step) = (each("none", "sides", "slant", "branches"), each(0..=3))
+  progress = if drill == "none" {
     "\{\"mixed_step\":{step}}"
+  } else {
+    "\{\"{drill}\":\{\"step\":{step}}}"
   }
 
-  look_for_top(open_at(progress, seed), [
-    if goes_left { "left" } else { "right" },
-    if goes_up { "up" } else { "down" },
-  ])
+  look_for_top(open_at(progress, step), [["left", "right"][step % 2], ["up", "down"][step / 2]])
+}
+
+test "once the cut is made, no TOP is painted over the specimen" {
+  tab = open_at("\{}", 1)
+  expect tab.count(css(".raised-top")) == 1
+  tab.click("Add a shape")
+  tab.click("Make the cut")
+  expect tab.count(css(".raised-top")) == 0
+    and tab.texts(css(".stage text")).count(text => text == "TOP") == 2
 }

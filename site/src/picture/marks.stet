@@ -17,6 +17,12 @@ pub data Tag { key tissue: Tissue, anchor: Spot, place: Spot }
 
 pub const tag_size: Spot = vec2(19.0, 7.6)
 
+// The words TOP lie in the plane, just outside its top edge, so these are in millimeters. There's
+// one this far each way along the edge, and each fits a box that's this far out.
+pub const top_spread = 34.0
+pub const top_height = half_face + 7.0
+pub const top_size: Spot = vec2(22.0, 8.0)
+
 const eye_height = 26.0
 
 pub fn place_of(point: Point, camera: Camera) -> Spot { camera.project(point) * 100.0 }
@@ -50,20 +56,64 @@ pub fn face_transform(plane: Plane, camera: Camera) -> Text {
   "matrix({right.x} {right.y} {down.x} {down.y} {middle.x} {middle.y})"
 }
 
+// How far along the top edge to write the TOP that goes over everything else. It takes one of the
+// usual two places unless it would cover less between them.
+pub fn clearest_top(question: Question, camera: Camera) -> F64 {
+  (parts, arrows) = (parts_of(question.specimen), sights(question.plane, camera))
+  choices = [-top_spread, top_spread, 0.0, -11.0, 11.0]
+  choices.min_by(along => clutter(top_places(along, question.plane, camera), arrows, parts, camera))
+    else panic("there are choices")
+}
+
+// What's against a word's being in these places, worst first. An eye reaches 7 from its middle, and
+// a head 2.8 from its shaft, and a little is added for the gaps between the places.
+fn clutter(
+  places: [Spot],
+  arrows: [Sight],
+  parts: [Part],
+  camera: Camera,
+) -> (Bool, Bool, Bool, Int) {
+  is_cut_off = places.any(place => place.max_abs_component() > 100.0)
+  is_on_eye = places.any(place => arrows.any(sight => (place - sight.eye).length() < 8.0))
+  is_on_shaft = places.any(place => arrows.any(sight => sight.distance_to(place) < 4.0))
+  rays = places.map(place => camera.ray(place / 100.0))
+  (
+    is_cut_off,
+    is_on_eye,
+    is_on_shaft,
+    rays.count(ray => parts.any(part => part.span(ray) is not none)),
+  )
+}
+
+// A grid of places in the picture, over the whole of one word's box.
+fn top_places(along: F64, plane: Plane, camera: Camera) -> List<Spot> {
+  List.filled_by(21, i => {
+    offset = vec2(F64(i / 3 - 3) / 6.0, F64(i % 3 - 1) / 2.0) * top_size
+    place_of(plane.point_at(vec2(along, -top_height) + offset), camera)
+  })
+}
+
+fn Sight.distance_to(self, place: Spot) -> F64 {
+  gaze = @foot - @eye
+  share = ((place - @eye).dot(gaze) / gaze.length_squared()).clamp(0.0, 1.0)
+  (place - @eye.mix(@foot, share)).length()
+}
+
 // Each name is written on a part of its structure that's in view, or else beside one. It keeps off
-// the other names, and off the lines where the plane meets the specimen, which are what's asked
-// for.
-pub fn tags(question: Question, camera: Camera) -> List<Tag> {
+// the other names, off the TOP that's at `top`, and off the lines where the plane meets the
+// specimen, which are what's asked for.
+pub fn tags(question: Question, camera: Camera, top: F64?) -> List<Tag> {
   (parts, sections) = (parts_of(question.specimen), question.answer())
   rims = sections.flat_map(
     section => section.outline.map(spot => place_of(question.plane.point_at(spot), camera))
   )
+  taken = rims + if top is some(along) { top_places(along, question.plane, camera) } else { [] }
 
   var placed = List<Tag>()
   for tissue in question.specimen.tissues() {
     points = tag_points(question, tissue)
     clear_point = points.first_where(
-      point => is_clear(place_of(point, camera), rims, placed)
+      point => is_clear(place_of(point, camera), taken, placed)
         and tissue_seen(parts, point, camera) == tissue
     )
 
@@ -74,7 +124,7 @@ pub fn tags(question: Question, camera: Camera) -> List<Tag> {
       )
       else continue
     anchor = place_of(point, camera)
-    place = places_near(anchor).first_where(place => is_clear(place, rims, placed)) else continue
+    place = places_near(anchor).first_where(place => is_clear(place, taken, placed)) else continue
     placed.push(Tag { tissue, anchor, place })
   }
 
@@ -82,11 +132,11 @@ pub fn tags(question: Question, camera: Camera) -> List<Tag> {
 }
 
 // Whether a name that's written here is in the picture, and a little clear of all else.
-fn is_clear(place: Spot, rims: [Spot], placed: [Tag]) -> Bool {
+fn is_clear(place: Spot, taken: [Spot], placed: [Tag]) -> Bool {
   room = tag_size + vec2(3.0, 2.4)
   (place.abs() + room / 2.0).max_abs_component() < 100.0
     and placed.all(tag => ((tag.place - place) / room).max_abs_component() > 1.0)
-    and rims.all(rim => ((rim - place) / room).max_abs_component() > 0.5)
+    and taken.all(spot => ((spot - place) / room).max_abs_component() > 0.5)
 }
 
 // The anchor itself, and then ever wider rings around it.

@@ -6,6 +6,10 @@ import ../rules/specimen { Specimen }
 import ../rules/plane { Side }
 import ../rules/samples { column }
 
+fn tags_before_cut(question: Question, camera: Camera) -> List<Tag> {
+  tags(question, camera, clearest_top(question, camera))
+}
+
 test "the eyes are on the viewing side" {
   side = each(Side.above, Side.below)
   arrows = sights(Plane(side, tilt: 20.0), Camera(opening_pose))
@@ -17,9 +21,9 @@ test "a name is never written on a structure that hides its own" {
   tubes = [column(:artery, 0.0, 10.0, 8.0), column(:vein, 0.0, -10.0, 5.0)]
   question = Question.of(Specimen { tubes }, Plane(:above)) else panic("not set")
   in_line = Pose { ..opening_pose, pitch: 0.0 }
-  expect tags(question, Camera(in_line)).map(tag => tag.tissue) == [:artery]
+  expect tags(question, Camera(in_line), none).map(tag => tag.tissue) == [:artery]
 
-  from_the_right = tags(question, Camera(Pose { ..in_line, yaw: 90.0 }))
+  from_the_right = tags(question, Camera(Pose { ..in_line, yaw: 90.0 }), none)
   expect from_the_right.map(tag => (tag.tissue, tag.place.x.sign()))
     == [(:artery, -1.0), (:vein, 1.0)]
 }
@@ -54,7 +58,7 @@ test "however it's rocked, no name covers a line where the glass meets the speci
   rim = spots.map(spot => question.plane.point_at(spot))
   rocked = opening_pose.rocked(F64(yaw) / 3.0, F64(pitch) / 8.0, question.plane)
   for camera in [Camera(opening_pose), Camera(rocked)] {
-    for tag in tags(question, camera) {
+    for tag in tags_before_cut(question, camera) {
       // A name is 19 wide and 7.6 high.
       gaps = rim.map(point => place_of(point, camera) - tag.place)
       expect gaps.all(gap => gap.x.abs() > 9.5 or gap.y.abs() > 3.8)
@@ -66,7 +70,8 @@ test "however it's rocked, no name covers a line where the glass meets the speci
 test "every structure is named in the opening picture" (focus: Skill?, step: Step, seed: u32) {
   set_time_limit(120s)
   question = set_question(Lesson { focus, step }, seed)
-  expect tags(question, Camera(opening_pose)).map(tag => tag.tissue) == question.specimen.tissues()
+  expect tags_before_cut(question, Camera(opening_pose)).map(tag => tag.tissue)
+    == question.specimen.tissues()
 }
 
 test "a gland that's mostly hidden is still named" {
@@ -74,5 +79,53 @@ test "a gland that's mostly hidden is still named" {
   parts = parts_of(question.specimen)
   expect tag_points(question, :gland)
     .all(point => tissue_seen(parts, point, Camera(opening_pose)) != :gland)
-  expect tags(question, Camera(opening_pose)).map(tag => tag.tissue) == [:artery, :duct, :gland]
+  expect tags_before_cut(question, Camera(opening_pose)).map(tag => tag.tissue)
+    == [:artery, :duct, :gland]
+}
+
+test "the raised TOP takes a usual place if that's clear, and otherwise stands between them" {
+  columns = [-34.0, 34.0][..each(0..=2)]
+  tubes = columns.map(x => column(:artery, x, -30.0, 5.0))
+  question = Question.of(Specimen { tubes }, Plane(:above)) else panic("not set")
+  expect clearest_top(question, Camera(opening_pose)) == [-34.0, 34.0, 0.0][columns.size]
+}
+
+fn check_raised_top(question: Question, camera: Camera) {
+  along = clearest_top(question, camera)
+
+  // Its box is 22 mm by 8, from 3 mm outside the top edge.
+  spots = List.filled_by(23 * 9, i => vec2(along + F64(i / 9 - 11), -53.0 - F64(i % 9)))
+  box = spots.map(spot => place_of(question.plane.point_at(spot), camera))
+  expect box.all(place => place.max_abs_component() <= 100.0)
+  for tag in tags(question, camera, along) {
+    gaps = box.map(place => place - tag.place)
+    expect gaps.all(gap => gap.x.abs() > 9.5 or gap.y.abs() > 3.8)
+  }
+
+  // Where the top edge is seen nearly end on, a shaft can run across all of it.
+  is_end_on = question.plane.right.cross(camera.toward).length() < 0.5
+  for sight in sights(question.plane, camera) {
+    shaft = List.filled_by(21, i => sight.eye.mix(sight.foot, F64(i) / 20.0))
+    expect box.all(place => (place - sight.eye).length() > 7.0)
+    expect is_end_on or box.all(place => shaft.all(point => (place - point).length() > 2.8))
+  }
+}
+
+test "however it's rocked, the raised TOP is in the picture, and covers no name or eye" (
+  focus: Skill?,
+  step: Step,
+  seed: u32,
+) {
+  set_time_limit(120s)
+  question = set_question(Lesson { focus, step }, seed)
+  for yaw in -45..=45 by 15 {
+    for pitch in [-14.0, -7.0, 0.0, 19.0] {
+      check_raised_top(question, Camera(opening_pose.rocked(F64(yaw), pitch, question.plane)))
+    }
+  }
+}
+
+test "a raised TOP that has to cover some of an arrow spares its eye" {
+  question = set_question(Lesson { focus: :branches, step: 1 }, 0)
+  check_raised_top(question, Camera(opening_pose.rocked(45.0, 0.0, question.plane)))
 }

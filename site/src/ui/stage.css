@@ -3,7 +3,8 @@
 canvas, svg { position: absolute; inset: 0; width: 100%; height: 100%; }
 svg { pointer-events: none; }
 
-.top-mark { font: 700 8px var(--font-sans); text-anchor: middle; letter-spacing: 0.8px; fill: var(--glass-edge); }
+.top-mark, .raised-top { font: 700 8px var(--font-sans); text-anchor: middle; letter-spacing: 0.8px; fill: var(--glass-edge); }
+.raised-top rect { fill: var(--paper); stroke: var(--glass-edge); stroke-width: 0.3; }
 
 .sight { fill: var(--glass-edge); }
 .sight .shaft { stroke: var(--glass-edge); stroke-width: 1.4; }

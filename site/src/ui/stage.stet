@@ -1,10 +1,12 @@
 // The picture of the specimen, which can be turned by dragging or by the arrow keys.
 import browser
 import worker
-import ../picture/marks { Sight, Tag, face_transform, sights, tag_size, tags }
+import ../picture/marks {
+  Sight, Tag, clearest_top, face_transform, sights, tag_size, tags, top_height, top_size,
+  top_spread,
+}
 import ../picture/paint { paint }
 import ../picture/scene { Scene }
-import ../rules/plane { half_face }
 import ../rules/space { angle_of }
 import ./session
 import ./viewer
@@ -85,18 +87,25 @@ fn show_picture(pixels: [u8], size: Int) {
   pen.put_image_data(ImageData(Uint8ClampedArray(pixels), size), 0, 0)
 }
 
-// These lie under the canvas, so the specimen may hide one of them.
+// These lie under the canvas, so the specimen may hide them.
 view TopMarks() {
   <svg viewBox="-100 -100 200 200" aria-hidden="true">
     <g class="top-mark" transform={face_transform(session.question.plane, viewer.camera)}>
-      <text x="-34" y={-half_face - 4.0}>"TOP"</text>
-      <text x="34" y={-half_face - 4.0}>"TOP"</text>
+      <TopWord along={-top_spread}/>
+      <TopWord along={top_spread}/>
     </g>
   </svg>
 }
 
+view TopWord(along: F64) { <text x={along} y={3.0 - top_height}>"TOP"</text> }
+
 view Marks() {
   live plane = session.question.plane
+  live top: F64? = if session.report is none {
+    clearest_top(session.question, viewer.camera)
+  } else {
+    none
+  }
 
   <svg
     viewBox="-100 -100 200 200"
@@ -105,7 +114,20 @@ view Marks() {
   >
     for i, sight in sights(@plane, viewer.camera) key i { <SightArrow sight={sight}/> }
     if viewer.blade_height == viewer.blade_clear {
-      for tag in tags(session.question, viewer.camera) { <NameTag tag={tag}/> }
+      for tag in tags(session.question, viewer.camera, @top) { <NameTag tag={tag}/> }
+    }
+    // Until the cut is made, one TOP is painted last of all, so that nothing can hide it.
+    if @top is some(along) {
+      <g class="raised-top" transform={face_transform(@plane, viewer.camera)}>
+        <rect
+          x={along - top_size.x / 2.0}
+          y={-top_height - top_size.y / 2.0}
+          width={top_size.x}
+          height={top_size.y}
+          rx="1.5"
+        />
+        <TopWord along={along}/>
+      </g>
     }
   </svg>
 }
