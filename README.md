@@ -10,15 +10,6 @@ shaves the specimen down to the glass, and lays your drawing over the true slice
 
 It's written in Stet, whose pages are experimental. It has only been tried in Chromium.
 
-## Questions for the owner
-
-The brief leaves these open. Each says what the page does today, and then the alternative.
-
-5. **Should a waiting drill keep its step?** A slip on it during another drill, or setting it aside,
-   sends it back to the first step. It could go back one, or stay where it was.
-6. **Should a cut that's open in two tabs count twice?** It does, even if its answer has been seen
-   in the other. The second drawing could be marked but not counted.
-
 ## Using it
 
 1. Drag the specimen to rock it. The eyes mark the viewing side, and the heavy edge is the top. Until
@@ -32,14 +23,16 @@ The brief leaves these open. Each says what the page does today, and then the al
 A mirrored layout, a round outline for a slanted tube and a missed branch each open a drill of four
 steps. In that drill, showing the skill moves up a step, and the same slip again goes back one. The
 three cards count how often you've made each slip, and let you start a drill or set it aside. With
-no drill open you get mixed practice, which goes up a level after each flawless cut.
+no drill open you get mixed practice, which goes up a level after each flawless cut. A drill that's
+waiting goes back to its first step on a slip, or when it's set aside.
 
 Progress is kept in the browser. An unfinished drawing is kept with its specimen until its tab is
-closed, so a reload loses only its Undo history. Leaving that cut for another asks first.
+closed, so a reload loses only its Undo history. Leaving that cut for another asks first. A cut
+that's open in two tabs counts twice.
 
 ## How a drawing is marked
 
-The brief leaves these open, so they're choices. They haven't been tried on students.
+These rules haven't been tried on students.
 
 - A shape is right if it has the right label, is within 10 mm of its place on the 100 mm face, is
   within a factor of 1.5 of its size, and is at most 1.5 times as elongated as it should be.
@@ -72,7 +65,8 @@ The brief leaves these open, so they're choices. They haven't been tried on stud
 | Slanted tubes | a slanted tube is too round | the cut has slanted tubes, each is in place with its size, stretch and direction right, and no shape is extra |
 | Every branch | a branch has no shape | the cut has branches, each is in place, and no shape is extra |
 
-A drawing that does neither leaves that drill where it is.
+A drawing that does neither leaves that drill where it is. A mirrored drawing is judged flipped
+back, so it may still earn a step in "Slanted tubes" or "Every branch".
 
 ## The rules that it keeps
 
@@ -95,8 +89,9 @@ A proof says nothing about a call that panics, or about what a view draws.
   unmatched. A pair gets a fault just when it's outside that tolerance above, and a cut is flawless
   just when nothing is mirrored, missed, extra or faulted.
 - Only tested: that shapes get matched at all, and to the best partners, against every pairing of up
-  to four; turning a stroke into an oval; measuring an oval's size, stretch and direction; and that
-  on generated cuts, a drawing that's anywhere inside the tolerances is flawless and passes its drill.
+  to four; turning a stroke into an oval; measuring an oval's size, stretch and direction; the words
+  and figures of the remarks; and that on generated cuts, a drawing that's anywhere inside the
+  tolerances is flawless and passes its drill, and one stray shape costs none of the others.
 
 **Cuts that barely graze a structure are never set.**
 - Proved, of every question that can be built: wherever a point of a tube's center line is less than
