@@ -42,7 +42,8 @@ These rules haven't been tried on students.
   least 11 mm out, and a turned one at least 31°.
 - A shape is *in place* if it has the right label and is within 15 mm of its place.
 - Shapes are paired to make the most right, then to put the most in place, and then by nearness.
-  So a drawing that has slid as a whole may fail to show "Every branch".
+  So a drawing that has slid as a whole may fail to show "Every branch". And if two of your shapes
+  are both right for one limb, the more exact one may be the one that's paired with its neighbor.
 - A wrong label is only matched from within 12 mm, and a branch from within 30 mm, inclusive. Any
   other shape is matched from anywhere. A true shape with no partner is missed, and a drawn one is
   extra.
@@ -91,7 +92,8 @@ A proof says nothing about a call that panics, or about what a view draws.
 - Only tested: that shapes get matched at all, and to the best partners, against every pairing of up
   to four; turning a stroke into an oval; measuring an oval's size, stretch and direction; the words
   and figures of the remarks; and that on generated cuts, a drawing that's anywhere inside the
-  tolerances is flawless and passes its drill, and one stray shape costs none of the others.
+  tolerances is flawless and passes its drill, and with one shape astray it has at least all but one
+  right.
 
 **Cuts that barely graze a structure are never set.**
 - Proved, of every question that can be built: wherever a point of a tube's center line is less than
@@ -117,10 +119,10 @@ A proof says nothing about a call that panics, or about what a view draws.
   tubes" the most slanted tube is cut within 3° of the step's tilt. The search gives up, with a
   panic, after 10,000 tries, which no test has reached.
 - Only tested: that this is far enough for any flawless drawing to be caught when it's flipped left
-  to right; flipping a drawing; that "Left and right" is shown just when the mirror image would
-  have been caught; that the plane has the step's tilt; measuring a tube's slant; that first steps
-  have just one or two tubes; that each drill's cuts catch its slip in an inexact drawing; and that
-  the page hands each verdict to the coach and sets the lesson that's due.
+  to right; flipping a drawing; that "Left and right" is shown just when the mirror image would have
+  been caught; that the plane has the step's tilt; measuring a tube's slant; that first steps have
+  just one or two tubes; that each drill's cuts catch its slip in an inexact drawing; and that the
+  page hands each verdict to the coach and sets the lesson that's due.
 
 **An unfinished drawing isn't lost to a button or a reload.** This is only tested.
 
