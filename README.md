@@ -18,13 +18,15 @@ It's written in Stet, whose pages are experimental. It has only been tried in Ch
 2. Choose a label and sketch a loop for each shape, or tap for a circle. Each becomes an oval that
    you can move, stretch and turn. "How it works" lists the keys.
 3. Press **Make the cut**. Each shape gets a remark, and you can then turn the specimen freely and
-   slide the blade down to the glass.
+   slide the blade down to the glass. Up to three sentences say which relationships you flipped or
+   flattened, and choosing one picks out its shapes on the sheet.
+4. Open **Your habits** at any time, to see which mistakes keep coming back.
 
-A mirrored layout, a round outline for a slanted tube and a missed branch each open a drill of four
-steps. In that drill, showing the skill moves up a step, and the same slip again goes back one. The
-three cards count how often you've made each slip, and let you start a drill or set it aside. With
-no drill open you get mixed practice, which goes up a level after each flawless cut. A drill that's
-waiting goes back to its first step on a slip, or when it's set aside.
+A mirrored or turned layout, a round outline for a slanted tube and a missed branch each open a
+drill of four steps. In that drill, showing the skill moves up a step, and the same slip again goes
+back one. The three cards count how often you've made each slip, and let you start a drill or set it
+aside. With no drill open you get mixed practice, which goes up a level after each flawless cut. A
+drill that's waiting goes back to its first step on a slip, or when it's set aside.
 
 Progress is kept in the browser. An unfinished drawing is kept with its specimen until its tab is
 closed, so a reload loses only its Undo history. Leaving that cut for another asks first. A cut
@@ -53,7 +55,10 @@ These rules haven't been tried on students.
 - A shape earns a point of *credit* for being in place, and another for being right.
 - A layout is mirrored if at least two of its shapes aren't right as drawn, and flipping it, either
   way, earns more credit and puts more shapes in place. That has to be at least two shapes, and most
-  of the drawing. It's then judged as flipped back, by the flip that earns the most.
+  of the drawing. On the same conditions it may be turned about the sheet's middle: halfway round, a
+  quarter clockwise or a quarter counterclockwise.
+- It's then judged as flipped or turned back, in the way that earns the most. Ties go to left to
+  right, then to top to bottom, and then to the turns in that order.
 - Every lesson sets only cuts on which a flawless drawing, flipped left to right, is called mirrored,
   apart from cuts with a single shape. One shape is never a mirror, and an upside-down drawing isn't
   always caught.
@@ -62,12 +67,48 @@ These rules haven't been tried on students.
 
 | Skill | It's a slip if | Otherwise it's shown if |
 |-|-|-|
-| Left and right | the layout is mirrored | two shapes or more, and most of the drawing, are in place, and its left-to-right mirror image would have been called so |
+| Left and right | the layout is mirrored or turned | two shapes or more, and most of the drawing, are in place, and its left-to-right mirror image would have been called so |
 | Slanted tubes | a slanted tube is too round | the cut has slanted tubes, each is in place with its size, stretch and direction right, and no shape is extra |
 | Every branch | a branch has no shape | the cut has branches, each is in place, and no shape is extra |
 
-A drawing that does neither leaves that drill where it is. A mirrored drawing is judged flipped
-back, so it may still earn a step in "Slanted tubes" or "Every branch".
+A drawing that does neither leaves that drill where it is. A mirrored or turned drawing is judged
+put back, so it may still earn a step in "Slanted tubes" or "Every branch".
+
+## Relationships
+
+There are two directions: left to right, and top to bottom. Two true shapes have a relationship in
+one if their centers are over 20 mm apart in it, and their partners are rightly labeled. Your
+centers are measured in that direction alone, as you drew them, even if mirrored. Only a turned
+drawing is turned back first. The first of these that fits applies:
+
+1. Kept, if each is within 10 mm of its place, inclusive.
+2. Flipped, if they're in the opposite order by over 5 mm.
+3. Flattened, if your gap is under two thirds of the true one. A reversed gap is negative.
+4. Kept.
+
+You read up to three that weren't kept, with the largest error in the gap first. Errors are compared
+to a thousandth of a millimeter. Ties go to the lower numbers, and then to left to right. Choosing a
+sentence also shows the drawing as it was measured, and choosing it again lets it go. Relationships
+change no mark and open no drill.
+
+## Your habits
+
+The record has your last 30 marked cuts, from every tab, newest first. It counts five mistakes,
+separately for cuts seen from above and from below.
+
+| Mistake | A cut tests it if | It's made if |
+|-|-|-|
+| Flipping, in each direction | it has a relationship in that direction, or is mirrored that way | it's mirrored that way, or over half of those relationships are flipped |
+| Flattening, in each direction | the same | over half of those relationships are flattened |
+| Turning | it has two true shapes or more | the layout is turned |
+
+- A mistake that's made in at least four cuts, and at least a third of those that tested it, is a
+  habit. The largest share comes first, and the main page names it. Ties go to cuts from above, and
+  then by the order of the record's rows.
+- Choosing a count shows just the cuts from that side with that mistake. Each picture has your
+  drawing as you drew it.
+- The record survives a reload, and "Start over" empties it. Looking at it changes nothing. If it's
+  absent or unreadable, it starts empty and your other progress is kept.
 
 ## The rules that it keeps
 
