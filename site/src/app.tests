@@ -1,6 +1,7 @@
 import test_tabs { css, open_blank_tab, open_tab, role, wait }
 import vectors { vec2 }
 import ./rules/camera { Camera, opening_pose }
+import ./rules/space { heading }
 import ./steps {
   briefing, draw_correctly, draw_first_cut, drawn, labels, numbers, place, place_in_picture,
   press_at, question_in, release_at, sketch_loop, stored,
@@ -235,6 +236,31 @@ test "an upside-down drawing is flipped back the other way, and told the viewing
   expect tab.bounding_box(css(".drawn.tissue-vein")).overlaps(true_vein)
 }
 
+test "a turned drawing is called so, can be turned back, and opens the drill on sides" {
+  tab = open_tab("/")
+  tab.set_reduced_motion(true)
+  (name, degrees) = each(
+    ("Turned halfway round", 180.0),
+    ("Turned a quarter clockwise", 90.0),
+    ("Turned a quarter counterclockwise", -90.0),
+  )
+  for (label, x, y) in [("Vein", -22.0, -30.0), ("Artery", 14.0, 34.0), ("Artery", -30.0, 7.0)] {
+    spot = vec2(x, y).rotate(heading(degrees))
+    place(tab, label, spot.x, spot.y)
+  }
+
+  tab.click("Make the cut")
+  expect tab.texts(css(".headline")) == [name]
+  expect tab.has_text(css(".mirror-note"), "Turned back, you have 3 of 4 right.")
+  expect tab.texts(css(".skill-sides .tally")) == ["Mirrored or turned in 1 of 1 cut"]
+  expect tab.texts(css(".up-next")) == ["Up next: Left and right Step 1 of 4 · 0° tilt"]
+
+  true_vein = tab.bounding_box(css(".truth.tissue-vein"))
+  expect not tab.bounding_box(css(".drawn.tissue-vein")).overlaps(true_vein)
+  tab.click("Turn my drawing back")
+  expect tab.bounding_box(css(".drawn.tissue-vein")).overlaps(true_vein)
+}
+
 test "the next specimen is shown whole, and not from where the last cut was faced" {
   tab = open_tab("/")
   tab.set_reduced_motion(true)
@@ -315,7 +341,7 @@ test "a mirrored layout leads to cuts that start level and tilt further" {
 
   tab.click("Next cut")
   expect briefing(tab) == "Mixed practice Level 1 of 4 · 20° tilt"
-  expect tab.texts(css(".skill-sides .tally")) == ["Mirrored in 1 of 5 cuts"]
+  expect tab.texts(css(".skill-sides .tally")) == ["Mirrored or turned in 1 of 5 cuts"]
 }
 
 test "a missed branch is remembered after a reload, which doesn't set the same cut again" {
@@ -326,7 +352,7 @@ test "a missed branch is remembered after a reload, which doesn't set the same c
   expect stored(tab).seed != 1
   expect briefing(tab) == "Every branch Step 1 of 4 · 0° tilt"
   expect tab.texts(css(".tally"))
-    == ["Mirrored in 0 of 1 cut", "Not tested yet", "One missed in 1 of 1 cut"]
+    == ["Mirrored or turned in 0 of 1 cut", "Not tested yet", "One missed in 1 of 1 cut"]
 }
 
 test "a drill can be chosen, slipped on and set aside, and skipping counts for nothing" {

@@ -6,8 +6,8 @@ import ./marking { Skill, mark }
 import ./oval { Oval }
 import ./plane { Plane }
 import ./question { Question }
-import ./remarks { headline, remarks }
-import ./samples { circle, column, straight }
+import ./remarks { headline, remarks, score }
+import ./samples { circle, column, straight, three_circles, three_tubes }
 import ./specimen { Specimen, Tube }
 
 // What she reads, and then how each open drill stands, after the first step of a drill.
@@ -68,6 +68,29 @@ test "two shapes that are exact but flipped are a mirror" {
     == (
       ["Mirrored left to right", "Well seen.", "Well seen."],
       ["sides at step 1, 1 slipped", "branches at step 2, 0 slipped"],
+    )
+}
+
+test "a trunk and branch that are turned halfway round aren't missed" {
+  drawing = [circle(:artery, -21.0, -2.0, across: 11.0), limb(-31.0, 9.0)]
+  expect told(forked_artery, :branches, drawing)
+    == (
+      ["Turned halfway round", "Well seen.", "Well seen."],
+      ["sides at step 1, 1 slipped", "branches at step 2, 0 slipped"],
+    )
+}
+
+test "a quarter turn is named by the way that she turned it, and is a slip on sides alone" {
+  (drawing, name) = each(
+    (three_circles((20, -30), (10, 20), (-30, 10)), "Turned a quarter clockwise"),
+    (three_circles((-20, 30), (-10, -20), (30, -10)), "Turned a quarter counterclockwise"),
+  )
+  report = mark(three_tubes(), drawing)
+  expect score(report) == "3 of 3 right" and not report.is_perfect()
+  expect told(three_tubes().specimen.tubes, :branches, drawing)
+    == (
+      [name, "Well seen.", "Well seen.", "Well seen."],
+      ["sides at step 1, 1 slipped", "branches at step 1, 0 slipped"],
     )
 }
 

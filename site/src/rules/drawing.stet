@@ -7,14 +7,25 @@ import ./specimen { Tissue }
 pub data Shape { tissue: Tissue, oval: Oval }
 pub Shape is Json
 
-pub table Flip | words: Str      | x: F64 | y: F64 {
-  sideways     | "left to right" | -1.0   | 1.0
-  upside_down  | "top to bottom" | 1.0    | -1.0
+// The moves that can put a whole layout right: two mirrors, and three turns about the sheet's
+// middle. `mistake` is what the move undoes. Of two that do as well, the earlier is named.
+pub table Flip  | mistake: Str                        | is_turn: Bool {
+  sideways      | "Mirrored left to right"            | false
+  upside_down   | "Mirrored top to bottom"            | false
+  half_turn     | "Turned halfway round"              | true
+  quarter_left  | "Turned a quarter clockwise"        | true
+  quarter_right | "Turned a quarter counterclockwise" | true
 }
 
 pub fn Shape.flipped(self, flip: Flip) -> Shape {
-  Shape {
-    ..self,
-    oval: Oval { ..@oval, center: @oval.center * vec2(flip.x, flip.y), angle: -@oval.angle },
+  (x, y) = (@oval.center.x, @oval.center.y)
+  (center, angle) = match flip {
+    :sideways => (vec2(-x, y), -@oval.angle)
+    :upside_down => (vec2(x, -y), -@oval.angle)
+    :half_turn => (vec2(-x, -y), @oval.angle)
+    :quarter_left => (vec2(y, -x), @oval.angle - 90.0)
+    :quarter_right => (vec2(-y, x), @oval.angle + 90.0)
   }
+
+  Shape { ..self, oval: Oval { ..@oval, center, angle } }
 }

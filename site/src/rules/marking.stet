@@ -14,7 +14,7 @@ pub Skill is Json
 // A cut is `unclear` about a skill if it didn't test it, or the drawing went wrong in another way.
 pub type Outcome = shown | slipped | unclear
 
-// A mirrored drawing is flipped back before its shapes are judged, so that one mistake isn't
+// A mirrored or turned drawing is put back before its shapes are judged, so that one mistake isn't
 // counted again for every shape. `shapes` is the drawing after that.
 pub type Report {
   pub readonly sections: List<Section>,
@@ -55,6 +55,7 @@ pub fn Report.is_missed(self, at: Int) -> Bool { @partners[at] is none }
 pub fn Report.is_right(self, at: Int) -> Bool { not @is_missed(at) and @flaws(at).is_empty() }
 pub fn Report.is_branch(self, at: Int) -> Bool { @sections[at].is_limb_among(@sections) }
 
+pub fn Report.is_turned(self) -> Bool { @flip is some(flip) and flip.is_turn }
 pub fn Report.right_count(self) -> Int { @positions().count(at => @is_right(at)) }
 
 // The positions in the drawing of the shapes that stand for nothing.

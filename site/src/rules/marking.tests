@@ -38,6 +38,14 @@ test "a right drawing shows the skills that the cut tests" {
   expect outcomes(slanted(18.0, 11.0, 75.0)) == [:unclear, :shown, :unclear]
 }
 
+test "a turn carries an oval's direction round with it" {
+  leaning = Shape { ..vein, oval: Oval { ..vein.oval, length: 30.0, angle: 30.0 } }
+  expect leaning.oval.contains(vec2(37.0, -23.0))
+  expect leaning.flipped(:half_turn).oval.contains(vec2(-37.0, 23.0))
+  expect leaning.flipped(:quarter_left).oval.contains(vec2(-23.0, -37.0))
+  expect leaning.flipped(:quarter_right).oval.contains(vec2(23.0, 37.0))
+}
+
 test "a mirrored layout is one mistake, and not three misplaced shapes" {
   flip = each(Flip.sideways, Flip.upside_down)
   report = fork(flipped([trunk, limb, vein], flip))

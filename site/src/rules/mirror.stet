@@ -1,4 +1,4 @@
-// Tells a layout that's mirrored from one that's merely inexact.
+// Tells a layout that's mirrored or turned from one that's merely inexact.
 import vectors { vec2 }
 import ./drawing { Flip, Shape }
 import ./flaws { flaws_of, is_in_place, place_tolerance, roughly_placed }
@@ -13,7 +13,8 @@ pub fn flip_in(drawing: [Shape], sections: [Section]) -> Flip? {
   claim (result is none) == (every flip: Flip { not makes_sense(flip, drawing, sections) })
   claim if result is some(flip) { makes_sense(flip, drawing, sections) }
 
-  // A student who has all of her shapes right but one is never told that they're mirrored.
+  // A student who has all of her shapes right but one is never told that they're mirrored or
+  // turned.
   claim if count_right(drawing, sections) >= drawing.size - 1 { result is none }
 
   // One shape that's out of place never costs a student the others that she had right.

@@ -51,6 +51,36 @@ test "an exact drawing that's upside down is called so, though the other flip co
   expect flip_in(flipped(truth, :upside_down), truth.map(section_like)) == :upside_down
 }
 
+test "ties go to the mirrors, then to a half turn, and then to a clockwise one" {
+  // On the level line through the middle, a half turn is the same as a mirror.
+  level = [circle(:artery, -30.0, 0.0), circle(:vein, 20.0, 0.0)]
+  expect flip_in(flipped(level, :half_turn), level.map(section_like)) == :sideways
+
+  upright = flipped(level, :quarter_left)
+  expect flip_in(flipped(upright, :half_turn), upright.map(section_like)) == :upside_down
+
+  // Two limbs that face each other across the middle look the same after either quarter turn.
+  facing = [circle(:artery, -35.0, -5.0), circle(:artery, 35.0, 5.0)]
+  expect flip_in(flipped(facing, :quarter_left), facing.map(section_like)) == :quarter_left
+
+  // This cut has the layout twice, a quarter turn apart.
+  twice = (layout + flipped(layout, :quarter_left)).map(section_like)
+  expect flip_in(flipped(layout[..2], :half_turn), twice) == :half_turn
+}
+
+test "a turn that earns more credit is named, though a mirror would make sense too" {
+  truth = [circle(:artery, -30.0, 6.0), circle(:vein, 20.0, -6.0)]
+  drawing = flipped(truth, :half_turn)
+  expect count_in_place(flipped(drawing, :sideways), truth.map(section_like)) == 2
+  expect flip_in(drawing, truth.map(section_like)) == :half_turn
+}
+
+test "a turn has to bring in two shapes, and most of the drawing, as a mirror does" {
+  turned = flipped(layout, :quarter_right)
+  expect flip_of(turned[..1]) is none and flip_of(turned[..2] + [stray, stray]) is none
+  expect flip_of(turned[..2] + [stray]) == :quarter_left
+}
+
 test "one misplaced shape doesn't turn two exact ones into a mirrored layout" {
   exact: List<Shape> = [circle(:artery, -30.0, 6.0), circle(:duct, 0.0, -6.0)]
   truth = exact + [circle(:vein, 25.0, -10.0)]

@@ -18,7 +18,7 @@ pub data Remark {
 }
 
 pub fn headline(report: Report) -> Text {
-  if report.flip is some(flip) { return "Mirrored {flip.words}" }
+  if report.flip is some(flip) { return flip.mistake }
   if report.is_perfect() { "You saw the slice" } else { score(report) }
 }
 

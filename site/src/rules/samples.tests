@@ -2,6 +2,8 @@
 import vectors { vec2, vec3 }
 import ./drawing { Shape }
 import ./oval { Oval }
+import ./plane { Plane, Side }
+import ./question { Question }
 import ./slice { Section }
 import ./space { Point, Spot }
 import ./specimen { Mass, Specimen, Tissue, Tube }
@@ -28,6 +30,25 @@ pub fn egg(center: Point) -> Mass {
 
 pub fn circle(tissue: Tissue, x: F64, y: F64, across: F64 = 10.0) -> Shape {
   Shape { tissue, oval: Oval { center: vec2(x, y), length: across, width: across } }
+}
+
+// From either side, its shapes are 10 across: (1) an artery at (-30, -20), (2) a vein at (20, -10)
+// and (3) a duct at (10, 30).
+pub fn three_tubes(side: Side = :above) -> Question {
+  way = if side == :above { 1.0 } else { -1.0 }
+  tubes = [
+    column(:artery, -30.0 * way, -20.0, 5.0),
+    column(:vein, 20.0 * way, -10.0, 5.0),
+    column(:duct, 10.0 * way, 30.0, 5.0),
+  ]
+  Question.of(Specimen { tubes }, Plane(side)) else panic("not set")
+}
+
+// A drawing of that cut, with the right labels and sizes.
+pub fn three_circles(artery: (Int, Int), vein: (Int, Int), duct: (Int, Int)) -> List<Shape> {
+  [(Tissue.artery, artery), (Tissue.vein, vein), (Tissue.duct, duct)].map(
+    ((tissue, (x, y))) => circle(tissue, F64(x), F64(y))
+  )
 }
 
 // A true shape that wasn't cut from anything, and so has no outline.

@@ -116,6 +116,20 @@ test "in any lesson, a right drawing of two shapes or more that's mirrored is ca
   }
 }
 
+test "in any lesson, an exact drawing that's turned is all right if it's put back" (
+  focus: Skill?,
+  step: Step,
+  seed: u32,
+) {
+  set_time_limit(120s)
+  question = set_question(Lesson { focus, step }, seed)
+  exact = model_drawing(question)
+  for turn in [Flip.half_turn, :quarter_left, :quarter_right] {
+    report = mark(question, flipped(exact, turn))
+    if report.flip is not none { expect report.right_count() == exact.size }
+  }
+}
+
 test "an inexact drawing that's all circles slips on slant alone" (step: Step, seed: u32) {
   set_time_limit(120s)
   question = set_question(Lesson { focus: :slant, step }, seed)

@@ -5,10 +5,13 @@
 .pin circle { fill: var(--paper); stroke: var(--ink); stroke-width: 0.2; }
 .pin text { font: 700 2.9px var(--font-sans); fill: var(--ink); }
 
-.attempt { filter: drop-shadow(0 0 0.25px white) drop-shadow(0 0 0.25px white); transition: scale 0.7s ease-in-out; }
+.attempt { filter: drop-shadow(0 0 0.25px white) drop-shadow(0 0 0.25px white); transition: scale 0.7s ease-in-out, rotate 0.7s ease-in-out; }
 .attempt :global(.drawn) { fill: none; stroke-dasharray: 1.6 1; }
 .sideways { scale: -1 1; }
 .upside-down { scale: 1 -1; }
+.half-turn { rotate: 180deg; }
+.quarter-left { rotate: -90deg; }
+.quarter-right { rotate: 90deg; }
 
 .headline { outline: none; color: var(--wrong); }
 .headline.perfect { color: var(--right); }

@@ -23,11 +23,14 @@ pub view AnswerSheet(report: Report, is_flipped_back: Bool) {
       class="attempt"
       class.sideways={@flip == :sideways}
       class.upside-down={@flip == :upside_down}
+      class.half-turn={@flip == :half_turn}
+      class.quarter-left={@flip == :quarter_left}
+      class.quarter-right={@flip == :quarter_right}
     >
       for i, shape in sketch.drawing key i { <DrawnOval shape={shape}/> }
     </g>
-    // These belong to the drawing as it was judged, so they wait until a mirrored one is flipped
-    // back.
+    // These belong to the drawing as it was judged, so they wait until a mirrored or turned one is
+    // put back.
     if @flip == report.flip { <Ties report={report}/> }
     for remark in remarks(report) {
       if remark.number > report.sections.size and @flip != report.flip { continue }
@@ -69,10 +72,15 @@ pub view Feedback(report: Report, edit is_flipped_back: Bool) {
   if report.flip is not none {
     <div class="mirror-note">
       <p>
-        "You drew the other face of the cut. This one is seen from {session.question.plane.side().name}, where the eyes are. Flipped back, you have {score(report)}."
+        if report.is_turned() {
+          "You took another edge for the top. It’s the heavy one, marked TOP. Turned back, you have {score(report)}."
+        } else {
+          "You drew the other face of the cut. This one is seen from {session.question.plane.side().name}, where the eyes are. Flipped back, you have {score(report)}."
+        }
       </p>
       <label>
-        <input type="checkbox" role="switch" checked={edit @is_flipped_back}/>"Flip my drawing back"
+        <input type="checkbox" role="switch" checked={edit @is_flipped_back}/>
+        if report.is_turned() { "Turn my drawing back" } else { "Flip my drawing back" }
       </label>
     </div>
   }

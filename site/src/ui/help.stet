@@ -30,7 +30,7 @@ pub view Help(on.close) {
       "A shape is right if it has the right label, is within {place_tolerance.to_fixed(0)} mm of its place, and has about the right size, stretch and direction."
     </p>
     <p>
-      "If you mirror a layout, draw a slanted tube too round or miss a branch, you get a drill on just that. It starts simple and tilts further each time that you get it. The same slip again goes back a step."
+      "If you mirror or turn a layout, draw a slanted tube too round or miss a branch, you get a drill on just that. It starts simple and tilts further each time that you get it. The same slip again goes back a step."
     </p>
     <div class="wide-only"><shortcuts.Sheet commands={keys.commands}/></div>
     <p class="caption">"Your progress is kept in this browser, and isn’t sent anywhere."</p>

@@ -20,7 +20,7 @@ table advice(focus: Skill?) -> Str {
 }
 
 table slip(skill: Skill) -> Str {
-  :sides    => "Mirrored"
+  :sides    => "Mirrored or turned"
   :slant    => "Drawn too round"
   :branches => "One missed"
 }
