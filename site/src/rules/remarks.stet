@@ -3,6 +3,7 @@ import ./drawing { Shape }
 import ./flaws { Flaw, is_in_place, place_tolerance, turn_tolerance }
 import ./marking { Report }
 import ./oval { Oval }
+import ./relationships { Relationship }
 import ./slice { Section }
 import ./space { Spot }
 import ./specimen { Tissue }
@@ -49,12 +50,16 @@ fn remark_on(report: Report, at: Int) -> Remark {
   section = report.sections[at]
   Remark {
     number: at + 1,
-    title: section.tissue.label + if section.source is :tube(_, true) { " branch" } else { "" },
+    title: title_of(section),
     words: words_on(report, at),
     tissue: section.tissue,
     spot: section.oval.center,
     is_right: report.is_right(at),
   }
+}
+
+fn title_of(section: Section) -> Text {
+  section.tissue.label + if section.source is :tube(_, true) { " branch" } else { "" }
 }
 
 fn words_on(report: Report, at: Int) -> Text {
@@ -111,4 +116,28 @@ fn direction(offset: Spot) -> Str {
   }
 
   if offset.y < 0.0 { "up" } else { "down" }
+}
+
+// Compares her order or gap with the truth, for a relationship that wasn't kept.
+pub fn sentence_on(report: Report, lost: Relationship) -> Text {
+  (first, second) = (name_of(report, lost.first), name_of(report, lost.second))
+  if lost.fate == :flipped {
+    return match lost.direction {
+      :across => "You put the {second} left of the {first}. It lies to the right."
+      :down => "You put the {second} above the {first}. It lies below."
+    }
+  }
+
+  beyond = if lost.direction == :across { "to the right of" } else { "below" }
+  truth = "The {second} lies {lost.true_gap.to_fixed(0)} mm {beyond} the {first}."
+  gap = lost.drawn_gap.round()
+  if gap < 0.0 {
+    "{truth} You flattened that, and put it {gap.abs().to_fixed(0)} mm the other way."
+  } else {
+    "{truth} You flattened that to {gap.abs().to_fixed(0)} mm."
+  }
+}
+
+fn name_of(report: Report, at: Int) -> Text {
+  "{title_of(report.sections[at]).lower_ascii()} ({at + 1})"
 }

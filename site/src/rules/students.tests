@@ -8,6 +8,7 @@ import ./marking { Report, Skill, mark, model_drawing }
 import ./mirror { flipped }
 import ./oval { Oval }
 import ./question { Question }
+import ./relationships { worst_relationships }
 import ./setter { set_question }
 import ./slice { Section }
 import ./space { heading }
@@ -82,7 +83,7 @@ test "a drawing that's inside the tolerances is flawless, and passes" (
   for drawing in rough_drawings(question, seed) {
     report = mark(question, drawing)
     expect report.is_perfect()
-    expect slips_in(report) == []
+    expect slips_in(report) == [] and worst_relationships(report) == []
     expect report.outcome(focus else :sides) == :shown
   }
 }
