@@ -13,9 +13,17 @@
 .quarter-left { rotate: -90deg; }
 .quarter-right { rotate: 90deg; }
 
+.picking .part:not(.picked) { opacity: 0.18; }
+.picked .wall { stroke-width: 0.7; }
+.picked :global(.drawn) { stroke-width: 1.1; }
+
 .headline { outline: none; color: var(--wrong); }
 .headline.perfect { color: var(--right); }
 .mirror-note { display: grid; gap: 0.5rem; }
+
+.relationships { display: grid; gap: 0.35rem; }
+.relationships button { padding: 0.45rem 0.6rem; border: 1px solid var(--rule); border-radius: var(--radius); background: var(--paper); text-align: start; }
+.relationships button[aria-pressed="true"] { border-color: var(--glass-edge); box-shadow: 0 0 0 1.5px var(--glass-edge); }
 
 .remarks { margin: 0; padding: 0; list-style: none; }
 .remarks li { display: grid; grid-template-columns: auto 1fr auto; gap: 0.6rem; margin: 0; padding: 0.5rem 0; border-top: 1px solid var(--rule); color: var(--wrong); }

@@ -2,23 +2,29 @@
 import icons { Icon }
 import ../picture/paint { lumen_share }
 import ../rules/marking { Report }
-import ../rules/remarks { headline, remarks, score }
+import ../rules/relationships { Relationship, worst_relationships }
+import ../rules/remarks { headline, remarks, score, sentence_on }
 import ../rules/slice { Section }
 import ./session
 import ./sheet { DrawnOval, Ruling, points_of, view_box }
 import ./sketch
 
-pub view AnswerSheet(report: Report, is_flipped_back: Bool) {
+pub view AnswerSheet(report: Report, is_flipped_back: Bool, chosen: Relationship?) {
   live flip = if is_flipped_back { report.flip } else { none }
+  live picked: List<Int> = if chosen is some(lost) { [lost.first, lost.second] } else { [] }
 
   <svg
+    id="answer"
     class="sheet"
+    class.picking={chosen is not none}
     viewBox={view_box}
     role="img"
     aria-label="The true slice, with your drawing over it"
   >
     <Ruling/>
-    for i, section in report.sections key i { <TrueShape section={section}/> }
+    for at, section in report.sections key at {
+      <g class="part" class.picked={@picked.has(at)}><TrueShape section={section}/></g>
+    }
     <g
       class="attempt"
       class.sideways={@flip == :sideways}
@@ -27,14 +33,18 @@ pub view AnswerSheet(report: Report, is_flipped_back: Bool) {
       class.quarter-left={@flip == :quarter_left}
       class.quarter-right={@flip == :quarter_right}
     >
-      for i, shape in sketch.drawing key i { <DrawnOval shape={shape}/> }
+      for i, shape in sketch.drawing key i {
+        <g class="part" class.picked={@picked.any(at => report.partners[at] == i)}>
+          <DrawnOval shape={shape}/>
+        </g>
+      }
     </g>
     // These belong to the drawing as it was judged, so they wait until a mirrored or turned one is
     // put back.
-    if @flip == report.flip { <Ties report={report}/> }
+    if @flip == report.flip { <Ties report={report} picked={@picked}/> }
     for remark in remarks(report) {
       if remark.number > report.sections.size and @flip != report.flip { continue }
-      <g class="pin" transform="translate({remark.spot.x} {remark.spot.y})">
+      <g class="pin part" class.picked={@picked.has(remark.number - 1)} transform="translate({remark.spot.x} {remark.spot.y})">
         <circle r="2.1"/>
         <text>"{remark.number}"</text>
       </g>
@@ -52,11 +62,12 @@ view TrueShape(section: Section) {
 }
 
 // A line joins each true shape to the drawn one that was matched to it.
-view Ties(report: Report) {
+view Ties(report: Report, picked: List<Int>) {
   for at, section in report.sections key at {
     shape = report.shape_for(at) else continue
     <line
-      class="tie"
+      class="tie part"
+      class.picked={picked.has(at)}
       x1={section.oval.center.x}
       y1={section.oval.center.y}
       x2={shape.oval.center.x}
@@ -65,7 +76,21 @@ view Ties(report: Report) {
   }
 }
 
-pub view Feedback(report: Report, edit is_flipped_back: Bool) {
+pub view Feedback(report: Report, edit is_flipped_back: Bool, edit chosen: Relationship?) {
+  live lost = worst_relationships(report)
+
+  // The sheet shows the drawing as it was measured, so that it agrees with the sentence.
+  fn choose(relationship: Relationship) {
+    if @chosen == relationship {
+      @chosen = none
+      return
+    }
+
+    @chosen = relationship
+    @is_flipped_back = report.is_turned()
+    Window.scroll_into_view("answer")
+  }
+
   <h2 class="headline" class.perfect={report.is_perfect()} tabindex="-1" autofocus>
     {headline(report)}
   </h2>
@@ -82,6 +107,16 @@ pub view Feedback(report: Report, edit is_flipped_back: Bool) {
         <input type="checkbox" role="switch" checked={edit @is_flipped_back}/>
         if report.is_turned() { "Turn my drawing back" } else { "Flip my drawing back" }
       </label>
+    </div>
+  }
+  if not @lost.is_empty() {
+    <div class="relationships" role="group" aria-label="What you flipped or flattened">
+      for i, relationship in @lost key i {
+        <button class="plain" aria-pressed={@chosen == relationship} on.click={choose(relationship)}>
+          {sentence_on(report, relationship)}
+        </button>
+      }
+      <p class="caption">"Choose a sentence to pick out its shapes."</p>
     </div>
   }
   <ol class="remarks">

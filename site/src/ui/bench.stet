@@ -1,6 +1,7 @@
 // The specimen, the cut face and the notes, side by side.
 import icons { Icon }
 import ../rules/marking { Report }
+import ../rules/relationships { Relationship }
 import ./answer { AnswerSheet, Feedback }
 import ./drill
 import ./lessons { Briefing, UpNext }
@@ -47,13 +48,14 @@ view Asking() {
 
 view Answered(report: Report) {
   var is_flipped_back = false
+  var chosen: Relationship? = none
 
   <CutFace>
-    <div class="plate"><AnswerSheet report={report} is_flipped_back={@is_flipped_back}/></div>
+    <div class="plate"><AnswerSheet report={report} is_flipped_back={@is_flipped_back} chosen={@chosen}/></div>
     <p class="caption">"The filled shapes are the true slice, and the dashed ones are yours."</p>
   </CutFace>
   <section class="notes" aria-label="How you did">
-    <Feedback report={report} is_flipped_back={edit @is_flipped_back}/>
+    <Feedback report={report} is_flipped_back={edit @is_flipped_back} chosen={edit @chosen}/>
     <footer>
       <UpNext/>
       <button class="primary" on.click={await drill.move_on()}>
