@@ -32,7 +32,11 @@ pub fn mark(question: Question, drawing: [Shape]) -> Report {
   claim identical(result.shapes, flipped(drawing, result.flip))
   claim result.partners == match_shapes(result.sections, result.shapes)
 
-  sections = question.answer()
+  mark_against(question.answer(), drawing)
+}
+
+// The record marks its cuts again by this, since it keeps no specimens.
+pub fn mark_against(take sections: List<Section>, drawing: [Shape]) -> Report {
   flip = flip_in(drawing, sections)
   shapes = flipped(drawing, flip)
   partners = match_shapes(sections, shapes)

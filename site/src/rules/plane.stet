@@ -1,4 +1,5 @@
 // The cutting plane, and the side that its face is seen from.
+import json { Json }
 import vectors { vec2 }
 import ./space { Point, Spot, compass, rotate, upright }
 
@@ -6,6 +7,7 @@ import ./space { Point, Spot, compass, rotate, upright }
 pub const half_face = 50.0
 
 pub type Side = above | below
+pub Side is Json
 
 // `right` and `top` are the directions that someone on the viewing side would call so. The picture,
 // its marks and the slice all take the viewing side from these two, so they can't disagree.

@@ -1,4 +1,5 @@
 // The true slice: the shapes that a plane makes in a specimen, as seen from its viewing side.
+import json { Json }
 import ./oval { Oval }
 import ./plane { Plane }
 import ./solid { Part, Ray, rods_of }
@@ -10,9 +11,11 @@ const outline_points = 120
 // What a shape was cut from. `slant` is how many degrees the tube is from meeting the plane
 // squarely.
 pub type Source = tube(slant: F64, is_branch: Bool) | mass
+pub Source is Json
 
 // One shape on the cut face. `oval` is the nearest ellipse to its outline.
 pub data Section { tissue: Tissue, source: Source, outline: List<Spot>, oval: Oval }
+pub Section is Json
 
 // The outline, made larger or smaller about its center.
 pub fn Section.outline_scaled(self, scale: F64) -> List<Spot> {

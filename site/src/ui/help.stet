@@ -7,7 +7,7 @@ import ./keys
 
 pub view Help(on.close) {
   fn start_over() {
-    detail = "Your tallies, your open drills and what’s on the sheet will be forgotten."
+    detail = "Your tallies, your record of cuts, your open drills and what’s on the sheet will be forgotten."
     if not await dialog.confirm(
       "Start over?",
       detail: detail,

@@ -6,6 +6,7 @@ import ../rules/drawing { Shape }
 import ../rules/lesson { Lesson }
 import ../rules/marking { Report, Skill }
 import ../rules/question { Question }
+import ../rules/record { Cut, Record }
 import ../rules/turn { Turn }
 
 // The seed is saved so that a reload brings back the same specimen.
@@ -21,6 +22,10 @@ live saved = storage.slot("seeing-the-slice", Saved {})
 // Each tab has its own, since another may have moved on to a different cut.
 live draft = storage.slot<Draft?>("seeing-the-slice-draft", none, area: :session)
 
+// This is apart from her progress, so that a record that can't be read doesn't take that with it.
+live saved_record = storage.slot("seeing-the-slice-record", Record())
+
+pub live record: Record = @saved_record.value
 pub live progress = @saved.value.progress
 
 // This is a var, so that progress in another tab can't change the specimen under a drawing.
@@ -44,13 +49,14 @@ pub fn keep(drawing: [Shape]) {
 
 pub fn hand_in(drawing: [Shape]) {
   verdict = @turn.hand_in(drawing) else return
-  (set_for, seed) = (@lesson, fresh_seed())
+  (set_for, seed, cut) = (@lesson, fresh_seed(), Cut.of(@question, drawing))
 
   // The seed moves on now, so a reload can't bring back a cut whose answer has been seen.
   @saved.change(it => {
     it.progress.record(set_for, verdict)
     it.seed = seed
   })
+  @saved_record.change(it => it.add(cut))
 }
 
 pub fn set_next_cut() {
@@ -61,6 +67,10 @@ pub fn set_next_cut() {
 
 pub fn practice(skill: Skill) { @saved.change(it => it.progress.practice(skill)) }
 pub fn set_aside(skill: Skill) { @saved.change(it => it.progress.set_aside(skill)) }
-pub fn forget() { @saved.set(Saved {}) }
+
+pub fn forget() {
+  @saved.set(Saved {})
+  @saved_record.set(Record())
+}
 
 fn fresh_seed() -> Int { Random.below(1_000_000_000) }
