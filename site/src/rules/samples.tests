@@ -4,6 +4,7 @@ import ./drawing { Shape }
 import ./oval { Oval }
 import ./plane { Plane, Side }
 import ./question { Question }
+import ./record { Cut }
 import ./slice { Section }
 import ./space { Point, Spot }
 import ./specimen { Mass, Specimen, Tissue, Tube }
@@ -50,6 +51,13 @@ pub fn three_circles(artery: (Int, Int), vein: (Int, Int), duct: (Int, Int)) -> 
     ((tissue, (x, y))) => circle(tissue, F64(x), F64(y))
   )
 }
+
+pub const exact = three_circles((-30, -20), (20, -10), (10, 30))
+pub const mirrored = three_circles((30, -20), (-20, -10), (-10, 30))
+pub const squashed = three_circles((-30, -8), (20, -4), (10, 12))
+pub const turned = three_circles((20, -30), (10, 20), (-30, 10))
+
+pub fn recorded(side: Side, drawing: [Shape]) -> Cut { Cut.of(three_tubes(side), drawing) }
 
 // A true shape that wasn't cut from anything, and so has no outline.
 pub fn section_like(shape: Shape) -> Section {
