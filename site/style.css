@@ -30,6 +30,7 @@ h1, p { margin: 0; }
 .masthead h1 { font-size: 1.9rem; font-weight: 600; }
 .masthead p { font: italic 1.05rem var(--font-heading); color: var(--faded-ink); }
 .masthead .row { margin-left: auto; }
+.habit { padding-left: 0.75rem; border-left: 3px solid var(--wrong); font-weight: 600; }
 
 .help { width: 36rem; background: var(--paper); }
 .help h2 { font: 600 1.4rem var(--font-heading); }

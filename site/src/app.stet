@@ -3,6 +3,7 @@ import site
 import widgets/dialog
 import ./ui/bench { Bench }
 import ./ui/help { Help }
+import ./ui/history { History }
 import ./ui/keys
 import ./ui/lessons { Skills }
 import ./ui/session
@@ -12,6 +13,7 @@ const config = site.Config { base: "./", wasm: ["site/src/picture/paint"] }
 
 view Page() {
   var shows_help = false
+  var shows_history = false
 
   <main class="light" on.keydown={keys.hear(event)}>
     <header class="masthead">
@@ -23,14 +25,21 @@ view Page() {
             "{session.progress.cuts_perfect} of {session.progress.cuts_marked.with_noun("cut", "cuts")} flawless"
           </span>
         }
+        <button class="ghost small" on.click={@shows_history = true}>
+          <Icon name={icons.history}/>"Your habits"
+        </button>
         <button class="ghost small" on.click={@shows_help = true}>
           <Icon name={icons.info}/>"How it works"
         </button>
       </div>
     </header>
+    if session.habits.first() is some(habit) {
+      <p class="habit">{habit.sentence()}</p>
+    }
     <Bench/>
     <Skills/>
     if @shows_help { <Help on.close={@shows_help = false}/> }
+    if @shows_history { <History on.close={@shows_history = false}/> }
     <dialog.ConfirmDialog/>
   </main>
 }

@@ -44,7 +44,11 @@ pub view AnswerSheet(report: Report, is_flipped_back: Bool, chosen: Relationship
     if @flip == report.flip { <Ties report={report} picked={@picked}/> }
     for remark in remarks(report) {
       if remark.number > report.sections.size and @flip != report.flip { continue }
-      <g class="pin part" class.picked={@picked.has(remark.number - 1)} transform="translate({remark.spot.x} {remark.spot.y})">
+      <g
+        class="pin part"
+        class.picked={@picked.has(remark.number - 1)}
+        transform="translate({remark.spot.x} {remark.spot.y})"
+      >
         <circle r="2.1"/>
         <text>"{remark.number}"</text>
       </g>
@@ -52,7 +56,7 @@ pub view AnswerSheet(report: Report, is_flipped_back: Bool, chosen: Relationship
   </svg>
 }
 
-view TrueShape(section: Section) {
+pub view TrueShape(section: Section) {
   <g class="truth tissue-{section.tissue.name}">
     <polygon class="wall" points={points_of(section.outline)}/>
     if section.tissue.is_hollow {
@@ -112,7 +116,11 @@ pub view Feedback(report: Report, edit is_flipped_back: Bool, edit chosen: Relat
   if not @lost.is_empty() {
     <div class="relationships" role="group" aria-label="What you flipped or flattened">
       for i, relationship in @lost key i {
-        <button class="plain" aria-pressed={@chosen == relationship} on.click={choose(relationship)}>
+        <button
+          class="plain"
+          aria-pressed={@chosen == relationship}
+          on.click={choose(relationship)}
+        >
           {sentence_on(report, relationship)}
         </button>
       }

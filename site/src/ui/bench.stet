@@ -51,7 +51,9 @@ view Answered(report: Report) {
   var chosen: Relationship? = none
 
   <CutFace>
-    <div class="plate"><AnswerSheet report={report} is_flipped_back={@is_flipped_back} chosen={@chosen}/></div>
+    <div class="plate">
+      <AnswerSheet report={report} is_flipped_back={@is_flipped_back} chosen={@chosen}/>
+    </div>
     <p class="caption">"The filled shapes are the true slice, and the dashed ones are yours."</p>
   </CutFace>
   <section class="notes" aria-label="How you did">

@@ -32,6 +32,9 @@ pub view Help(on.close) {
     <p>
       "If you mirror or turn a layout, draw a slanted tube too round or miss a branch, you get a drill on just that. It starts simple and tilts further each time that you get it. The same slip again goes back a step."
     </p>
+    <p>
+      "After the cut, you read which relationships between two shapes you flipped or flattened. “Your habits” counts those mistakes over your latest cuts."
+    </p>
     <div class="wide-only"><shortcuts.Sheet commands={keys.commands}/></div>
     <p class="caption">"Your progress is kept in this browser, and isn’t sent anywhere."</p>
     <footer class="row">

@@ -3,6 +3,7 @@ import json { Json }
 import storage
 import ../rules/coach { Progress }
 import ../rules/drawing { Shape }
+import ../rules/habits { Count, Entry, entries_of, habits_in }
 import ../rules/lesson { Lesson }
 import ../rules/marking { Report, Skill }
 import ../rules/question { Question }
@@ -25,7 +26,8 @@ live draft = storage.slot<Draft?>("seeing-the-slice-draft", none, area: :session
 // This is apart from her progress, so that a record that can't be read doesn't take that with it.
 live saved_record = storage.slot("seeing-the-slice-record", Record())
 
-pub live record: Record = @saved_record.value
+pub live entries: List<Entry> = entries_of(@saved_record.value)
+pub live habits: List<Count> = habits_in(@entries)
 pub live progress = @saved.value.progress
 
 // This is a var, so that progress in another tab can't change the specimen under a drawing.
@@ -56,6 +58,7 @@ pub fn hand_in(drawing: [Shape]) {
     it.progress.record(set_for, verdict)
     it.seed = seed
   })
+
   @saved_record.change(it => it.add(cut))
 }
 

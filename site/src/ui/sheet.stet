@@ -56,7 +56,7 @@ pub view Sheet() {
 }
 
 // The same grid, frame and top bar as the plane has in the picture.
-pub view Ruling() {
+pub view Ruling(bar: F64 = 4.0) {
   <rect
     class="face"
     x={-half_face}
@@ -68,8 +68,8 @@ pub view Ruling() {
     at = F64(line) * grid_spacing
     <path class="rule" d="M {at} {-half_face} V {half_face} M {-half_face} {at} H {half_face}"/>
   }
-  <rect class="top-bar" x={-half_face} y={-half_face - 4.0} width={2.0 * half_face} height="4"/>
-  <text class="top-word" y={-half_face - 2.0}>"TOP"</text>
+  <rect class="top-bar" x={-half_face} y={-half_face - bar} width={2.0 * half_face} height={bar}/>
+  <text class="top-word" y={-half_face - bar / 2.0}>"TOP"</text>
 }
 
 pub view DrawnOval(shape: Shape) {
