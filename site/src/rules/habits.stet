@@ -6,8 +6,12 @@ import ./record { Cut, Record }
 
 // A recorded cut with its report, so that it's marked once and not for every count.
 pub type Entry { pub readonly cut: Cut, pub readonly report: Report }
+  claim identical(@report, @cut.report())
 
 pub fn entries_of(record: Record) -> List<Entry> {
+  claim result.size == record.cuts.size
+  claim every i, entry in result { identical(entry.cut, record.cuts[i]) }
+
   record.cuts.map(cut => Entry { cut, report: cut.report() })
 }
 
@@ -24,6 +28,15 @@ pub fn examples_of(topic: Topic, entries: [Entry]) -> List<Entry> {
 }
 
 pub fn count_of(topic: Topic, entries: [Entry]) -> Count {
+  claim result.topic == topic and result.made <= result.tested
+  claim result.made == examples_of(topic, entries).size
+  claim result.made == entries.count(
+    entry => entry.cut.side == topic.side and finding(entry.report, topic.mistake) == :made
+  )
+  claim result.tested == entries.count(
+    entry => entry.cut.side == topic.side and finding(entry.report, topic.mistake) != :untested
+  )
+
   findings = entries
     .filter(entry => entry.cut.side == topic.side)
     .map(entry => finding(entry.report, topic.mistake))
@@ -36,6 +49,15 @@ pub fn count_of(topic: Topic, entries: [Entry]) -> Count {
 
 // The largest share is first. Ties go to cuts from above, and then by the order of the mistakes.
 pub fn habits_in(entries: [Entry]) -> List<Count> {
+  claim every habit in result {
+    habit == count_of(habit.topic, entries) and habit.made >= 4 and habit.made * 3 >= habit.tested
+  }
+
+  claim every topic: Topic {
+    count = count_of(topic, entries)
+    if count.made >= 4 and count.made * 3 >= count.tested { result.has(count) }
+  }
+
   Side.all
     .flat_map(side => Mistake.all.map(mistake => count_of(Topic { side, mistake }, entries)))
     .filter(count => count.is_habit())

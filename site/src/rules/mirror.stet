@@ -29,13 +29,36 @@ pub fn flip_in(drawing: [Shape], sections: [Section]) -> Flip? {
     }
   }
 
+  // Of two that earn the same, she's told of the earlier.
+  claim every other: Flip {
+    if result is some(flip) and makes_sense(other, drawing, sections) and Int(other) < Int(flip) {
+      credit(flipped(drawing, flip), sections) > credit(flipped(drawing, other), sections)
+    }
+  }
+
   if drawing.size - count_right(drawing, sections) < 2 { return none }
 
   to_beat = max(count_in_place(drawing, sections), too_few(drawing))
-  Flip.all
-    .filter(flip => count_in_place(flipped(drawing, flip), sections) > to_beat)
-    .filter(flip => credit(flipped(drawing, flip), sections) > credit(drawing, sections))
-    .max_by(flip => credit(flipped(drawing, flip), sections))
+  var best: Flip? = none, most = credit(drawing, sections)
+  for at, flip in Flip.all {
+    invariant most
+      == credit(if best is some(way) { flipped(drawing, way) } else { drawing }, sections)
+    invariant if best is some(way) { Int(way) < at and makes_sense(way, drawing, sections) }
+    invariant every other: Flip {
+      if Int(other) < at and makes_sense(other, drawing, sections) {
+        earned = credit(flipped(drawing, other), sections)
+        best is some(way) and (earned < most or (earned == most and Int(way) <= Int(other)))
+      }
+    }
+
+    put_back = flipped(drawing, flip)
+    if count_in_place(put_back, sections) > to_beat and credit(put_back, sections) > most {
+      best = flip
+      most = credit(put_back, sections)
+    }
+  }
+
+  best
 }
 
 pub spec fn makes_sense(flip: Flip, drawing: [Shape], sections: [Section]) -> Bool {
