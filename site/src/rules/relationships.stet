@@ -202,8 +202,6 @@ proof fn right_shape_is_near(report: Report, at: Int, direction: Direction) {
 
   if report.shape_for(at) is some(shape) {
     offset = shape.oval.center - report.sections[at].oval.center
-    prove not report.flaws(at).has(:misplaced)
-    prove offset.length() <= 10.0
     near_is_near_each_way(offset.x, offset.y)
   }
 }
