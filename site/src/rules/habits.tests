@@ -61,3 +61,11 @@ test "the largest share is first, and ties go to above and then by the order of 
     "Seen from above, you turn the layout: 4 of 12 cuts.",
   ]
 }
+
+// A record that was written by hand may hold any shapes at all.
+test "whatever a record holds, each count is of its own cuts" (record: Record, topic: Topic) {
+  entries = entries_of(record)
+  count = count_of(topic, entries)
+  expect examples_of(topic, entries).size == count.made
+  expect count.made <= count.tested <= record.cuts.count(cut => cut.side == topic.side)
+}
