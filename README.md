@@ -59,9 +59,9 @@ These rules haven't been tried on students.
   quarter clockwise or a quarter counterclockwise.
 - It's then judged as flipped or turned back, in the way that earns the most. Ties go to left to
   right, then to top to bottom, and then to the turns in that order.
-- Every lesson sets only cuts on which a flawless drawing, flipped left to right, is called mirrored,
-  apart from cuts with a single shape. One shape is never a mirror, and an upside-down drawing isn't
-  always caught.
+- Every lesson sets only cuts on which a flawless drawing, flipped left to right, is called
+  mirrored, apart from cuts with a single shape. One shape is never a mirror, and an upside-down
+  or turned drawing isn't always caught.
 - A tube is slanted if its shape is 1.3 times as long as it's wide, or more.
 - Where a side branch is cut, every limb of that vessel counts as a branch, including its trunk.
 
@@ -106,9 +106,10 @@ separately for cuts seen from above and from below.
   habit. The largest share comes first, and the main page names it. Ties go to cuts from above, and
   then by the order of the record's rows.
 - Choosing a count shows just the cuts from that side with that mistake. Each picture has your
-  drawing as you drew it.
+  drawing as you drew it. A cut that's open in two tabs is in the record once either has marked it.
 - The record survives a reload, and "Start over" empties it. Looking at it changes nothing. If it's
-  absent or unreadable, it starts empty and your other progress is kept.
+  absent or unreadable, it starts empty and your other progress is kept. A full record takes up to
+  about 1.3 MB of the browser's storage.
 
 ## The rules that it keeps
 
@@ -147,10 +148,11 @@ A proof says nothing about a call that panics, or about what a view draws.
   shape's place can be seen in the opening picture, and is never covered by a name.
 
 **Each slip leads to cuts that start simple and tilt further.**
-- Proved: given the pairing of shapes, a layout is called mirrored, and each slip is called, just as
-  above. So is showing "Slanted tubes" or "Every branch". No skill is shown with no shape in place.
-  A drawing whose shapes are all right but one is never called mirrored. If all but one of the true
-  shapes are drawn in place, a flip never leaves fewer of them right.
+- Proved: given the pairing of shapes, a layout is called mirrored or turned, and each slip is
+  called, just as above. So is showing "Slanted tubes" or "Every branch". No skill is shown with no
+  shape in place. A drawing whose shapes are all right but one is never called mirrored or turned.
+  If all but one of the true shapes are drawn in place, a flip or a turn never leaves fewer of them
+  right.
 - Proved: a slip puts its drill at the first step, or back one if it's the drill in hand. A marked
   cut moves a drill up only if it was that drill's and showed its skill, and then by one step. Mixed
   practice is due just when no drill is open, and only a flawless cut of its own raises its level.
@@ -160,20 +162,40 @@ A proof says nothing about a call that panics, or about what a view draws.
   tubes" the most slanted tube is cut within 3° of the step's tilt. The search gives up, with a
   panic, after 10,000 tries, which no test has reached.
 - Only tested: that this is far enough for any flawless drawing to be caught when it's flipped left
-  to right; flipping a drawing; that "Left and right" is shown just when the mirror image would have
-  been caught; that the plane has the step's tilt; measuring a tube's slant; that first steps have
-  just one or two tubes; that each drill's cuts catch its slip in an inexact drawing; and that the
-  page hands each verdict to the coach and sets the lesson that's due.
+  to right; flipping or turning a drawing, and the name that each is given; that "Left and right" is
+  shown just when the mirror image would have been caught; that the plane has the step's tilt;
+  measuring a tube's slant; that first steps have just one or two tubes; that each drill's cuts
+  catch its slip in an inexact drawing; and that the page hands each verdict to the coach and sets
+  the lesson that's due.
+
+**Unless a layout is mirrored, two shapes that are right are never said to be flipped or
+flattened.**
+- Proved, given the pairing of shapes: that rule, for any shapes whose centers are numbers. The
+  relationships that are found are just those defined above, and each is kept, flipped or flattened
+  as above. The ones that are chosen for you to read weren't kept, there are three if that many
+  weren't, and none is passed over for one that ranks after it.
+- Only tested: that the ranking is by error, numbers and direction; that no relationship is listed
+  twice; the sentences' words and figures; and picking out their shapes.
+
+**Each recorded cut keeps the slice, viewing side and drawing that were marked, and every count
+agrees with those cuts.** The record stores no verdicts, and its cuts are marked again when it's
+read.
+- Proved: a cut that's made from a question and a drawing has that slice, side and drawing, and gets
+  the same report again. Adding it puts it first, and keeps the 29 before it unchanged. A cut tests
+  and makes each mistake as in the table above. Each count is of just those cuts from its side, and
+  its first number is how many cuts it picks out. The habits are just the counts that qualify.
+- Only tested: that the page records each cut that it marks, from any tab; that a cut reads back as
+  it was saved; the order of the habits; what the views show; and that looking changes nothing.
 
 **An unfinished drawing isn't lost to a button or a reload.** This is only tested.
 
 ## The code
 
-- `site/src/rules/` has the geometry, the marking, the coach and the setting of questions, with no
-  vars or views. Start at `question.stet` and `marking.stet`.
+- `site/src/rules/` has the geometry, the marking, the record, the coach and the setting of
+  questions, with no vars or views. Start at `question.stet` and `marking.stet`.
 - `site/src/picture/` paints the specimen, by the same rays that cut the slice. It runs as Wasm.
 - `site/src/ui/` has the state and the views.
 
-It uses Stet's look, icons, dialog, shortcuts and undo. It leaves `extra/zoomable`, since a drag
-turns the specimen rather than panning it, and `extra/data_table`, since the remarks are a short
-list of sentences. Nothing here needed tabs, toasts or tooltips.
+It uses Stet's look, icons, dialog, shortcuts and undo, and `extra/data_table` for the record's
+counts. It leaves `extra/zoomable`, since a drag turns the specimen rather than panning it. Nothing
+here needed tabs, toasts or tooltips.
