@@ -20,7 +20,8 @@ It's written in Stet, whose pages are experimental. It has only been tried in Ch
 3. Press **Make the cut**. Each shape gets a remark, and you can then turn the specimen freely and
    slide the blade down to the glass. Up to three sentences say which relationships you flipped or
    flattened, and choosing one picks out its shapes on the sheet.
-4. Open **Your habits** at any time, to see which mistakes keep coming back.
+4. Press **Next cut** for the lesson that's due, or **Next slice** to go deeper into this specimen.
+5. Open **Your habits** at any time, to see which mistakes keep coming back.
 
 A mirrored or turned layout, a round outline for a slanted tube and a missed branch each open a
 drill of four steps. In that drill, showing the skill moves up a step, and the same slip again goes
@@ -31,6 +32,22 @@ drill that's waiting goes back to its first step on a slip, or when it's set asi
 Progress is kept in the browser. An unfinished drawing is kept with its specimen until its tab is
 closed, so a reload loses only its Undo history. Leaving that cut for another asks first. A cut
 that's open in two tabs counts twice.
+
+## The next slice
+
+Once a cut is marked, you can go on through the same specimen, slice after slice. It's whole again
+and in its opening pose, and the glass has moved straight away from the eyes.
+
+- The glass moves a whole number of millimeters from 5 to 25: the nearest to 10 that gives a fair
+  slice, and the smaller of two as near. If none does, the button reads "No more slices".
+- A fair slice has at least one shape. Like any cut, it grazes nothing, its shapes keep apart and
+  inside the face, and each one's place can be seen in the opening picture. It needn't test a skill,
+  so its mirror image isn't always caught, and it may miss a structure altogether.
+- If the glass has gone so deep that it wouldn't fit, the picture pulls back just enough to show it.
+- A slice is marked, tallied and recorded like any cut, but never moves a drill or a level up. A slip
+  sends the drill that's due back one step, and any other to its first. The drill that's due stays
+  due.
+- A reload brings back a slice that has a drawing on it, and otherwise sets the lesson that's due.
 
 ## How a drawing is marked
 
@@ -50,8 +67,9 @@ These rules haven't been tried on students.
   other shape is matched from anywhere. A true shape with no partner is missed, and a drawn one is
   extra.
 - An extra shape's remark blames the number of shapes only if you've drawn more with its label than
-  the cut has. Otherwise it says that the plane doesn't meet that structure there. But if it's in
-  place for a true shape, or centered inside one, it says that another of yours stands for that.
+  the cut has, and it has some. Otherwise it says that the plane doesn't meet that structure there,
+  or at all. But if it's in place for a true shape, or centered inside one, it says that another of
+  yours stands for that.
 - A shape earns a point of *credit* for being in place, and another for being right.
 - A layout is mirrored if at least two of its shapes aren't right as drawn, and flipping it, either
   way, earns more credit and puts more shapes in place. That has to be at least two shapes, and most
