@@ -30,6 +30,11 @@ pub fn Plane.new(
 // The direction from the plane to whoever is looking at the cut face.
 pub fn Plane.toward_viewer(self) -> Point { @right.cross(@top) }
 
+// The plane after it has moved straight away from the viewer.
+pub fn Plane.deeper(self, distance: F64) -> Plane {
+  Plane { ..self, center: @center - @toward_viewer() * distance }
+}
+
 pub fn Plane.side(self) -> Side {
   if @toward_viewer().y >= 0.0 { :above } else { :below }
 }

@@ -5,6 +5,7 @@ import ./oval { Oval }
 import ./plane { Plane, Side }
 import ./question { Question }
 import ./record { Cut }
+import ./series { next_slice }
 import ./slice { Section }
 import ./space { Point, Spot }
 import ./specimen { Mass, Specimen, Tissue, Tube }
@@ -58,6 +59,43 @@ pub const squashed = three_circles((-30, -8), (20, -4), (10, 12))
 pub const turned = three_circles((20, -30), (10, 20), (-30, 10))
 
 pub fn recorded(side: Side, drawing: [Shape]) -> Cut { Cut.of(three_tubes(side), drawing) }
+
+// A round gland.
+pub fn ball(center: Point, radius: F64) -> Mass {
+  Mass {
+    tissue: :gland,
+    center,
+    long: vec3(radius, 0.0, 0.0),
+    wide: vec3(0.0, radius, 0.0),
+    deep: vec3(0.0, 0.0, radius),
+  }
+}
+
+// Seen from above, an upright vein is at (25, 10). An artery is at (-30, 20), and goes 5 to the
+// right for each 10 that it descends. Both are 10 across, and reach 40 each way from the glass.
+pub fn two_tubes(side: Side = :above, masses: List<Mass> = []) -> Question {
+  tubes = [
+    straight(:artery, vec3(-50.0, 40.0, 20.0), vec3(-10.0, -40.0, 20.0), 5.0),
+    straight(:vein, vec3(25.0, 40.0, 10.0), vec3(25.0, -40.0, 10.0), 5.0),
+  ]
+  Question.of(Specimen { tubes, masses }, Plane(side)) else panic("not set")
+}
+
+// A cut, and then every slice that follows it.
+pub fn series_of(first: Question) -> List<Question> {
+  var series: List<Question> = [first]
+  while next_slice(series[series.size - 1]) is some(next) { series.push(next.question) }
+  series
+}
+
+// Each true shape's label, place and size, to the nearest millimeter.
+pub fn layout(sections: [Section]) -> List<Text> {
+  sections.map(section => {
+    oval = section.oval
+    place = "({oval.center.x.round().to_int_clamped()}, {oval.center.y.round().to_int_clamped()})"
+    "{section.tissue.name} {place} {oval.length.to_fixed(0)} by {oval.width.to_fixed(0)}"
+  })
+}
 
 // A true shape that wasn't cut from anything, and so has no outline.
 pub fn section_like(shape: Shape) -> Section {

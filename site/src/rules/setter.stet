@@ -139,7 +139,7 @@ fn is_in_frame(structure: Specimen) -> Bool {
 }
 
 // Whether every place where the plane meets the specimen can be seen in the opening pose.
-fn is_in_sight(question: Question) -> Bool {
+pub fn is_in_sight(question: Question) -> Bool {
   parts = parts_of(question.specimen)
   question.answer().all(section => share_in_sight(section, question.plane, parts) >= 0.25)
 }

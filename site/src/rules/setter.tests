@@ -2,7 +2,7 @@ import ./drawing { Shape }
 import ./lesson { Step }
 import ./mirror { flipped }
 import ./oval { Oval }
-import ./samples { circle, column, is_inside, tissue_at }
+import ./samples { circle, column, is_inside, series_of, tissue_at }
 
 test "every lesson gets a cut at its tilt, which a right drawing passes" (
   focus: Skill?,
@@ -52,7 +52,10 @@ test "the slice is all of the solid that's in the plane, and no more" (
   seed: u32,
 ) {
   set_time_limit(240s)
-  question = set_question(Lesson { focus, step }, seed)
+  for question in series_of(set_question(Lesson { focus, step }, seed)) { check_slice(question) }
+}
+
+fn check_slice(question: Question) {
   sections = question.answer()
   for x in -60..=60 by 3 {
     for y in -60..=60 by 3 {
@@ -77,12 +80,13 @@ test "moving the plane 2 mm either way neither adds a shape nor loses one" (
   seed: u32,
 ) {
   set_time_limit(120s)
-  question = set_question(Lesson { focus, step }, seed)
-  plane = question.plane
-  for shift in [-2.0, 2.0] {
-    moved = Plane { ..plane, center: plane.center + plane.toward_viewer() * shift }
-    expect slice(question.specimen, moved).map(section => section.tissue)
-      == question.answer().map(section => section.tissue)
+  for question in series_of(set_question(Lesson { focus, step }, seed)) {
+    plane = question.plane
+    for shift in [-2.0, 2.0] {
+      moved = Plane { ..plane, center: plane.center + plane.toward_viewer() * shift }
+      expect slice(question.specimen, moved).map(section => section.tissue)
+        == question.answer().map(section => section.tissue)
+    }
   }
 }
 
