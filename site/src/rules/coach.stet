@@ -8,8 +8,15 @@ import ./marking { Outcome, Report, Skill }
 pub data Track { step: Step? = none, times_shown: Size = 0, times_slipped: Size = 0 }
 pub Track is Json
 
-// All that the coach needs to know about a marked drawing.
-pub data Verdict { sides: Outcome, slant: Outcome, branches: Outcome, is_perfect: Bool = false }
+// All that the coach needs to know about a marked drawing. `has_seen_inside` is true of a next
+// slice, since an earlier cut has shown her the inside of its specimen.
+pub data Verdict {
+  sides: Outcome,
+  slant: Outcome,
+  branches: Outcome,
+  is_perfect: Bool = false,
+  has_seen_inside: Bool = false,
+}
 
 pub type Progress {
   sides: Track = Track {},
@@ -73,15 +80,18 @@ fn Progress.drill(self, skill: Skill) -> Lesson? {
 }
 
 // Takes in the verdict on a cut that was set for `lesson`. That may no longer be the lesson that's
-// due, if another tab has moved on, and then the cut earns no step.
+// due, if another tab has moved on, and then the cut earns no step. A next slice earns none either,
+// but its slips count as they would on a cut of the lesson that's due.
 pub fn Progress.record(edit self, lesson: Lesson, verdict: Verdict) {
+  spec due = (old self).lesson()
+  spec is_in_hand = lesson == due or verdict.has_seen_inside
   claim every skill: Skill {
     before = (old self).track(skill).step
     after = @track(skill).step
-    is_drilled = lesson == (old self).lesson() and lesson.focus == skill
+    is_drilled = is_in_hand and due.focus == skill
     match verdict.outcome(skill) {
-      :slipped => after == some(if is_drilled { max(lesson.step - 1, 0) } else { 0 })
-      :shown if is_drilled => if lesson.step == last_step {
+      :slipped => after == some(if is_drilled { max(due.step - 1, 0) } else { 0 })
+      :shown if is_drilled and not verdict.has_seen_inside => if lesson.step == last_step {
         after is none
       } else {
         after == some(lesson.step + 1)
@@ -91,12 +101,13 @@ pub fn Progress.record(edit self, lesson: Lesson, verdict: Verdict) {
   }
 
   // A drill that's under way isn't interrupted by another.
-  claim if lesson == (old self).lesson() and lesson.focus is some(skill) {
+  claim if is_in_hand and due.focus is some(skill) {
     @track(skill).step is none or @lesson().focus == skill
   }
 
   // Mixed practice goes up a level just after a flawless cut of its own.
-  spec earns_level = verdict.is_perfect and lesson.focus is none and lesson == (old self).lesson()
+  spec earns_level =
+    verdict.is_perfect and lesson.focus is none and lesson == due and not verdict.has_seen_inside
   claim @mixed_step == if earns_level { min(lesson.step + 1, 3) } else { old @mixed_step }
 
   // Each card counts its own skill.
@@ -110,20 +121,20 @@ pub fn Progress.record(edit self, lesson: Lesson, verdict: Verdict) {
       }
   }
 
-  is_due = lesson == @lesson()
-  drilled = if is_due { lesson.focus } else { none }
-  @sides.record(verdict.sides, drilled == :sides)
-  @slant.record(verdict.slant, drilled == :slant)
-  @branches.record(verdict.branches, drilled == :branches)
+  may_earn = lesson == @lesson() and not verdict.has_seen_inside
+  drilled = if may_earn or verdict.has_seen_inside { @lesson().focus } else { none }
+  @sides.record(verdict.sides, drilled == :sides, may_earn)
+  @slant.record(verdict.slant, drilled == :slant, may_earn)
+  @branches.record(verdict.branches, drilled == :branches, may_earn)
   @preferred = drilled else @preferred
   @cuts_marked += 1
   if not verdict.is_perfect { return }
 
   @cuts_perfect += 1
-  if is_due and lesson.focus is none { @mixed_step = min(@mixed_step + 1, last_step) }
+  if may_earn and lesson.focus is none { @mixed_step = min(@mixed_step + 1, last_step) }
 }
 
-fn Track.record(edit self, outcome: Outcome, is_drilled: Bool) {
+fn Track.record(edit self, outcome: Outcome, is_drilled: Bool, may_earn: Bool) {
   drilled_step = if is_drilled { @step } else { none }
   match outcome {
     :slipped => {
@@ -132,7 +143,7 @@ fn Track.record(edit self, outcome: Outcome, is_drilled: Bool) {
     }
     :shown => {
       @times_shown += 1
-      if drilled_step is some(step) { @step = Step.of(step + 1) }
+      if may_earn and drilled_step is some(step) { @step = Step.of(step + 1) }
     }
     :unclear => {}
   }

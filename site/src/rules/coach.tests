@@ -48,3 +48,22 @@ test "a cut that's no longer due earns no step" {
   progress.set_aside(:slant)
   expect progress.lesson() == Lesson { focus: none, step: 0 }
 }
+
+fn on_a_slice(verdict: Verdict) -> Verdict { Verdict { ..verdict, has_seen_inside: true } }
+
+test "a flawless next slice neither finishes a drill nor raises the level" {
+  mirrored = Verdict { ..unclear, sides: :slipped }
+  slice = on_a_slice(perfect)
+  expect lessons_after([slice, mirrored, slice, perfect, perfect, perfect, slice])
+    == "mixed 20, sides 0, sides 0, sides 18, sides 36, sides 50, sides 50"
+}
+
+test "a slip on a next slice sends the due drill back one step, and any other to its first" {
+  var progress = Progress { slant: Track { step: 3 }, branches: Track { step: 2 } }
+  slips = Verdict { sides: :slipped, slant: :slipped, branches: :slipped }
+
+  // The specimen was set for a lesson that's no longer due.
+  progress.record(Lesson { focus: :branches, step: 2 }, on_a_slice(slips))
+  expect Skill.all.map(skill => progress.track(skill).step) == [some(0), some(2), some(0)]
+  expect progress.lesson() == Lesson { focus: :slant, step: 2 }
+}

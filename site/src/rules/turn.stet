@@ -4,13 +4,16 @@ import ./drawing { Shape }
 import ./lesson { Lesson }
 import ./marking { Report, mark }
 import ./question { Question }
+import ./series { Distance, next_slice }
 import ./setter { set_question }
 import ./slice { slice }
 
-// `report` is none until the drawing has been handed in.
+// `lesson` and `seed` set the specimen's first cut, and `moves` has how far the glass has gone for
+// each slice since. `report` is none until the drawing has been handed in.
 pub type Turn {
   pub readonly lesson: Lesson,
   pub readonly seed: Int,
+  pub readonly moves: List<Distance> = [],
   pub readonly question: Question,
   pub readonly report: Report? = none,
 }
@@ -23,6 +26,14 @@ pub fn Turn.new(lesson: Lesson, seed: Int) -> Turn {
   Turn { lesson, seed, question: set_question(lesson, seed) }
 }
 
+// It's none until this cut has been marked, and when there's no slice left to set.
+pub fn Turn.next_slice(self) -> Turn? {
+  if @report is none { return none }
+
+  next = try next_slice(@question)
+  Turn { lesson: @lesson, seed: @seed, moves: @moves + [next.distance], question: next.question }
+}
+
 // It's none if a drawing has been handed in already, since the answer has then been seen.
 pub fn Turn.hand_in(edit self, drawing: [Shape]) -> Verdict? {
   claim (result is none) == (old @report is not none)
@@ -33,5 +44,5 @@ pub fn Turn.hand_in(edit self, drawing: [Shape]) -> Verdict? {
 
   report = mark(@question, drawing)
   @report = report
-  Verdict.of(report)
+  Verdict { ..Verdict.of(report), has_seen_inside: not @moves.is_empty() }
 }

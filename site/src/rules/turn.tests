@@ -1,4 +1,8 @@
+import ./coach { Progress, Track }
 import ./marking { model_drawing }
+import ./record { Cut, Record }
+import ./remarks { headline }
+import ./samples { circle, layout, two_tubes }
 
 test "only the first drawing of a turn is marked" {
   var turn = Turn(Lesson { focus: :branches, step: 0 }, 1)
@@ -7,4 +11,59 @@ test "only the first drawing of a turn is marked" {
   second = turn.hand_in(right)
   expect first?.branches == :slipped and second is none
   expect turn.report?.right_count() == 1
+}
+
+// A student's progress and record, with a turn on the two tubes for the lesson that's due.
+data Student { progress: Progress, record: Record = Record(), turn: Turn }
+
+fn student_at(progress: Progress) -> Student {
+  Student { progress, turn: Turn { lesson: progress.lesson(), seed: 0, question: two_tubes() } }
+}
+
+// Returns the headline, and the lesson that's up next.
+fn Student.draw(edit self, drawing: [Shape]) -> (Text, Lesson) {
+  @progress.record(@turn.lesson, @turn.hand_in(drawing) else panic("marked already"))
+  @record.add(Cut.of(@turn.question, drawing))
+  (headline(@turn.report else panic("not marked")), @progress.lesson())
+}
+
+fn Student.go_deeper(edit self) { @turn = @turn.next_slice() else panic("no more slices") }
+fn Student.exact(self) -> List<Shape> { model_drawing(@turn.question) }
+
+test "there's no next slice until the cut is marked, and then it's unmarked itself" {
+  var student = student_at(Progress())
+  for moves in [[10][..], [10, 10][..]] {
+    expect student.turn.next_slice() is none
+    _ = student.draw(student.exact())
+    student.go_deeper()
+    expect student.turn.moves.map(move => Int(move)) == moves and student.turn.report is none
+  }
+}
+
+test "next slices are tallied and recorded, earn no step, and can lose one" {
+  (third, fourth) = (Lesson { focus: :sides, step: 2 }, Lesson { focus: :sides, step: 3 })
+  var progress = Progress()
+  progress.track(:sides).step = 2
+
+  var student = student_at(progress)
+  expect student.draw(student.exact()) == ("You saw the slice", fourth)
+  student.go_deeper()
+  expect student.draw(student.exact()) == ("You saw the slice", fourth)
+  student.go_deeper()
+  expect student.draw([circle(:artery, 20.0, 20.0), circle(:vein, -25.0, 10.0)])
+    == ("Mirrored left to right", third)
+
+  expect (student.progress.cuts_perfect, student.progress.cuts_marked) == (2, 3)
+  expect student.progress.track(:sides) == Track { step: 2, times_shown: 2, times_slipped: 1 }
+  expect student.record.cuts.map(cut => layout(cut.sections)[0])
+    == ["artery (-20, 20) 11 by 10", "artery (-25, 20) 11 by 10", "artery (-30, 20) 11 by 10"]
+}
+
+test "a flawless next slice earns no level, though its specimen's lesson is still due" {
+  first_level = Lesson { focus: none, step: 0 }
+  var student = student_at(Progress())
+  expect student.draw([circle(:artery, -30.0, 20.0), circle(:vein, 25.0, 30.0)])
+    == ("1 of 2 right", first_level)
+  student.go_deeper()
+  expect student.draw(student.exact()) == ("You saw the slice", first_level)
 }
