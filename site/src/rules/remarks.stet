@@ -71,11 +71,14 @@ fn words_on(report: Report, at: Int) -> Text {
   report.flaws(at).map(flaw => explain(flaw, shape, section)).join(" ")
 }
 
-// Their number is only to blame if she has drawn more shapes with this label than the cut has.
+// Their number is only to blame if she has drawn more shapes with this label than the cut has. A
+// next slice may have none.
 fn words_on_extra(report: Report, shape: Shape) -> Text {
   name = shape.tissue.name
   own = report.sections.filter(section => section.tissue == shape.tissue)
-  if report.shapes.count(other => other.tissue == shape.tissue) > own.size {
+  if own.is_empty() {
+    "The plane doesn't meet the {name} at all."
+  } else if report.shapes.count(other => other.tissue == shape.tissue) > own.size {
     "The plane meets the {name} in just {places(report, shape.tissue)}."
   } else if own.any(
     section => is_in_place(shape, section) or section.oval.contains(shape.oval.center)

@@ -1,8 +1,8 @@
-import vectors { vec2 }
-import ./marking { mark }
+import vectors { vec2, vec3 }
+import ./marking { mark, model_drawing }
 import ./plane { Plane }
 import ./question { Question }
-import ./samples { circle, column }
+import ./samples { ball, circle, column, series_of, two_tubes }
 import ./specimen { Specimen }
 
 // The true shape is a duct in the middle, 20 high and 10 wide.
@@ -53,4 +53,14 @@ test "missed and extra shapes are counted" {
     "1 Duct: Well seen.",
     "2 Extra duct: The plane meets the duct in just 1 place.",
   ]
+}
+
+test "a gland that the next slice has left behind is still a label, and is extra" {
+  [first, next, ..] =
+    series_of(two_tubes(masses: [ball(vec3(0.0, 9.0, -25.0), 15.0)])) else panic("no next slice")
+  expect next.specimen.tissues().has(:gland)
+
+  report = mark(next, model_drawing(next) + [model_drawing(first)[2]])
+  expect headline(report) == "2 of 2 right, and 1 extra"
+  expect remarks(report)[2].words == "The plane doesn't meet the gland at all."
 }
