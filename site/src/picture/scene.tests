@@ -1,7 +1,7 @@
 import ../rules/camera { Pose }
 import ../rules/lesson { Lesson, Step }
 import ../rules/marking { Skill }
-import ../rules/samples { is_inside }
+import ../rules/samples { is_inside, series_of }
 import ../rules/setter { set_question }
 
 test "the cut face that's pictured is the answer, pixel for pixel" (
@@ -10,7 +10,10 @@ test "the cut face that's pictured is the answer, pixel for pixel" (
   seed: u32,
 ) {
   set_time_limit(240s)
-  question = set_question(Lesson { focus, step }, seed)
+  for question in series_of(set_question(Lesson { focus, step }, seed)) { check_face(question) }
+}
+
+fn check_face(question: Question) {
   sections = question.answer()
   scene = Scene(question, Camera(Pose.facing(question.plane)), 0.0, 60)
   seen = scene.depths()

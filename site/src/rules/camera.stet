@@ -6,7 +6,7 @@ import ./space { Point, Spot, compass, rotate, upright }
 
 // The angles are in degrees. The picture is a square that reaches `half_width` each way from
 // `target`.
-pub data Pose { yaw: F64, pitch: F64, roll: F64, half_width: F64, target_height: F64 }
+pub data Pose { yaw: F64, pitch: F64, roll: F64, half_width: F64, target: Point }
 pub Pose is vector
 
 pub const opening_pose = Pose {
@@ -14,7 +14,7 @@ pub const opening_pose = Pose {
   pitch: 26.0,
   roll: 0.0,
   half_width: 80.0,
-  target_height: 0.0,
+  target: vec3(0.0, 0.0, 0.0),
 }
 
 // A camera that faces a plane more squarely than this shows the slice almost as it is.
@@ -30,7 +30,7 @@ pub fn Pose.facing(plane: Plane) -> Pose {
   yaw = front.x.atan2(front.z).to_degrees()
   level = Camera(Pose { ..opening_pose, yaw, pitch })
   roll = plane.right.dot(level.up).atan2(plane.right.dot(level.right)).to_degrees()
-  Pose { yaw, pitch, roll, half_width: 62.0, target_height: plane.center.y }
+  Pose { yaw, pitch, roll, half_width: 62.0, target: plane.center }
 }
 
 pub fn Pose.turned(self, yaw: F64, pitch: F64) -> Pose {
@@ -65,7 +65,7 @@ pub fn Camera.new(pose: Pose) -> Camera {
   toward = rotate(compass(pose.yaw - 90.0), level_right, -pose.pitch)
   right = rotate(level_right, toward, pose.roll)
   Camera {
-    target: upright * pose.target_height,
+    target: pose.target,
     right,
     up: toward.cross(right),
     toward,

@@ -7,11 +7,19 @@ test "at first, what's right is right, and what's high or far is up" {
   expect camera.facing(Plane(:above)) > 0.0 > camera.facing(Plane(:below))
 }
 
-test "facing a plane shows its face as the sheet does" (side: Side, tilt: u8, hinge: u8, spin: i8) {
-  plane = Plane(side, tilt: F64(tilt / 4), hinge: F64(hinge) * 2.0, spin: F64(spin), height: 7.0)
-  camera = Camera(Pose.facing(plane))
-  spot = vec2(31.0, -12.0)
-  expect (camera.project(plane.point_at(spot)) * camera.half_width - spot).length() < 1e-4
+test "facing a plane shows its face as the sheet does, however deep it has gone" (
+  side: Side,
+  tilt: u8,
+  hinge: u8,
+  spin: i8,
+  depth: u8,
+) {
+  first = Plane(side, tilt: F64(tilt / 4), hinge: F64(hinge) * 2.0, spin: F64(spin), height: 7.0)
+  for plane in [first, first.deeper(F64(depth))] {
+    camera = Camera(Pose.facing(plane))
+    spot = vec2(31.0, -12.0)
+    expect (camera.project(plane.point_at(spot)) * camera.half_width - spot).length() < 1e-4
+  }
 }
 
 test "rocking stops short of looking squarely at the glass, or along it" {
