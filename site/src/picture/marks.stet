@@ -1,6 +1,6 @@
 // Places the marks that are drawn over the picture. Here it runs from -100 to 100 each way.
 import vectors { vec2 }
-import ../rules/camera { Camera, nearly_square }
+import ../rules/camera { Camera, Pose, nearly_square, opening_pose }
 import ../rules/plane { Plane, half_face }
 import ../rules/question { Question }
 import ../rules/slice { Section }
@@ -26,6 +26,22 @@ pub const top_size: Spot = vec2(22.0, 8.0)
 const eye_height = 26.0
 
 pub fn place_of(point: Point, camera: Camera) -> Spot { camera.project(point) * 100.0 }
+
+// Pulls the picture back, if it has to, until the glass and each place for a TOP are 1 mm inside
+// it. A deep slice's glass may not fit otherwise.
+pub fn framed(pose: Pose, plane: Plane) -> Pose {
+  camera = Camera(Pose { ..pose, half_width: 1.0 })
+  top_corner = vec2(top_spread, -top_height) + top_size * vec2(0.5, -0.5)
+  var half_width = opening_pose.half_width
+  for corner in [vec2(half_face, half_face), vec2(half_face, -half_face), top_corner] {
+    for x in [-corner.x, corner.x] {
+      reach = camera.project(plane.point_at(vec2(x, corner.y))).max_abs_component()
+      half_width = max(half_width, reach + 1.0)
+    }
+  }
+
+  Pose { ..pose, half_width }
+}
 
 // The arrows stand on the two corners that are farthest out to the sides, clear of the specimen.
 // There are none if they'd point nearly along the line of sight.
@@ -118,10 +134,11 @@ pub fn tags(question: Question, camera: Camera, top: F64?) -> List<Tag> {
     )
 
     // A structure may be mostly hidden, but some of its rim always shows in the opening picture.
+    // If a next slice misses it, it has no rim, and any of its edges will do.
+    rim = rim_points(sections, question.plane, tissue)
+    fringe = if rim.is_empty() { edge_points(parts, tissue, camera) } else { rim }
     point = clear_point
-      else (points + rim_points(sections, question.plane, tissue)).first_where(
-        point => tissue_seen(parts, point, camera) == tissue
-      )
+      else (points + fringe).first_where(point => tissue_seen(parts, point, camera) == tissue)
       else continue
     anchor = place_of(point, camera)
     place = places_near(anchor).first_where(place => is_clear(place, taken, placed)) else continue
@@ -150,6 +167,18 @@ fn places_near(anchor: Spot) -> List<Spot> {
 fn rim_points(sections: [Section], plane: Plane, tissue: Tissue) -> List<Point> {
   own = sections.filter(section => section.tissue == tissue)
   own.flat_map(section => section.outline_scaled(0.98)).map(spot => plane.point_at(spot))
+}
+
+// These are just inside the outline of each part of a structure, as the camera sees it.
+fn edge_points(parts: [Part], tissue: Tissue, camera: Camera) -> List<Point> {
+  parts.filter(part => part.tissue() == tissue).flat_map(part => List.filled_by(24, i => {
+    way = heading(F64(i) * 15.0)
+    outward = camera.right * way.x + camera.up * way.y
+    match part {
+      :rod(rod) => rod.start + outward * (rod.radius * 0.98)
+      :mass(mass) => mass.center + mass.to_summit(outward) * 0.98
+    }
+  }))
 }
 
 // The best places come first. They're far from the plane, where a name hides nothing that matters.

@@ -1,10 +1,9 @@
-import ../rules/camera { Pose, opening_pose }
 import ../rules/lesson { Lesson, Step }
 import ../rules/marking { Skill }
 import ../rules/setter { set_question }
 import ../rules/specimen { Specimen }
 import ../rules/plane { Side }
-import ../rules/samples { column }
+import ../rules/samples { column, series_of, two_tubes }
 
 fn tags_before_cut(question: Question, camera: Camera) -> List<Tag> {
   tags(question, camera, clearest_top(question, camera))
@@ -128,4 +127,58 @@ test "however it's rocked, the raised TOP is in the picture, and covers no name 
 test "a raised TOP that has to cover some of an arrow spares its eye" {
   question = set_question(Lesson { focus: :branches, step: 1 }, 0)
   check_raised_top(question, Camera(opening_pose.rocked(45.0, 0.0, question.plane)))
+}
+
+test "the picture isn't pulled back for a glass that fits" {
+  for question in series_of(two_tubes(each(Side.above, Side.below))) {
+    expect framed(opening_pose, question.plane) == opening_pose
+  }
+}
+
+fn check_next_slice(question: Question) {
+  plane = question.plane
+  expect tags_before_cut(question, Camera(framed(opening_pose, plane))).map(tag => tag.tissue)
+    == question.specimen.tissues()
+
+  rim = question.answer().flat_map(section => section.outline).map(spot => plane.point_at(spot))
+  for yaw in -45..=45 by 15 {
+    for pitch in [-14.0, 0.0, 19.0] {
+      camera = Camera(framed(opening_pose.rocked(F64(yaw), pitch, plane), plane))
+      check_raised_top(question, camera)
+      expect sights(plane, camera).count(
+        sight => sight.eye.max_abs_component() < 93.0 and sight.foot.max_abs_component() < 100.0
+      ) == 2
+      for tag in tags_before_cut(question, camera) {
+        gaps = rim.map(point => place_of(point, camera) - tag.place)
+        expect gaps.all(gap => gap.x.abs() > 9.5 or gap.y.abs() > 3.8)
+      }
+    }
+  }
+}
+
+test "a next slice has its names, eyes and TOP, as a lesson's cut does" (
+  focus: Skill?,
+  step: Step,
+  seed: u32,
+) {
+  set_time_limit(240s)
+  for question in series_of(set_question(Lesson { focus, step }, seed))[1..] {
+    check_next_slice(question)
+  }
+}
+
+test "a deep slice's TOP isn't cut off, or pushed onto an eye" {
+  (focus, step, seed, depth) = each((Skill.sides, 1, 466, 5), (Skill.slant, 0, 177, 4))
+  question = series_of(set_question(Lesson { focus, step }, seed))[depth]
+  expect framed(opening_pose.rocked(30.0, 0.0, question.plane), question.plane).half_width > 80.0
+  check_next_slice(question)
+}
+
+test "a mostly hidden structure is still named when the next slice misses it" {
+  question = series_of(set_question(Lesson { focus: none, step: 1 }, 3))[2]
+  parts = parts_of(question.specimen)
+  expect question.answer().all(section => section.tissue != :gland)
+  expect tag_points(question, :gland)
+    .all(point => tissue_seen(parts, point, Camera(opening_pose)) != :gland)
+  check_next_slice(question)
 }

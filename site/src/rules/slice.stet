@@ -66,11 +66,7 @@ fn mass_section(mass: Mass, plane: Plane) -> Section? {
   if height.abs() >= reach { return none }
 
   // Parallel cuts have their middles on the line from the center to the mass's highest point.
-  to_summit = (
-    mass.long * mass.long.dot(normal) + mass.wide * mass.wide.dot(normal)
-      + mass.deep * mass.deep.dot(normal)
-  ) / reach
-  middle = mass.center - to_summit * (height / reach)
+  middle = mass.center - mass.to_summit(normal) * (height / reach)
   section_of(mass.tissue, :mass, trace_outline([Part.mass(mass)], plane, middle))
 }
 

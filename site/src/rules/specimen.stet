@@ -54,3 +54,9 @@ pub fn Mass.in_own_axes(self, offset: Point) -> Point {
 pub fn Mass.reach(self, direction: Point) -> F64 {
   vec3(direction.dot(@long), direction.dot(@wide), direction.dot(@deep)).length()
 }
+
+// The offset from the center to the point that reaches that far.
+pub fn Mass.to_summit(self, direction: Point) -> Point {
+  (@long * @long.dot(direction) + @wide * @wide.dot(direction) + @deep * @deep.dot(direction))
+    / @reach(direction)
+}
