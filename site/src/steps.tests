@@ -1,7 +1,7 @@
 // What the page tests do to the sheet, and how they read it back.
 import json { Json }
 import math { tau }
-import test_tabs { BrowserTab, css }
+import test_tabs { BrowserTab, css, open_blank_tab }
 import vectors { vec2 }
 import ./rules/coach { Progress }
 import ./rules/marking { model_drawing }
@@ -11,6 +11,14 @@ import ./rules/space { Spot }
 
 pub data Stored { progress: Progress, seed: Int }
 Stored is Json
+
+pub fn open_at(progress: Str, seed: Int) -> BrowserTab {
+  tab = open_blank_tab()
+  tab.store(:local, "seeing-the-slice", "\{\"progress\":{progress},\"seed\":{seed}}")
+  tab.visit("/")
+  tab.set_frame_rate(5)
+  tab
+}
 
 pub fn choose(tab: BrowserTab, label: Str) { tab.click(css(".labels button", text: label)) }
 
@@ -84,8 +92,10 @@ pub fn place_in_picture(tab: BrowserTab, selector: Str) -> Spot {
   middle * (2.0 / canvas.width) - vec2(1.0, 1.0)
 }
 
-pub fn draw_correctly(tab: BrowserTab) {
-  for shape in model_drawing(question_in(tab)) {
+pub fn draw_correctly(tab: BrowserTab) { draw_answer(tab, question_in(tab)) }
+
+pub fn draw_answer(tab: BrowserTab, question: Question) {
+  for shape in model_drawing(question) {
     place(tab, shape.tissue.label, shape.oval.center.x, shape.oval.center.y)
     tab.type("Length", shape.oval.length.to_fixed(0))
     tab.type("Width", shape.oval.width.to_fixed(0))

@@ -1,9 +1,9 @@
 // Until the cut is made, the picture always has a whole TOP beside the top edge of the glass.
-import test_tabs { BrowserTab, css, open_blank_tab, wait }
+import test_tabs { BrowserTab, css, wait }
 import vectors { vec2 }
 import ./rules/camera { Camera, opening_pose }
 import ./rules/plane { Plane }
-import ./steps { numbers, place_in_picture, question_in }
+import ./steps { numbers, open_at, place_in_picture, question_in }
 
 with test_tabs
 
@@ -63,14 +63,6 @@ fn look_for_top(tab: BrowserTab, keys: [Str]) {
     wait(300ms)
     expect shows_whole_top(tab, plane, Camera(pose))
   }
-}
-
-fn open_at(progress: Str, seed: Int) -> BrowserTab {
-  tab = open_blank_tab()
-  tab.store(:local, "seeing-the-slice", "\{\"progress\":{progress},\"seed\":{seed}}")
-  tab.visit("/")
-  tab.set_frame_rate(5)
-  tab
 }
 
 test "a specimen that's in front of both ends of the top edge doesn't hide every TOP" {

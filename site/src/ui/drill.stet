@@ -19,6 +19,13 @@ pub fn move_on() {
   if await may_clear_sheet() { next_cut() }
 }
 
+pub fn next_slice() {
+  if not session.has_next_slice { return }
+
+  session.set_next_slice()
+  start_afresh()
+}
+
 pub fn practice(skill: Skill) {
   if not await may_clear_sheet() { return }
 
@@ -53,6 +60,10 @@ fn may_clear_sheet() -> Bool {
 
 fn next_cut() {
   session.set_next_cut()
+  start_afresh()
+}
+
+fn start_afresh() {
   sketch.start_afresh()
   viewer.start_afresh()
   Window.focus("briefing")

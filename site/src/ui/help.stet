@@ -35,6 +35,9 @@ pub view Help(on.close) {
     <p>
       "After the cut, you read which relationships between two shapes you flipped or flattened. “Your habits” counts those mistakes over your latest cuts."
     </p>
+    <p>
+      "“Next slice” goes deeper into the specimen that you’ve just cut. You’ve seen inside it, so that earns no step or level, but a slip still counts."
+    </p>
     <div class="wide-only"><shortcuts.Sheet commands={keys.commands}/></div>
     <p class="caption">"Your progress is kept in this browser, and isn’t sent anywhere."</p>
     <footer class="row">

@@ -30,13 +30,28 @@ fn position(lesson: Lesson) -> Text {
   "{noun} {lesson.step + 1} of {last_step + 1} · {lesson.tilt()}° tilt"
 }
 
+const slice_advice = "It’s the same specimen, and the glass has moved straight away from the eyes. Follow each structure on from the last cut. This slice earns no step or level."
+
 pub view Briefing() {
+  if session.moves.last() is some(distance) {
+    <Brief
+      heading="Next slice"
+      detail="{distance} mm deeper than the last cut"
+      words={slice_advice}
+    />
+  } else {
+    focus = session.lesson.focus
+    <Brief heading={title(focus)} detail={position(session.lesson)} words={advice(focus)}/>
+  }
+}
+
+view Brief(heading: Str, detail: Str, words: Str) {
   <div class="lesson">
     <hgroup class="briefing">
-      <h2 id="briefing" tabindex="-1">{title(session.lesson.focus)}</h2>
-      <p>{position(session.lesson)}</p>
+      <h2 id="briefing" tabindex="-1">{heading}</h2>
+      <p>{detail}</p>
     </hgroup>
-    <p>{advice(session.lesson.focus)}</p>
+    <p>{words}</p>
   </div>
 }
 

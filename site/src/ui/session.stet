@@ -8,6 +8,7 @@ import ../rules/lesson { Lesson }
 import ../rules/marking { Report, Skill }
 import ../rules/question { Question }
 import ../rules/record { Cut, Record }
+import ../rules/series { Distance }
 import ../rules/turn { Turn }
 
 // The seed is saved so that a reload brings back the same specimen.
@@ -38,11 +39,17 @@ pub live lesson: Lesson = @turn.lesson
 pub live question: Question = @turn.question
 pub live report: Report? = @turn.report
 
+// How far the glass has gone for each slice since the specimen's first cut.
+pub live moves: List<Distance> = @turn.moves
+
+live next_slice: Turn? = @turn.next_slice()
+pub live has_next_slice = @next_slice is not none
+
 pub fn kept_drawing() -> List<Shape> { @draft.value?.drawing else [] }
 
 // Keeps a drawing for a reload to bring back, until it's been marked or the sheet is blank.
 pub fn keep(drawing: [Shape]) {
-  if @report is none and not drawing.is_empty() {
+  if @report is none and @moves.is_empty() and not drawing.is_empty() {
     @draft.set(Draft { lesson: @lesson, seed: @turn.seed, drawing })
   } else if @draft.value is not none {
     @draft.set(none)
@@ -67,6 +74,8 @@ pub fn set_next_cut() {
   @saved.change(it => it.seed = seed)
   @turn = Turn(@progress.lesson(), seed)
 }
+
+pub fn set_next_slice() { @turn = @next_slice else return }
 
 pub fn practice(skill: Skill) { @saved.change(it => it.progress.practice(skill)) }
 pub fn set_aside(skill: Skill) { @saved.change(it => it.progress.set_aside(skill)) }

@@ -1,19 +1,21 @@
 // How the specimen is being looked at.
+import ../picture/marks { framed }
 import ../rules/camera { Camera, Pose, opening_pose }
 import ./session
 
-// A blade that's this far from the plane is clear of any specimen.
-pub const blade_clear = 90.0
+// A blade that's this far from the plane is clear of any specimen. It stays where it was for the
+// first cut, however deep the glass goes.
+pub live blade_clear = 90.0 + F64(session.moves.sum(move => Int(move)))
 
-pub var pose = opening_pose
-pub var blade_height = blade_clear
+pub var pose = fitted(opening_pose)
+pub var blade_height = @blade_clear
 
 pub live camera = Camera(@pose)
 
 pub fn turn(yaw: F64, pitch: F64) {
   swing_to.stop()
   @pose = if session.report is none {
-    @pose.rocked(yaw, pitch, session.question.plane)
+    fitted(@pose.rocked(yaw, pitch, session.question.plane))
   } else {
     @pose.turned(yaw, pitch)
   }
@@ -31,14 +33,19 @@ pub fn face_the_cut() {
 }
 
 pub fn show_whole() {
-  swing_to(opening_pose, 0s)
-  shave_to(blade_clear)
+  swing_to(fitted(opening_pose), 0s)
+  shave_to(@blade_clear)
 }
 
 pub fn start_afresh() {
   swing_to.stop()
-  @pose = opening_pose
-  move_blade(blade_clear)
+  @pose = fitted(opening_pose)
+  move_blade(@blade_clear)
+}
+
+// A lesson's cut is always shown at the same scale.
+fn fitted(view_from: Pose) -> Pose {
+  if session.moves.is_empty() { view_from } else { framed(view_from, session.question.plane) }
 }
 
 action swing_to(goal: Pose, delay: Duration) {

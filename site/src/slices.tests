@@ -1,0 +1,177 @@
+// Going on through one specimen, slice after slice. The page only sets generated specimens, so the
+// hand-built ones are in rules/series.tests and rules/turn.tests.
+import test_tabs { BrowserTab, css, role, wait }
+import vectors { vec2 }
+import ./picture/marks { framed }
+import ./rules/camera { Camera, opening_pose }
+import ./rules/samples { series_of }
+import ./steps {
+  briefing, draw_answer, labels, numbers, open_at, place, place_in_picture, question_in,
+}
+
+with test_tabs
+
+const next_slice = role(:button, "Next slice")
+
+fn cut_anyhow(tab: BrowserTab) {
+  tab.click("Add a shape")
+  tab.click("Make the cut")
+}
+
+fn go_deeper(tab: BrowserTab, slices: Int) {
+  for _ in 0..slices {
+    cut_anyhow(tab)
+    tab.click(next_slice)
+  }
+}
+
+// The middle of the true vein, which the pin with its number is on.
+fn true_vein(tab: BrowserTab) -> List<Int> { numbers(tab, ".pin:nth-of-type(8)", "transform") }
+
+// The headline, and the lesson that's up next.
+fn make_the_cut(tab: BrowserTab) -> List<Text> {
+  tab.click("Make the cut")
+  tab.texts(css(".headline, .up-next"))
+}
+
+test "a next slice starts afresh on the same specimen, until there are no more" {
+  set_time_limit(120s)
+  tab = open_at("\{}", 1)
+  tab.set_reduced_motion(true)
+  stage = css(".stage")
+  expect tab.count(next_slice) == 0
+  cut_anyhow(tab)
+  expect true_vein(tab) == [-22, -30]
+  wait(2s)
+  tab.press_in(stage, "left")
+
+  tab.click(next_slice)
+  expect briefing(tab) == "Next slice 10 mm deeper than the last cut" and tab.count(next_slice) == 0
+  expect tab.texts(css(".tag")) == ["Artery", "Vein", "Gland"] and tab.count(css(".truth")) == 0
+  tab.press("ctrl+z")
+  expect labels(tab) == [] and tab.is_disabled("Undo") and not tab.is_visible("Face the cut")
+
+  // From the opening pose, it rocks two presses lower and no more.
+  seen = List.filled_by(4, _ => {
+    glass = tab.attribute(css(".top-mark"), "transform")
+    tab.press_in(stage, "up")
+    glass
+  })
+
+  expect seen[0] != seen[1] and seen[1] != seen[2] and seen[2] == seen[3]
+
+  cut_anyhow(tab)
+  expect true_vein(tab) == [-25, -29]
+  tab.click(next_slice)
+  expect briefing(tab) == "Next slice 7 mm deeper than the last cut"
+  cut_anyhow(tab)
+  expect true_vein(tab) == [-27, -28]
+  expect tab.is_disabled("No more slices") and tab.count(next_slice) == 0
+
+  tab.click("Next cut")
+  expect briefing(tab) == "Every branch Step 1 of 4 · 0° tilt"
+}
+
+test "a deep slice shows all of the specimen, and the glass and its TOP where they now are" {
+  set_time_limit(240s)
+  tab = open_at(`{"sides":{"step":1}}`, 466)
+  tab.set_reduced_motion(true)
+  deepest = series_of(question_in(tab))[5]
+  go_deeper(tab, 5)
+  expect tab.is_visible("The cut face, seen from below")
+
+  // This glass is 56 mm from the first, and the picture has pulled back for it.
+  camera = Camera(framed(opening_pose, deepest.plane))
+  half_width = tab.bounding_box(css("canvas")).width / 2.0
+  expect camera.half_width > 85.0
+  for buttons in [["Add a shape"][..], ["Make the cut", "Whole"][..]] {
+    for button in buttons { tab.click(button) }
+    wait(2s)
+    top = camera.project(deepest.plane.point_at(vec2(34.0, -57.0)))
+    expect (place_in_picture(tab, ".top-mark text:last-of-type") - top).length() < 0.02
+    for tube in deepest.specimen.tubes {
+      for point in [tube.path[1], tube.path[tube.path.size - 2]] {
+        at = (camera.project(point) + vec2(1.0, 1.0)) * half_width
+        expect tab.color_at(css("canvas"), at.x, at.y).a == 255
+      }
+    }
+  }
+}
+
+test "slices are tallied and recorded, earn no step, and can lose one" {
+  set_time_limit(240s)
+  tab = open_at(`{"sides":{"step":2}}`, 14)
+  series = series_of(question_in(tab))
+  for question in series[..2] {
+    draw_answer(tab, question)
+    expect make_the_cut(tab)
+      == ["You saw the slice", "Up next: Left and right Step 4 of 4 · 50° tilt"]
+    tab.click(next_slice)
+  }
+
+  for section in series[2].answer() {
+    place(tab, section.tissue.label, -section.oval.center.x, section.oval.center.y)
+  }
+
+  expect make_the_cut(tab)[0] == "Mirrored left to right"
+  expect tab.texts(css(".up-next")) == ["Up next: Left and right Step 3 of 4 · 36° tilt"]
+  expect tab.texts(css(".total")) == ["2 of 3 cuts flawless"]
+  expect tab.texts(css(".skill-sides .tally")) == ["Mirrored or turned in 1 of 3 cuts"]
+
+  // An outline starts to the right of its center, so it's level with it.
+  tab.click("Your habits")
+  veins = [1, 2, 3].map(n => numbers(tab, ".cuts li:nth-child({n}) .tissue-vein > .wall", "points"))
+  expect tab.count(css(".cuts li")) == 3 and veins.map(outline => outline[1]) == [13, 11, 9]
+}
+
+// Draws the first cut with its vein 20 mm too low, which leaves level 1 up next.
+fn miss_first_level(tab: BrowserTab) {
+  for (label, x, y) in [("Artery", 14.0, 34.0), ("Artery", -30.0, 7.0), ("Vein", -22.0, -10.0)] {
+    place(tab, label, x, y)
+  }
+
+  expect make_the_cut(tab)[1] == "Up next: Mixed practice Level 1 of 4 · 20° tilt"
+}
+
+test "a flawless slice earns no level, and Skip goes to the lesson that's due" {
+  set_time_limit(120s)
+  tab = open_at("\{}", 1)
+  series = series_of(question_in(tab))
+  miss_first_level(tab)
+  tab.click(next_slice)
+  draw_answer(tab, series[1])
+  expect make_the_cut(tab)
+    == ["You saw the slice", "Up next: Mixed practice Level 1 of 4 · 20° tilt"]
+
+  tab.click(next_slice)
+  tab.click("Skip")
+  expect briefing(tab) == "Mixed practice Level 1 of 4 · 20° tilt"
+  draw_answer(tab, question_in(tab))
+  expect make_the_cut(tab)[1] == "Up next: Mixed practice Level 2 of 4 · 32° tilt"
+}
+
+test "the next slice is reached by keys" {
+  tab = open_at("\{}", 1)
+  for key in ["a", "ctrl+enter", "tab", "tab"] { tab.press(key) }
+  expect tab.is_focused(next_slice)
+  tab.press("enter")
+  expect tab.is_focused(css("#briefing", text: "Next slice"))
+  for key in ["a", "ctrl+enter"] { tab.press(key) }
+  expect true_vein(tab) == [-25, -29]
+}
+
+test "the two buttons are side by side, on a phone too, and the next slice comes into view" {
+  set_time_limit(120s)
+  tab = open_at("\{}", 1)
+  tab.resize(each(360, 1280), 740)
+  for label in ["Next slice", "Next slice", "No more slices"] {
+    cut_anyhow(tab)
+    (cut, slice) = (tab.bounding_box("Next cut"), tab.bounding_box(role(:button, label)))
+    expect cut.y.is_near(slice.y, 1.0) and not cut.overlaps(slice)
+    expect not tab.overflows_horizontally(css("html, .notes > *, .notes button"))
+    if label == "No more slices" { break }
+
+    tab.click(next_slice)
+    expect 0.0 < tab.bounding_box(css(".stage")).y < 700.0
+  }
+}
