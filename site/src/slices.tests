@@ -1,12 +1,13 @@
 // Going on through one specimen, slice after slice. The page only sets generated specimens, so the
 // hand-built ones are in rules/series.tests and rules/turn.tests.
-import test_tabs { BrowserTab, css, role, wait }
+import test_tabs { BrowserTab, css, open_tab, role, wait }
 import vectors { vec2 }
 import ./picture/marks { framed }
 import ./rules/camera { Camera, opening_pose }
 import ./rules/samples { series_of }
 import ./steps {
-  briefing, draw_answer, labels, numbers, open_at, place, place_in_picture, question_in,
+  briefing, draw_answer, draw_correctly, drawn, labels, numbers, open_at, place, place_in_picture,
+  question_in, stored,
 }
 
 with test_tabs
@@ -148,6 +149,83 @@ test "a flawless slice earns no level, and Skip goes to the lesson that's due" {
   expect briefing(tab) == "Mixed practice Level 1 of 4 · 20° tilt"
   draw_answer(tab, question_in(tab))
   expect make_the_cut(tab)[1] == "Up next: Mixed practice Level 2 of 4 · 32° tilt"
+}
+
+// Where the glass and the specimen's names are in the picture.
+fn picture(tab: BrowserTab) -> List<Text?> {
+  [".top-mark", ".tag.tissue-artery", ".tag.tissue-vein", ".tag.tissue-gland"].map(
+    mark => tab.attribute(css(mark), "transform")
+  )
+}
+
+test "a reload brings back a slice that has a drawing, until it's marked" {
+  set_time_limit(120s)
+  tab = open_at("\{}", 1)
+  go_deeper(tab, 2)
+  place(tab, "Vein", -27.0, -28.0)
+  before = picture(tab)
+  tab.reload()
+  expect picture(tab) == before and labels(tab) == ["Vein"] and drawn(tab) == [-27, -28, 0, 6, 6]
+  expect briefing(tab) == "Next slice 7 mm deeper than the last cut"
+
+  tab.click("Skip")
+  tab.click("Keep drawing")
+  expect make_the_cut(tab)[0] == "1 of 4 right" and true_vein(tab) == [-27, -28]
+  tab.reload()
+  expect briefing(tab) == "Every branch Step 1 of 4 · 0° tilt" and labels(tab) == []
+  expect tab.count(css(".tag")) == 1
+}
+
+test "a reload leaves a slice that's blank, and doesn't set its specimen again" {
+  tab = open_at("\{}", 1)
+  miss_first_level(tab)
+  tab.click(next_slice)
+  for button in ["Add a shape", "Undo"][..each(0, 2)] { tab.click(button) }
+  tab.reload()
+  expect briefing(tab) == "Mixed practice Level 1 of 4 · 20° tilt" and stored(tab).seed != 1
+}
+
+test "a slice that's brought back by a reload still earns no level" {
+  set_time_limit(120s)
+  tab = open_at("\{}", 1)
+  series = series_of(question_in(tab))
+  miss_first_level(tab)
+  tab.click(next_slice)
+  draw_answer(tab, series[1])
+  tab.reload()
+  expect make_the_cut(tab)
+    == ["You saw the slice", "Up next: Mixed practice Level 1 of 4 · 20° tilt"]
+}
+
+test "an older draft still opens, and one whose slice can't be set is dropped" {
+  tab = open_at("\{}", 1)
+  tab.click("Add a shape")
+  draft = tab.stored(:session, "seeing-the-slice-draft") else panic("no draft")
+  expect draft.contains(`"moves":[],`)
+
+  (moves, shapes) = each(("", 1), (`"moves":[25,25,25,25],`, 0), (`"moves":[0],`, 0))
+  tab.store(:session, "seeing-the-slice-draft", draft.replace(`"moves":[],`, moves))
+  tab.reload()
+  expect labels(tab).size == shapes and briefing(tab) == "Mixed practice Level 1 of 4 · 20° tilt"
+}
+
+test "a slice stays put while another tab moves on, and its slip goes by the drill that's now due" {
+  set_time_limit(240s)
+  first = open_at("\{}", 1)
+  go_deeper(first, 1)
+  first.click("Add a shape")
+
+  second = open_tab("/")
+  for _ in 0..2 {
+    draw_correctly(second)
+    second.click("Make the cut")
+    second.click("Next cut")
+  }
+
+  expect briefing(second) == "Every branch Step 3 of 4 · 36° tilt"
+  first.reload()
+  expect make_the_cut(first)[1] == "Up next: Every branch Step 2 of 4 · 18° tilt"
+  expect true_vein(first) == [-25, -29]
 }
 
 test "the next slice is reached by keys" {

@@ -4,7 +4,7 @@ import ./drawing { Shape }
 import ./lesson { Lesson }
 import ./marking { Report, mark }
 import ./question { Question }
-import ./series { Distance, next_slice }
+import ./series { Distance, next_slice, slice_at }
 import ./setter { set_question }
 import ./slice { slice }
 
@@ -24,6 +24,14 @@ pub type Turn {
 
 pub fn Turn.new(lesson: Lesson, seed: Int) -> Turn {
   Turn { lesson, seed, question: set_question(lesson, seed) }
+}
+
+// Sets a turn again after a reload. It's none if one of the moves doesn't give a fair slice, which
+// can happen if another release saved them.
+pub fn Turn.resumed(lesson: Lesson, seed: Int, moves: [Distance]) -> Turn? {
+  var question = set_question(lesson, seed)
+  for distance in moves { question = try slice_at(question, distance) }
+  Turn { lesson, seed, moves, question }
 }
 
 // It's none until this cut has been marked, and when there's no slice left to set.

@@ -1,5 +1,6 @@
 import ./coach { Progress, Track }
-import ./marking { model_drawing }
+import ./lesson { Step }
+import ./marking { Skill, model_drawing }
 import ./record { Cut, Record }
 import ./remarks { headline }
 import ./samples { circle, layout, two_tubes }
@@ -66,4 +67,14 @@ test "a flawless next slice earns no level, though its specimen's lesson is stil
     == ("1 of 2 right", first_level)
   student.go_deeper()
   expect student.draw(student.exact()) == ("You saw the slice", first_level)
+}
+
+test "a turn that's resumed is the one that was left" (focus: Skill?, step: Step, seed: u32) {
+  set_time_limit(120s)
+  var turn = Turn(Lesson { focus, step }, seed)
+  loop {
+    expect Turn.resumed(turn.lesson, turn.seed, turn.moves) == turn
+    _ = turn.hand_in([])
+    turn = turn.next_slice() else break
+  }
 }

@@ -16,7 +16,7 @@ data Saved { progress: Progress = Progress(), seed: Int = 1 }
 Saved is Json
 
 // A drawing that hasn't been handed in, with what it takes to set its cut again.
-data Draft { lesson: Lesson, seed: Int, drawing: List<Shape> }
+data Draft { lesson: Lesson, seed: Int, moves: List<Distance> = [], drawing: List<Shape> }
 Draft is Json
 
 live saved = storage.slot("seeing-the-slice", Saved {})
@@ -32,8 +32,7 @@ pub live habits: List<Count> = habits_in(@entries)
 pub live progress = @saved.value.progress
 
 // This is a var, so that progress in another tab can't change the specimen under a drawing.
-var turn =
-  Turn(@draft.value?.lesson else @progress.lesson(), @draft.value?.seed else @saved.value.seed)
+var turn = drafted_turn() else Turn(@progress.lesson(), @saved.value.seed)
 
 pub live lesson: Lesson = @turn.lesson
 pub live question: Question = @turn.question
@@ -45,12 +44,20 @@ pub live moves: List<Distance> = @turn.moves
 live next_slice: Turn? = @turn.next_slice()
 pub live has_next_slice = @next_slice is not none
 
-pub fn kept_drawing() -> List<Shape> { @draft.value?.drawing else [] }
+fn drafted_turn() -> Turn? {
+  kept = try @draft.value
+  Turn.resumed(kept.lesson, kept.seed, kept.moves)
+}
+
+// A drawing isn't brought back without its slice.
+pub fn kept_drawing() -> List<Shape> {
+  if @draft.value is some(kept) and kept.moves == @moves { kept.drawing } else { [] }
+}
 
 // Keeps a drawing for a reload to bring back, until it's been marked or the sheet is blank.
 pub fn keep(drawing: [Shape]) {
-  if @report is none and @moves.is_empty() and not drawing.is_empty() {
-    @draft.set(Draft { lesson: @lesson, seed: @turn.seed, drawing })
+  if @report is none and not drawing.is_empty() {
+    @draft.set(Draft { lesson: @lesson, seed: @turn.seed, moves: @moves, drawing })
   } else if @draft.value is not none {
     @draft.set(none)
   }
