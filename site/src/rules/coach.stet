@@ -110,6 +110,16 @@ pub fn Progress.record(edit self, lesson: Lesson, verdict: Verdict) {
     verdict.is_perfect and lesson.focus is none and lesson == due and not verdict.has_seen_inside
   claim @mixed_step == if earns_level { min(lesson.step + 1, 3) } else { old @mixed_step }
 
+  // Whatever those rules say, a next slice never raises the level, or moves up or ends a drill.
+  claim if verdict.has_seen_inside {
+    @mixed_step == old @mixed_step and every skill: Skill {
+      match (old self).track(skill).step {
+        some(before) => @track(skill).step is some(after) and after <= before
+        none => @track(skill).step is none or @track(skill).step == 0
+      }
+    }
+  }
+
   // Each card counts its own skill.
   claim every skill: Skill {
     (before, after) = ((old self).track(skill), @track(skill))

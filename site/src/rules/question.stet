@@ -20,7 +20,7 @@ pub fn Question.of(specimen: Specimen, plane: Plane) -> Question? {
   }
 
   if not is_clean_cut(specimen, plane) or is_crowded(slice(specimen, plane)) { return none }
-  Question { specimen, plane }
+  Question { specimen: copy specimen, plane }
 }
 
 pub fn Question.answer(self) -> List<Section> { slice(@specimen, @plane) }

@@ -4,7 +4,7 @@ import ./drawing { Shape }
 import ./lesson { Lesson }
 import ./marking { Report, mark }
 import ./question { Question }
-import ./series { Distance, next_slice, slice_at }
+import ./series { Distance, follows, next_slice, slice_at }
 import ./setter { set_question }
 import ./slice { slice }
 
@@ -23,12 +23,16 @@ pub type Turn {
   }
 
 pub fn Turn.new(lesson: Lesson, seed: Int) -> Turn {
+  claim result.moves.is_empty()
+
   Turn { lesson, seed, question: set_question(lesson, seed) }
 }
 
 // Sets a turn again after a reload. It's none if one of the moves doesn't give a fair slice, which
 // can happen if another release saved them.
 pub fn Turn.resumed(lesson: Lesson, seed: Int, moves: [Distance]) -> Turn? {
+  claim if result is some(turn) { turn.moves[..] == moves }
+
   var question = set_question(lesson, seed)
   for distance in moves { question = try slice_at(question, distance) }
   Turn { lesson, seed, moves, question }
@@ -36,6 +40,17 @@ pub fn Turn.resumed(lesson: Lesson, seed: Int, moves: [Distance]) -> Turn? {
 
 // It's none until this cut has been marked, and when there's no slice left to set.
 pub fn Turn.next_slice(self) -> Turn? {
+  claim (result is none) == (@report is none or next_slice(@question) is none)
+
+  // The last move is the one that she's told of.
+  claim if result is some(turn) {
+    turn.report is none
+      and turn.moves.last() is some(distance)
+      and turn.moves == @moves + [distance]
+      and next_slice(@question)?.distance == distance
+      and follows(turn.question, @question, distance)
+  }
+
   if @report is none { return none }
 
   next = try next_slice(@question)
@@ -47,6 +62,8 @@ pub fn Turn.hand_in(edit self, drawing: [Shape]) -> Verdict? {
   claim (result is none) == (old @report is not none)
   claim if result is none { identical(self, old self) }
   claim identical(@question, old @question) and @report is not none
+  claim @moves == old @moves
+  claim if result is some(verdict) { verdict.has_seen_inside == not @moves.is_empty() }
 
   if @report is not none { return none }
 
