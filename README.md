@@ -43,6 +43,8 @@ and in its opening pose, and the glass has moved straight away from the eyes.
 - A fair slice has at least one shape. Like any cut, it grazes nothing, its shapes keep apart and
   inside the face, and each one's place can be seen in the opening picture. It needn't test a skill,
   so its mirror image isn't always caught, and it may miss a structure altogether.
+- The more limbs a specimen has, the less often it has a fair slice. About two in three have one at
+  level 1 of mixed practice, and under one in ten at level 4.
 - If the glass has gone so deep that it wouldn't fit, the picture pulls back just enough to show it.
 - A slice is marked, tallied and recorded like any cut, but never moves a drill or a level up. A slip
   sends the drill that's due back one step, and any other to its first. The drill that's due stays
@@ -175,7 +177,7 @@ A proof says nothing about a call that panics, or about what a view draws.
   cut moves a drill up only if it was that drill's and showed its skill, and then by one step. Mixed
   practice is due just when no drill is open, and only a flawless cut of its own raises its level.
   Each step calls for more tilt than the one before, and in "Slanted tubes" for a more slanted tube.
-- Checked on every call, by the search for a specimen: that an exact drawing shows the drill's
+- Checked on every call, by the search for a lesson's cut: that an exact drawing shows the drill's
   skill, that a layout of two shapes or more is far from its own mirror image, and that in "Slanted
   tubes" the most slanted tube is cut within 3° of the step's tilt. The search gives up, with a
   panic, after 10,000 tries, which no test has reached.
@@ -205,12 +207,29 @@ read.
 - Only tested: that the page records each cut that it marks, from any tab; that a cut reads back as
   it was saved; the order of the habits; what the views show; and that looking changes nothing.
 
+**A next slice is of the very specimen that was just cut, from the same side, and deeper by just the
+distance that you're told.**
+- Proved: a next slice is offered only once the cut is marked. It has the same specimen, viewing
+  side, tilt and top edge, and its glass has moved straight back by the distance that's kept with
+  it. It has a shape, and keeps the rules on grazing above. Of the distances from 5 to 25 mm that are
+  accepted as fair, it's the nearest to 10, or the smaller of two, and there's none only if none is.
+- Only tested: that fair slices are accepted; that the glass moves in true millimeters; that the page
+  shows that slice and that distance, with the specimen whole and every structure named; that what's
+  tested above of the slice, the eyes and TOP holds at any depth; and that a reload brings back the
+  same slice.
+
+**A next slice never earns a step or a level.**
+- Proved: the verdict on a next slice says that it's one, even when the slice is set again from its
+  saved distances. Such a verdict never raises the level, or moves up or ends a drill. Its slips send
+  the drill that's due back one step and any other to its first, and the cards count it.
+- Only tested: that the page saves those distances, and hands that verdict to the coach.
+
 **An unfinished drawing isn't lost to a button or a reload.** This is only tested.
 
 ## The code
 
 - `site/src/rules/` has the geometry, the marking, the record, the coach and the setting of
-  questions, with no vars or views. Start at `question.stet` and `marking.stet`.
+  questions and next slices, with no vars or views. Start at `question.stet` and `marking.stet`.
 - `site/src/picture/` paints the specimen, by the same rays that cut the slice. It runs as Wasm.
 - `site/src/ui/` has the state and the views.
 
