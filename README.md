@@ -133,96 +133,97 @@ separately for cuts seen from above and from below.
 
 ## The rules that it keeps
 
-A proof says nothing about a call that panics, or about what a view draws.
+The proofs are about the rules, and say nothing about a call that panics. These jobs lie under many
+of the rules below, and are only tested:
+
+- **Pairing your shapes with the true ones.** Every proof about marks, slips and relationships takes
+  the pairs as given. That shapes get paired at all, and with the best partners, is tested against
+  every pairing of up to four.
+- **Geometry:** working out the slice, measuring distances, sizes and angles, and flipping or turning
+  a drawing. The proofs use the same formulas as the code. The slice is tested by hand and against a
+  plain model.
+- **Joining the rules to the page:** that the drawing on your sheet is the one that's marked, that
+  its marks are the ones that move your drills and level, and all that's shown, said or saved.
 
 **The answer comes from the solid that was displayed, with the viewing side marked.**
-- Proved: a drawing is marked against the slice of its question's own specimen and plane. A report
-  is only ever kept beside that question, and a second drawing can't replace it. Rocking never takes
-  the camera through the glass, or to where it's seen nearly edge on or nearly squarely.
-- Only tested: that the slice is geometrically right, by hand and against a plain model; that the
-  picture's cut face is the same as the answer; that the views paint the question that's kept, and
-  only let it be rocked until it's cut; the camera's formulas; that both eyes stay in the picture
-  and on the viewing side until then; that the heavy bar and the words TOP are on the top edge; and
-  that until then one TOP shows whole, and covers no name or eye. It can cross an arrow's shaft when
-  the top edge is seen nearly end on.
+- Proved: a drawing is marked against the slice of the specimen and glass that were set. Its marks
+  stay with that cut, and a second drawing can't replace them. Rocking never takes you through the
+  glass, or to where you'd see it nearly edge on or nearly squarely.
+- Only tested: that the picture shows that specimen, that its cut face is the same as the answer, and
+  that the heavy bar and the words TOP are on the top edge.
+- Only tested, until the cut is made: that the specimen can only be rocked; that both eyes stay in
+  the picture and on the viewing side; and that one TOP shows whole, and covers no name or eye. It
+  can cross an arrow's shaft when the top edge is seen nearly end on.
 
 **Each drawn shape is matched to at most one true shape.**
-- Proved: in any report, no drawn shape serves two true ones, and no true shape has two drawn ones.
-  No branch is matched from over 30 mm. The shapes that are called extra are exactly those that are
-  unmatched. A pair gets a fault just when it's outside that tolerance above, and a cut is flawless
-  just when nothing is mirrored, missed, extra or faulted.
-- Only tested: that shapes get matched at all, and to the best partners, against every pairing of up
-  to four; turning a stroke into an oval; measuring an oval's size, stretch and direction; the words
-  and figures of the remarks; and that on generated cuts, a drawing that's anywhere inside the
-  tolerances is flawless and passes its drill, and with one shape astray it has at least all but one
-  right.
+- Proved: no drawn shape serves two true ones, and no true shape has two drawn ones. No branch is
+  matched from over 30 mm. Your extra shapes are exactly those that are unmatched. A shape gets a
+  fault just when it's outside a tolerance above. A cut is flawless just when nothing is mirrored,
+  turned, missed, extra or faulted.
+- Only tested: turning a stroke into an oval; that on a lesson's cut, a drawing that's inside the
+  tolerances is flawless and passes its drill; and that one stray shape costs you only one.
 
 **Cuts that barely graze a structure are never set.**
-- Proved, of every question that can be built: wherever a point of a tube's center line is less than
-  its radius and 3 mm from the plane, the tube doesn't end, level off or turn back there. A straight
-  piece between two points that comes that near climbs at least 0.35 mm in each millimeter, which is
-  a slant of under 70°. No mass is missed by less than 3 mm, or cut in the last 30% of the way out
-  from its center. The points of each outline keep 3 mm from the edge and from other outlines' points.
-- Only tested: the formulas for those distances, which the proofs share with the code; that fair
-  cuts are accepted; that moving the plane 2 mm neither adds a shape nor loses one; and that each
-  shape's place can be seen in the opening picture, and is never covered by a name.
+- Proved, of every cut and next slice: a tube that comes within 3 mm of the glass doesn't end, level
+  off or turn back there, and its slant there is under 70°. No mass is missed by less than 3 mm, or
+  cut in the last 30% of the way out from its center. The points that outline a shape keep 3 mm from
+  the sheet's edge, and from those of any other shape.
+- Only tested: that fair cuts are accepted; that moving the glass 2 mm neither adds a shape nor loses
+  one; and that each shape's place can be seen in the opening picture, and is never covered by a name.
 
 **Each slip leads to cuts that start simple and tilt further.**
-- Proved: given the pairing of shapes, a layout is called mirrored or turned, and each slip is
-  called, just as above. So is showing "Slanted tubes" or "Every branch". No skill is shown with no
-  shape in place. A drawing whose shapes are all right but one is never called mirrored or turned.
-  If all but one of the true shapes are drawn in place, a flip or a turn never leaves fewer of them
-  right.
-- Proved: a slip puts its drill at the first step, or back one if it's the drill in hand. A marked
-  cut moves a drill up only if it was that drill's and showed its skill, and then by one step. Mixed
-  practice is due just when no drill is open, and only a flawless cut of its own raises its level.
-  Each step calls for more tilt than the one before, and in "Slanted tubes" for a more slanted tube.
-- Checked on every call, by the search for a lesson's cut: that an exact drawing shows the drill's
-  skill, that a layout of two shapes or more is far from its own mirror image, and that in "Slanted
-  tubes" the most slanted tube is cut within 3° of the step's tilt. The search gives up, with a
-  panic, after 10,000 tries, which no test has reached.
-- Only tested: that this is far enough for any flawless drawing to be caught when it's flipped left
-  to right; flipping or turning a drawing, and the name that each is given; that "Left and right" is
-  shown just when the mirror image would have been caught; that the plane has the step's tilt;
-  measuring a tube's slant; that first steps have just one or two tubes; that each drill's cuts
-  catch its slip in an inexact drawing; and that the page hands each verdict to the coach and sets
-  the lesson that's due.
+- Proved: mirrors, turns and slips are called by the rules above, and so is showing "Slanted tubes"
+  or "Every branch". No skill is shown with no shape in place. If all your shapes but one are right,
+  the layout is never called mirrored or turned. If you've drawn all but one of the true shapes in
+  place, a flip or a turn never leaves you with fewer right.
+- Proved: a marked cut moves a drill up only if it was set for that drill and showed its skill, and
+  then by one step. Mixed practice is due just when no drill is open, and only a flawless cut of its
+  own raises its level. Each step calls for more tilt than the one before, and in "Slanted tubes" for
+  a more slanted tube.
+- Proved: a slip sends the drill that's due back one step, and any other to its first. But going back
+  just one is proved only if the cut's step is still the one that's due. If another tab has changed
+  that step, the drill goes back to its first, which is a bug in REVIEWS.md.
+- Checked each time that a lesson's cut is set: that an exact drawing shows the drill's skill, that a
+  layout of two shapes or more is far from its own mirror image, and that in "Slanted tubes" the most
+  slanted tube is cut within 3° of the step's tilt. The search for such a cut gives up, with a panic,
+  after 10,000 tries, which no test has reached.
+- Only tested, of lessons' cuts: that any flawless drawing of two shapes or more is caught when it's
+  flipped left to right; that the glass has the step's tilt; that first steps have just one or two
+  tubes; and that each drill's cuts catch its slip in an inexact drawing.
+- Only tested: that "Left and right" is shown just when the mirror image would have been caught.
+- Not promised: that a mirror is caught on a next slice, where it may count as another skill's slip;
+  or that a drawing which has slid as a whole is never called mirrored or turned.
 
 **Unless a layout is mirrored, two shapes that are right are never said to be flipped or
 flattened.**
-- Proved, given the pairing of shapes: that rule, for any shapes whose centers are numbers. The
-  relationships that are found are just those defined above, and each is kept, flipped or flattened
-  as above. The ones that are chosen for you to read weren't kept, there are three if that many
-  weren't, and none is passed over for one that ranks after it.
-- Only tested: that the ranking is by error, numbers and direction; that no relationship is listed
-  twice; the sentences' words and figures; and picking out their shapes.
+- Proved: that rule itself, and that relationships are found and judged as above. You're told only of
+  those that weren't kept: the three that rank first, or all of them if there are fewer.
+- Only tested: that they rank by error, numbers and direction, and that none is listed twice.
 
 **Each recorded cut keeps the slice, viewing side and drawing that were marked, and every count
 agrees with those cuts.** The record stores no verdicts, and its cuts are marked again when it's
 read.
-- Proved: a cut that's made from a question and a drawing has that slice, side and drawing, and gets
-  the same report again. Adding it puts it first, and keeps the 29 before it unchanged. A cut tests
-  and makes each mistake as in the table above. Each count is of just those cuts from its side, and
-  its first number is how many cuts it picks out. The habits are just the counts that qualify.
-- Only tested: that the page records each cut that it marks, from any tab; that a cut reads back as
-  it was saved; the order of the habits; what the views show; and that looking changes nothing.
+- Proved: a cut goes into the record with its slice, side and drawing, and gets the same marks again.
+  It goes first, and the 29 before it are unchanged. A cut tests and makes each mistake as in the
+  table above. Each count covers just the cuts from its side, and "4 of 6 cuts" picks out four. The
+  habits are just the counts that qualify.
+- Only tested: that every marked cut is recorded, from any tab; that it reads back as it was saved;
+  the order of the habits; and that looking changes nothing.
 
 **A next slice is of the very specimen that was just cut, from the same side, and deeper by just the
 distance that you're told.**
 - Proved: a next slice is offered only once the cut is marked. It has the same specimen, viewing
-  side, tilt and top edge, and its glass has moved straight back by the distance that's kept with
-  it. It has a shape, and keeps the rules on grazing above. Of the distances from 5 to 25 mm that are
-  accepted as fair, it's the nearest to 10, or the smaller of two, and there's none only if none is.
-- Only tested: that fair slices are accepted; that the glass moves in true millimeters; that the page
-  shows that slice and that distance, with the specimen whole and every structure named; that what's
-  tested above of the slice, the eyes and TOP holds at any depth; and that a reload brings back the
-  same slice.
+  side, tilt and top edge, and at least one shape. Its glass has moved straight back by the chosen
+  distance. Of those from 5 to 25 mm that are accepted as fair, that's the nearest to 10, or the
+  smaller of two as near. A marked cut has no next slice only if no distance is accepted.
+- Only tested: that the glass moves in true millimeters, and that you're told that distance; that the
+  specimen is whole, with every structure named; that the slice, the eyes and TOP are right at any
+  depth; and that a reload brings back the same slice.
 
 **A next slice never earns a step or a level.**
-- Proved: the verdict on a next slice says that it's one, even when the slice is set again from its
-  saved distances. Such a verdict never raises the level, or moves up or ends a drill. Its slips send
-  the drill that's due back one step and any other to its first, and the cards count it.
-- Only tested: that the page saves those distances, and hands that verdict to the coach.
+- Proved: marking a next slice never raises the level, or moves up or ends a drill. Its slips send
+  the drill that's due back one step and any other to its first, and the cards count them.
+- Only tested: that it's still known to be a next slice after a reload.
 
 **An unfinished drawing isn't lost to a button or a reload.** This is only tested.
 
