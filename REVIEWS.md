@@ -59,3 +59,66 @@ README.md's rules allow each of these, but they could hurt a student.
    tab too, while it's still being drawn there.
 5. **Most hard specimens have no next slice.** Only 26 of 400 had one at level 4 of mixed practice,
    78 at level 3, and 64 at step 4 of "Every branch". Those have the most vessels to follow.
+
+## 2027-01-08, of b25f300
+
+One small bug, in drawing with lines. The code is as it was for the review above, whose bug is still
+open. Places, and the way to open a cut, are as above.
+
+### What I tried
+
+I looked at drawing, at the picture, and at students' mistakes other than a mirror.
+
+- On the built page, in Chromium: loops, lines and scribbles by mouse, and loops by emulated touch
+  and pen; keys and a second button during a drag; shortcuts after the focused control has gone; 300
+  shapes on one sheet; 15 window sizes; and a 320 px phone in dark mode and in forced colors.
+- 3,745 random strokes, keys, buttons and reloads, over 82 cuts. Nothing panicked. Each reload brought
+  back the drawing, and so did each Undo with its Redo.
+- The painted cut face against the answer, on 53 cuts and slices. All 181 shapes had the right color
+  in the right place. Setting one of the hardest cuts took under 0.3 s, in 120 tries.
+- Blocked storage gives a warning, and the drill goes on. A draft that's cut short leaves her progress
+  alone. Progress that's cut short starts afresh, without a warning.
+- On the rules, 200 seeds of all 16 lessons: drawings that were squashed, slid, relabeled or made of
+  lines. On those cuts and their slices, no eye hid a shape's place, and each slant fitted its stretch.
+- README.md's gap about two shapes that are right for one limb: on 600 cuts of "Every branch", moving
+  one shape by up to 20 mm each way never cost an exact neighbor its mark.
+
+### Bugs
+
+1. **A line of up to 11 mm makes a circle, which is then marked "Too round".**
+   - Input: open `{}` with seed 17. Its vein has a slanted branch, 10 by 8 mm, from about (-25, -18) to
+     (-21, -9). Draw that as a line from end to end, and the other three shapes as exact loops.
+   - Right answer: an oval that's longer along the line than across it. The guide beside the sheet
+     says "A line makes an oval along it", and that it's a tap that places a circle.
+   - What it did: a circle, 10 by 10 mm. Unless she reshapes it, it's "3 of 4 right" and "Too round",
+     and "Slanted tubes" opens. A slightly longer line is little better: 12 mm gives 12 by 11.
+   - With an exact line for each slanted tube, 823 of 3,200 cuts are a slip on "Slanted tubes". At
+     step 4 of "Every branch" it's 140 of 200.
+
+### For the owner to decide
+
+README.md allows each of these, but they could hurt a student.
+
+1. **Swapping two labels can be called a mirror and a missed branch.** Open `{}` with seed 33. Draw all
+   four shapes exactly, but label both veins "Duct" and the duct "Vein". It's "Mirrored left to right",
+   the branch is "Missed", her exact gland is "12 mm out", and two drills open. No remark says that a
+   label is wrong. Of 2,600 cuts with two structures or more, such a swap was called mirrored or turned
+   on 374. Should a drawing with an outline on every true shape ever be called so?
+2. **A slid drawing can cost a step, and not just fail to earn one.** README.md says only that it "may
+   fail to show" "Every branch". Open `{"branches":{"step":1}}` with seed 30, and draw both arteries
+   12 mm too low, so that each is still in place. The branch is "Missed", her trunk is "Extra", and
+   step 2 falls to step 1. That slide is a slip on 57 of 800 cuts of this drill. Likewise, open `{}`
+   with seed 55, and draw every outline exactly but 12 mm too far right. The duct's branch is "Too
+   round", and "Slanted tubes" opens. Should such slips count?
+3. **A squashed pair can be said to be flipped.** Open `{"branches":{"step":0}}` with seed 135. The
+   trunk is 10 mm across at (-17, 22), and its branch 8 by 7 mm at (-16, 43). Draw them at (-17, 13)
+   and (-16, 26), in the true order. She reads "You put the artery branch (2) above the artery (1)".
+   It's rare: 1 of 3,200 cuts, when squashed to 60% from top to bottom.
+4. **A loop beside the last shape can reshape that one, and add nothing.** Sketch a 16 by 10 mm loop at
+   (0, 0). Then begin a 10 mm loop at (12, 0), around (17, 0), and stop a little short. It takes the
+   first shape's handle, and leaves that shape 18 by 10 mm and turned 11°. True shapes can be as close.
+5. **A palm that lands before the pen shuts the pen out.** With a touch held on the sheet, a pen's loop
+   draws nothing, and lifting the touch leaves a circle. I saw this only with emulated input, and a
+   real tablet may filter the palm out.
+6. **"How it works" opens scrolled to its end in a short window.** At 1366 by 650 its heading is out of
+   sight, and at 375 by 553 so is the first paragraph, which says what to do.
