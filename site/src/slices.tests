@@ -6,7 +6,7 @@ import ./picture/marks { framed }
 import ./rules/camera { Camera, opening_pose }
 import ./rules/samples { series_of }
 import ./steps {
-  briefing, draw_answer, draw_correctly, drawn, labels, numbers, open_at, place, place_in_picture,
+  briefing, draw_answer, draw_correctly, drawn, labels, make_the_cut, numbers, open_at, place, place_in_picture,
   question_in, stored,
 }
 
@@ -28,12 +28,6 @@ fn go_deeper(tab: BrowserTab, slices: Int) {
 
 // The middle of the true vein, which the pin with its number is on.
 fn true_vein(tab: BrowserTab) -> List<Int> { numbers(tab, ".pin:nth-of-type(8)", "transform") }
-
-// The headline, and the lesson that's up next.
-fn make_the_cut(tab: BrowserTab) -> List<Text> {
-  tab.click("Make the cut")
-  tab.texts(css(".headline, .up-next"))
-}
 
 test "a next slice starts afresh on the same specimen, until there are no more" {
   set_time_limit(120s)

@@ -4,6 +4,7 @@ import math { tau }
 import test_tabs { BrowserTab, css, open_blank_tab }
 import vectors { vec2 }
 import ./rules/coach { Progress }
+import ./rules/drawing { Shape }
 import ./rules/marking { model_drawing }
 import ./rules/question { Question }
 import ./rules/setter { set_question }
@@ -94,13 +95,21 @@ pub fn place_in_picture(tab: BrowserTab, selector: Str) -> Spot {
 
 pub fn draw_correctly(tab: BrowserTab) { draw_answer(tab, question_in(tab)) }
 
-pub fn draw_answer(tab: BrowserTab, question: Question) {
-  for shape in model_drawing(question) {
+pub fn draw_answer(tab: BrowserTab, question: Question) { draw(tab, model_drawing(question)) }
+
+pub fn draw(tab: BrowserTab, drawing: [Shape]) {
+  for shape in drawing {
     place(tab, shape.tissue.label, shape.oval.center.x, shape.oval.center.y)
     tab.type("Length", shape.oval.length.to_fixed(0))
     tab.type("Width", shape.oval.width.to_fixed(0))
     tab.type("Angle", shape.oval.angle.round().floor_mod(180.0).abs().to_fixed(0))
   }
+}
+
+// The headline, and the lesson that's up next.
+pub fn make_the_cut(tab: BrowserTab) -> List<Text> {
+  tab.click("Make the cut")
+  tab.texts(css(".headline, .up-next"))
 }
 
 pub fn briefing(tab: BrowserTab) -> Text { tab.texts(css(".briefing")).join("") }

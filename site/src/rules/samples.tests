@@ -34,6 +34,12 @@ pub fn circle(tissue: Tissue, x: F64, y: F64, across: F64 = 10.0) -> Shape {
   Shape { tissue, oval: Oval { center: vec2(x, y), length: across, width: across } }
 }
 
+pub fn slid(drawing: [Shape], offset: Spot) -> List<Shape> {
+  var shapes: List<Shape> = drawing
+  for edit shape in shapes { shape.oval.center += offset }
+  shapes
+}
+
 // From either side, its shapes are 10 across: (1) an artery at (-30, -20), (2) a vein at (20, -10)
 // and (3) a duct at (10, 30).
 pub fn three_tubes(side: Side = :above) -> Question {

@@ -1,0 +1,61 @@
+// On the page, she isn't blamed for a slip that she didn't make, or charged twice for one she did.
+import test_tabs { BrowserTab, css, role }
+import vectors { vec2 }
+import ./rules/drawing { Shape }
+import ./rules/marking { model_drawing }
+import ./rules/samples { series_of, slid }
+import ./steps { draw, draw_correctly, drawn, make_the_cut, open_at, question_in }
+
+with test_tabs
+
+fn exact_in(tab: BrowserTab) -> List<Shape> { model_drawing(question_in(tab)) }
+
+// What's said of each shape, without its title.
+fn remarks_in(tab: BrowserTab) -> List<Text> {
+  tab.texts(css(".remarks p")).map(remark => "{remark.cut_text(". ").1 else panic("no title")}")
+}
+
+test "a slice that has slid isn't mirrored, and is shown and recorded where she drew it" {
+  set_time_limit(120s)
+  third_step = "Up next: Left and right Step 3 of 4 · 36° tilt"
+  tab = open_at(`{"sides":{"step":1}}`, 1)
+  slice = series_of(question_in(tab))[1]
+  draw_correctly(tab)
+  expect make_the_cut(tab) == ["You saw the slice", third_step]
+
+  tab.click(role(:button, "Next slice"))
+  draw(tab, slid(model_drawing(slice), vec2(16.0, 0.0)))
+  expect make_the_cut(tab) == ["0 of 3 right", third_step]
+  expect remarks_in(tab) == ["Yours is 16 mm out, too far right."; 3]
+  expect tab.count(css(".relationships")) == 0
+  expect drawn(tab, ".drawn.tissue-gland")[..2] == [38, 33]
+
+  tab.reload()
+  tab.click("Your habits")
+  expect tab.texts(css(".cuts b")) == ["0 of 3 right", "You saw the slice"]
+  expect drawn(tab, ".cuts li:first-child .drawn.tissue-gland")[..2] == [38, 33]
+  expect tab.texts(css(".history td button")) == ["0 of 2 cuts"; 5]
+}
+
+test "a fork that has slid by up to 20 mm isn't short of a branch" {
+  (down, up_next) = each((12, "Step 3 of 4 · 36° tilt"), (19, "Step 2 of 4 · 18° tilt"))
+  tab = open_at(`{"branches":{"step":1}}`, 30)
+  draw(tab, slid(exact_in(tab), vec2(0.0, F64(down))))
+  expect make_the_cut(tab) == ["0 of 2 right", "Up next: Every branch {up_next}"]
+  expect remarks_in(tab) == List.filled(2, "Yours is {down} mm out, too far down.")
+}
+
+test "a fork that's 21 mm out hasn't slid" {
+  tab = open_at(`{"branches":{"step":1}}`, 30)
+  draw(tab, slid(exact_in(tab), vec2(0.0, 21.0)))
+  expect make_the_cut(tab)
+    == ["1 of 2 right, and 1 extra", "Up next: Every branch Step 1 of 4 · 0° tilt"]
+  expect remarks_in(tab)[1] == "Missed. The plane meets the artery in 2 places."
+}
+
+test "exact outlines that have slid aren't too round" {
+  tab = open_at("\{}", 55)
+  draw(tab, slid(exact_in(tab), vec2(12.0, 0.0)))
+  expect make_the_cut(tab) == ["0 of 4 right", "Up next: Mixed practice Level 1 of 4 · 20° tilt"]
+  expect remarks_in(tab) == ["Yours is 12 mm out, too far right."; 4]
+}
