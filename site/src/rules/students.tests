@@ -1,17 +1,19 @@
-// Generated cuts, drawn as inexactly as README.md's tolerances allow.
+// Generated cuts, drawn as inexactly as README.md's tolerances allow, or with one kind of mistake.
 import random { Rng }
 import vectors { vec2 }
 import ./drawing { Flip, Shape }
 import ./growth { between }
 import ./lesson { Lesson, Step }
-import ./marking { Report, Skill, mark, model_drawing }
+import ./marking { Report, Skill, mark, mark_against, model_drawing }
 import ./mirror { flipped }
 import ./oval { Oval }
+import ./plain_fit
 import ./question { Question }
 import ./relationships { worst_relationships }
+import ./samples { series_of, slid }
 import ./setter { set_question }
 import ./slice { Section }
-import ./space { heading }
+import ./space { Spot, heading }
 
 // Half of these are at one end or the other, where a mistake in the marking is likeliest to show.
 fn leaning_to_ends(edit rng: Rng, low: F64, high: F64) -> F64 {
@@ -67,6 +69,11 @@ fn with_a_stray(edit rng: Rng, drawing: [Shape]) -> List<Shape> {
   slide = heading(between(edit rng, 0.0, 360.0)) * between(edit rng, 0.0, 45.0)
   oval = Oval { ..drawing[0].oval, center: drawing[0].oval.center + slide }
   drawing[1..] + [Shape { ..drawing[0], oval }]
+}
+
+fn slide_of_up_to(edit rng: Rng, most: F64) -> Spot {
+  direction = heading(between(edit rng, 0.0, 360.0))
+  direction * leaning_to_ends(edit rng, 10.1, most)
 }
 
 fn slips_in(report: Report) -> List<Skill> {
@@ -200,5 +207,42 @@ test "right shapes that are heaped in a corner never pass a drill" (
     heap =
       model_drawing(question).map(shape => Shape { ..shape, oval: Oval { ..shape.oval, center } })
     expect mark(question, heap).outcome(skill) != :shown
+  }
+}
+
+test "an exact drawing that has slid is only misplaced, on a cut or a next slice" (
+  focus: Skill?,
+  step: Step,
+  seed: u32,
+) {
+  set_time_limit(120s)
+  var rng = random.new(seed)
+  for question in series_of(set_question(Lesson { focus, step }, seed)) {
+    (exact, sections) = (model_drawing(question), question.answer())
+    for _ in 0..20 {
+      drawing = slid(exact, slide_of_up_to(edit rng, 20.0))
+      if plain_fit.fits_some_way(drawing, sections) { continue }
+
+      report = mark_against(sections, drawing)
+      expect slips_in(report) == [] and worst_relationships(report) == []
+      for at, shape in drawing {
+        expect report.shape_for(at) == shape and report.flaws(at) == [:misplaced]
+      }
+    }
+  }
+}
+
+test "an inexact drawing that has slid is never mirrored or turned" (
+  focus: Skill?,
+  step: Step,
+  seed: u32,
+) {
+  set_time_limit(120s)
+  var rng = random.new(seed)
+  question = set_question(Lesson { focus, step }, seed)
+  sections = question.answer()
+  for rough in rough_drawings(question, seed) {
+    drawing = slid(rough, slide_of_up_to(edit rng, 22.0))
+    if plain_fit.has_slid(drawing, sections) { expect mark_against(sections, drawing).flip is none }
   }
 }

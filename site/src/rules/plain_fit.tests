@@ -1,0 +1,33 @@
+// A slow, plain model of when a drawing fits its cut, which tries every pairing.
+import vectors { vec2 }
+import ./drawing { Flip, Shape }
+import ./samples { slid }
+import ./slice { Section }
+
+fn fits(drawing: [Shape], sections: [Section]) -> Bool {
+  first = sections.first() else return drawing.is_empty()
+  for i, shape in drawing {
+    if shape.tissue == first.tissue
+        and (shape.oval.center - first.oval.center).length() <= 10.0
+        and fits(drawing[..i] + drawing[i + 1..], sections[1..]) {
+      return true
+    }
+  }
+
+  false
+}
+
+pub fn fits_some_way(drawing: [Shape], sections: [Section]) -> Bool {
+  fits(drawing, sections)
+    or Flip.all.any(flip => fits(drawing.map(shape => shape.flipped(flip)), sections))
+}
+
+pub fn has_slid(drawing: [Shape], sections: [Section]) -> Bool {
+  var move = vec2(0.0, 0.0)
+  for section in sections { move += section.oval.center / F64(sections.size) }
+  for shape in drawing { move -= shape.oval.center / F64(drawing.size) }
+
+  not fits_some_way(drawing, sections)
+    and move.length() <= 20.0
+    and fits(slid(drawing, move), sections)
+}
