@@ -63,8 +63,8 @@ These rules haven't been tried on students.
   least 11 mm out, and a turned one at least 31°.
 - A shape is *in place* if it has the right label and is within 15 mm of its place.
 - Shapes are paired to make the most right, then to put the most in place, and then by nearness.
-  So a drawing that has slid as a whole may fail to show "Every branch". And if two of your shapes
-  are both right for one limb, the more exact one may be the one that's paired with its neighbor.
+  So if two of your shapes are both right for one limb, the more exact one may be the one that's
+  paired with its neighbor.
 - A wrong label is only matched from within 12 mm, and a branch from within 30 mm, inclusive. Any
   other shape is matched from anywhere. A true shape with no partner is missed, and a drawn one is
   extra.
@@ -72,11 +72,22 @@ These rules haven't been tried on students.
   the cut has, and it has some. Otherwise it says that the plane doesn't meet that structure there,
   or at all. But if it's in place for a true shape, or centered inside one, it says that another of
   yours stands for that.
+- A drawing *fits* if its shapes can be paired off with the true ones, with none left over on either
+  side, each rightly labeled and within 10 mm, inclusive.
+- One that doesn't fit as drawn, flipped or turned is moved as a whole, so that the average of its
+  centers meets the average of the true ones. If that move is 20 mm or less, and it then fits, it has
+  *slid*, and is never called mirrored or turned. Its shapes are paired as they would be after the
+  move, but are marked, shown and recorded where you drew them. Still no branch is matched from over
+  30 mm.
+- One stray shape can make a drawing seem to have slid. So if all your shapes but one are right as
+  drawn, and pairing them after the move would leave fewer right, they're paired as drawn. That gives
+  way only if the slide fits better: the move leaves every shape nearer to its partner than the
+  farthest of those right ones was.
 - A shape earns a point of *credit* for being in place, and another for being right.
-- A layout is mirrored if at least two of its shapes aren't right as drawn, and flipping it, either
-  way, earns more credit and puts more shapes in place. That has to be at least two shapes, and most
-  of the drawing. On the same conditions it may be turned about the sheet's middle: halfway round, a
-  quarter clockwise or a quarter counterclockwise.
+- Any other layout is mirrored if at least two of its shapes aren't right as drawn, and flipping it,
+  either way, earns more credit and puts more shapes in place. That has to be at least two shapes,
+  and most of the drawing. On the same conditions it may be turned about the sheet's middle: halfway
+  round, a quarter clockwise or a quarter counterclockwise.
 - It's then judged as flipped or turned back, in the way that earns the most. Ties go to left to
   right, then to top to bottom, and then to the turns in that order.
 - Every lesson sets only cuts on which a flawless drawing, flipped left to right, is called
@@ -191,8 +202,7 @@ of the rules below, and are only tested:
   flipped left to right; that the glass has the step's tilt; that first steps have just one or two
   tubes; and that each drill's cuts catch its slip in an inexact drawing.
 - Only tested: that "Left and right" is shown just when the mirror image would have been caught.
-- Not promised: that a mirror is caught on a next slice, where it may count as another skill's slip;
-  or that a drawing which has slid as a whole is never called mirrored or turned.
+- Not promised: that a mirror is caught on a next slice, where it may count as another skill's slip.
 
 **Unless a layout is mirrored, two shapes that are right are never said to be flipped or
 flattened.**

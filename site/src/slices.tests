@@ -6,8 +6,8 @@ import ./picture/marks { framed }
 import ./rules/camera { Camera, opening_pose }
 import ./rules/samples { series_of }
 import ./steps {
-  briefing, draw_answer, draw_correctly, drawn, labels, make_the_cut, numbers, open_at, place, place_in_picture,
-  question_in, stored,
+  briefing, draw_answer, draw_correctly, drawn, labels, make_the_cut, numbers, open_at, place,
+  place_in_picture, question_in, stored,
 }
 
 with test_tabs

@@ -2,6 +2,7 @@
 import json { Json }
 import vectors { vec2 }
 import ./oval { Oval }
+import ./space { Spot }
 import ./specimen { Tissue }
 
 pub data Shape { tissue: Tissue, oval: Oval }
@@ -28,4 +29,8 @@ pub fn Shape.flipped(self, flip: Flip) -> Shape {
   }
 
   Shape { ..self, oval: Oval { ..@oval, center, angle } }
+}
+
+pub fn Shape.moved(self, move: Spot) -> Shape {
+  Shape { ..self, oval: Oval { ..@oval, center: @oval.center + move } }
 }

@@ -1,8 +1,9 @@
 // Marks a drawing against the true slice, and says what that shows about each skill.
 import json { Json }
 import ./drawing { Flip, Shape }
+import ./fit { slide_in }
 import ./flaws { Flaw, deserves, flaws_of, is_in_place, is_plainly_oval }
-import ./matching { is_one_to_one, match_shapes }
+import ./matching { is_one_to_one, match_shapes, match_slid_shapes }
 import ./mirror { flip_in, flipped, shows_its_side }
 import ./question { Question }
 import ./slice { Section, slice }
@@ -15,7 +16,8 @@ pub Skill is Json
 pub type Outcome = shown | slipped | unclear
 
 // A mirrored or turned drawing is put back before its shapes are judged, so that one mistake isn't
-// counted again for every shape. `shapes` is the drawing after that.
+// counted again for every shape. `shapes` is the drawing after that. One that has slid stays where
+// she drew it.
 pub type Report {
   pub readonly sections: List<Section>,
   pub readonly flip: Flip?,
@@ -30,7 +32,10 @@ pub fn mark(question: Question, drawing: [Shape]) -> Report {
   claim result.shapes.size == drawing.size
   claim result.flip == flip_in(drawing, result.sections)
   claim identical(result.shapes, flipped(drawing, result.flip))
-  claim result.partners == match_shapes(result.sections, result.shapes)
+  claim result.partners == match slide_in(drawing, result.sections) {
+    some(move) => match_slid_shapes(result.sections, result.shapes, move)
+    none => match_shapes(result.sections, result.shapes)
+  }
 
   mark_against(question.answer(), drawing)
 }
@@ -39,7 +44,11 @@ pub fn mark(question: Question, drawing: [Shape]) -> Report {
 pub fn mark_against(take sections: List<Section>, drawing: [Shape]) -> Report {
   flip = flip_in(drawing, sections)
   shapes = flipped(drawing, flip)
-  partners = match_shapes(sections, shapes)
+  partners = match slide_in(drawing, sections) {
+    some(move) => match_slid_shapes(sections, shapes, move)
+    none => match_shapes(sections, shapes)
+  }
+
   Report { sections, flip, shapes, partners }
 }
 
@@ -90,7 +99,7 @@ pub fn Report.outcome(self, skill: Skill) -> Outcome {
   }
 
   match skill {
-    :sides => outcome_of(@flip is not none, shows_its_side(@shapes, @sections))
+    :sides => outcome_of(@flip is not none, shows_its_side(@shapes, @sections, @partners))
     :slant => @slant_outcome()
     :branches => @branches_outcome()
   }
@@ -139,7 +148,7 @@ spec fn Report.slips_on(self, skill: Skill) -> Bool {
 
 spec fn Report.has_evidence_of(self, skill: Skill) -> Bool {
   match skill {
-    :sides => shows_its_side(@shapes, @sections)
+    :sides => shows_its_side(@shapes, @sections, @partners)
     :slant => @has_no_extras()
       and (any at in 0..@sections.size { @is_slanted_tube(at) })
       and every at in 0..@sections.size {

@@ -3,6 +3,7 @@ import graph
 import ./drawing { Shape }
 import ./flaws { flaws_of, is_in_place }
 import ./slice { Section }
+import ./space { Spot }
 
 // A shape with another label has to be this near to count as a try at a true one.
 const mislabeled_reach = 12.0
@@ -19,8 +20,9 @@ const unmatched_cost: u32 = 1000
 const flaw_penalty: u32 = 10_000_000
 const stray_penalty: u32 = 100_000
 
-// For each true shape, the position in the drawing of the shape that's matched to it.
-pub fn match_shapes(sections: [Section], drawing: [Shape]) -> List<Int?> {
+// For each true shape, the position in the drawing of the shape that's matched to it. Given a move,
+// it pairs the shapes as they would be after that.
+pub fn match_shapes(sections: [Section], drawing: [Shape], after: Spot? = none) -> List<Int?> {
   claim result.size == sections.size
   claim is_one_to_one(result, drawing.size)
 
@@ -34,17 +36,20 @@ pub fn match_shapes(sections: [Section], drawing: [Shape]) -> List<Int?> {
     }
   }
 
+  placed = drawing.map(shape => if after is some(move) { shape.moved(move) } else { shape })
   costs = sections.flat_map(
-    section => drawing.map(shape => penalty(section, shape) + cost(section, shape, sections))
+    section => placed.map(shape => penalty(section, shape) + cost(section, shape, sections))
   )
   proposals = graph.min_cost_assignment(sections.size, drawing.size, costs)
 
-  // The solver only proposes. A pair is kept here if it's plausible and its drawn shape is free.
+  // The solver only proposes. A pair is kept here if it's plausible, and its drawn shape is free
+  // and in reach from where she drew it.
   var partners = List<Int?>()
   for i, section in sections {
     if proposals[i] is some(drawn)
         and drawn < drawing.size
-        and cost(section, drawing[drawn], sections) < unmatched_cost
+        and cost(section, placed[drawn], sections) < unmatched_cost
+        and not is_beyond_limb(section, drawing[drawn], sections)
         and not partners.has(Int(drawn)) {
       partners.push(Int(drawn))
     } else {
@@ -53,6 +58,39 @@ pub fn match_shapes(sections: [Section], drawing: [Shape]) -> List<Int?> {
   }
 
   partners
+}
+
+// Pairs a drawing that has slid as it would be after `move`, which brings it back. But one stray
+// shape can make a drawing seem to have slid, and mustn't cost her the others that are right. So
+// those keep their partners, unless the move leaves every shape nearer than the farthest of them.
+pub fn match_slid_shapes(sections: [Section], drawing: [Shape], move: Spot) -> List<Int?> {
+  as_drawn = match_shapes(sections, drawing)
+  as_moved = match_shapes(sections, drawing, after: move)
+  right = pairs_of(sections, drawing, as_drawn).filter(pair => pair.is_right)
+  moved = drawing.map(shape => shape.moved(move))
+  is_one_astray = right.size >= drawing.size - 1
+    and pairs_of(sections, drawing, as_moved).count(pair => pair.is_right) < right.size
+    and farthest(right) <= farthest(pairs_of(sections, moved, as_moved))
+  if is_one_astray { as_drawn } else { as_moved }
+}
+
+data Pair { distance: F64, is_right: Bool }
+
+fn pairs_of(sections: [Section], drawing: [Shape], partners: [Int?]) -> List<Pair> {
+  var pairs = List<Pair>()
+  for at, section in sections {
+    shape = drawing[partners[at] else continue]
+    distance = (shape.oval.center - section.oval.center).length()
+    pairs.push(Pair { distance, is_right: flaws_of(shape, section).is_empty() })
+  }
+
+  pairs
+}
+
+fn farthest(pairs: [Pair]) -> F64 {
+  var most = 0.0
+  for pair in pairs { most = max(most, pair.distance) }
+  most
 }
 
 // Each partner is a shape of the drawing, and none of those serves two true shapes.
@@ -74,9 +112,14 @@ fn cost(section: Section, shape: Shape, sections: [Section]) -> u32 {
   distance = (shape.oval.center - section.oval.center).length()
   is_mislabeled = shape.tissue != section.tissue
   if is_mislabeled and distance > mislabeled_reach { return unmatched_cost }
-  if distance > limb_reach and section.is_limb_among(sections) { return unmatched_cost }
+  if is_beyond_limb(section, shape, sections) { return unmatched_cost }
 
   for_distance = F64(unmatched_cost) * distance / (distance + 20.0)
   for_label = if is_mislabeled { wrong_label_cost } else { 0.0 }
   u32((for_distance + for_label).to_int_clamped(0, unmatched_cost))
+}
+
+fn is_beyond_limb(section: Section, shape: Shape, sections: [Section]) -> Bool {
+  (shape.oval.center - section.oval.center).length() > limb_reach
+    and section.is_limb_among(sections)
 }

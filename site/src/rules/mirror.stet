@@ -1,6 +1,7 @@
 // Tells a layout that's mirrored or turned from one that's merely inexact.
 import vectors { vec2 }
 import ./drawing { Flip, Shape }
+import ./fit { slide_in }
 import ./flaws { flaws_of, is_in_place, place_tolerance, roughly_placed }
 import ./matching { match_shapes }
 import ./slice { Section }
@@ -8,7 +9,7 @@ import ./slice { Section }
 // The flip that makes sense of a drawing, if it needs one. It does only if two of its shapes or
 // more aren't right. Flipping has to bring two shapes or more, and most of the drawing, roughly
 // into place, which has to be more than were in place before. It also has to earn more credit, or a
-// flip that fits by chance would spoil right shapes.
+// flip that fits by chance would spoil right shapes. A drawing that has slid needs none.
 pub fn flip_in(drawing: [Shape], sections: [Section]) -> Flip? {
   claim (result is none) == (every flip: Flip { not makes_sense(flip, drawing, sections) })
   claim if result is some(flip) { makes_sense(flip, drawing, sections) }
@@ -37,6 +38,7 @@ pub fn flip_in(drawing: [Shape], sections: [Section]) -> Flip? {
   }
 
   if drawing.size - count_right(drawing, sections) < 2 { return none }
+  if slide_in(drawing, sections) is not none { return none }
 
   to_beat = max(count_in_place(drawing, sections), too_few(drawing))
   var best: Flip? = none, most = credit(drawing, sections)
@@ -71,11 +73,14 @@ pub spec fn makes_sense(flip: Flip, drawing: [Shape], sections: [Section]) -> Bo
     and gained > spoiled
     and in_place >= 2
     and in_place * 2 > drawing.size
+    and slide_in(drawing, sections) is none
 }
 
 // Whether the drawing is the right way round, and its mirror image would have been caught.
-pub fn shows_its_side(drawing: [Shape], sections: [Section]) -> Bool {
-  spec placed = count_in_place(drawing, sections)
+pub fn shows_its_side(drawing: [Shape], sections: [Section], partners: [Int?]) -> Bool {
+  require partners.size == sections.size
+
+  spec placed = count_partners_in_place(drawing, sections, partners)
   claim if result { placed >= 2 and placed * 2 > drawing.size }
   claim if result {
     any shape in drawing {
@@ -83,7 +88,7 @@ pub fn shows_its_side(drawing: [Shape], sections: [Section]) -> Bool {
     }
   }
 
-  count_in_place(drawing, sections) > too_few(drawing)
+  count_partners_in_place(drawing, sections, partners) > too_few(drawing)
     and flip_in(flipped(drawing, :sideways), sections) == :sideways
 }
 
@@ -131,7 +136,12 @@ fn count_right(drawing: [Shape], sections: [Section]) -> Int {
 }
 
 fn count_in_place(drawing: [Shape], sections: [Section]) -> Int {
-  spec partners = match_shapes(sections, drawing)
+  count_partners_in_place(drawing, sections, match_shapes(sections, drawing))
+}
+
+fn count_partners_in_place(drawing: [Shape], sections: [Section], partners: [Int?]) -> Int {
+  require partners.size == sections.size
+
   claim result == range_list(0, sections.size)
     .count(at => partners[at] is some(drawn) and is_in_place(drawing[drawn], sections[at]))
   claim if result > 0 {
@@ -141,7 +151,7 @@ fn count_in_place(drawing: [Shape], sections: [Section]) -> Int {
   }
 
   var count = 0
-  for i, partner in match_shapes(sections, drawing) {
+  for i, partner in partners {
     if is_in_place(drawing[partner else continue], sections[i]) { count += 1 }
   }
 

@@ -34,8 +34,8 @@ test "a flip has to bring in most of the drawing" {
 test "a layout that's as good either way isn't mirrored, and doesn't show its side" {
   even = [circle(:artery, -7.0, -30.0), circle(:vein, 7.0, 30.0)]
   expect flip_in(flipped(even, :sideways), even.map(section_like)) is none
-  expect not shows_its_side(even, even.map(section_like))
-  expect shows_its_side(layout, layout.map(section_like))
+  expect not shows_its_side(even, even.map(section_like), [0, 1])
+  expect shows_its_side(layout, layout.map(section_like), [0, 1, 2, 3])
 }
 
 test "of two flips that help, the one that brings in more is named" {

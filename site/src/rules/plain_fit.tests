@@ -4,12 +4,12 @@ import ./drawing { Flip, Shape }
 import ./samples { slid }
 import ./slice { Section }
 
-fn fits(drawing: [Shape], sections: [Section]) -> Bool {
+fn fits(drawing: [Shape], sections: [Section], within: F64 = 10.0) -> Bool {
   first = sections.first() else return drawing.is_empty()
   for i, shape in drawing {
     if shape.tissue == first.tissue
-        and (shape.oval.center - first.oval.center).length() <= 10.0
-        and fits(drawing[..i] + drawing[i + 1..], sections[1..]) {
+        and (shape.oval.center - first.oval.center).length() <= within
+        and fits(drawing[..i] + drawing[i + 1..], sections[1..], within: within) {
       return true
     }
   }
@@ -22,12 +22,12 @@ pub fn fits_some_way(drawing: [Shape], sections: [Section]) -> Bool {
     or Flip.all.any(flip => fits(drawing.map(shape => shape.flipped(flip)), sections))
 }
 
-pub fn has_slid(drawing: [Shape], sections: [Section]) -> Bool {
+pub fn has_slid(drawing: [Shape], sections: [Section], within: F64 = 10.0) -> Bool {
   var move = vec2(0.0, 0.0)
   for section in sections { move += section.oval.center / F64(sections.size) }
   for shape in drawing { move -= shape.oval.center / F64(drawing.size) }
 
   not fits_some_way(drawing, sections)
     and move.length() <= 20.0
-    and fits(slid(drawing, move), sections)
+    and fits(slid(drawing, move), sections, within: within)
 }

@@ -2,9 +2,11 @@
 import random { Rng }
 import vectors { vec2 }
 import ./drawing { Flip, Shape }
+import ./flaws { flaws_of }
 import ./growth { between }
 import ./lesson { Lesson, Step }
 import ./marking { Report, Skill, mark, mark_against, model_drawing }
+import ./matching { match_shapes }
 import ./mirror { flipped }
 import ./oval { Oval }
 import ./plain_fit
@@ -71,6 +73,19 @@ fn with_a_stray(edit rng: Rng, drawing: [Shape]) -> List<Shape> {
   drawing[1..] + [Shape { ..drawing[0], oval }]
 }
 
+// How far out the least exact of her right shapes is, as she drew them.
+fn farthest_right(drawing: [Shape], sections: [Section]) -> F64 {
+  var farthest = 0.0
+  for at, partner in match_shapes(sections, drawing) {
+    shape = drawing[partner else continue]
+    if flaws_of(shape, sections[at]).is_empty() {
+      farthest = max(farthest, (shape.oval.center - sections[at].oval.center).length())
+    }
+  }
+
+  farthest
+}
+
 fn slide_of_up_to(edit rng: Rng, most: F64) -> Spot {
   direction = heading(between(edit rng, 0.0, 360.0))
   direction * leaning_to_ends(edit rng, 10.1, most)
@@ -95,7 +110,7 @@ test "a drawing that's inside the tolerances is flawless, and passes" (
   }
 }
 
-test "one stray shape is no mirror, and never costs her the others" (
+test "one stray shape is no mirror, and never costs her the others, unless a slide fits better" (
   focus: Skill?,
   step: Step,
   seed: u32,
@@ -103,9 +118,29 @@ test "one stray shape is no mirror, and never costs her the others" (
   set_time_limit(120s)
   var rng = random.new(seed)
   question = set_question(Lesson { focus, step }, seed)
-  for drawing in rough_drawings(question, seed) {
-    report = mark(question, with_a_stray(edit rng, drawing))
-    expect report.flip is none and report.right_count() >= drawing.size - 1
+  sections = question.answer()
+  for rough in rough_drawings(question, seed) {
+    drawing = with_a_stray(edit rng, rough)
+    report = mark(question, drawing)
+    expect report.flip is none
+    expect report.right_count() >= drawing.size - 1
+      or plain_fit.has_slid(drawing, sections, within: farthest_right(drawing, sections))
+  }
+}
+
+test "one stray shape never costs her the others if they're exact" (
+  focus: Skill?,
+  step: Step,
+  seed: u32,
+) {
+  set_time_limit(120s)
+  var rng = random.new(seed)
+  question = set_question(Lesson { focus, step }, seed)
+  sections = question.answer()
+  var exact = model_drawing(question)
+  for _ in 0..100 {
+    rng.shuffle(edit exact)
+    expect mark_against(sections, with_a_stray(edit rng, exact)).right_count() >= exact.size - 1
   }
 }
 

@@ -1,0 +1,56 @@
+// Recognizes a drawing that has the true layout, though its shapes aren't right as they stand.
+import graph
+import vectors { vec2 }
+import ./drawing { Flip, Shape }
+import ./flaws { place_tolerance }
+import ./slice { Section }
+import ./space { Spot }
+
+const longest_slide = 20.0
+
+// Taking averages mustn't round a slide that's just at that limit to one that's over it.
+const rounding = 1e-9
+
+// If the drawing has slid as a whole, this is the move that brings it back.
+pub fn slide_in(drawing: [Shape], sections: [Section]) -> Spot? {
+  move = (try average(sections.map(section => section.oval.center)))
+    - (try average(drawing.map(shape => shape.oval.center)))
+  has_slid = move.length() <= longest_slide + rounding
+    and fits(drawing.map(shape => shape.moved(move)), sections)
+    and not fits_some_way(drawing, sections)
+  if has_slid { move } else { none }
+}
+
+// Whether it fits as drawn, flipped or turned.
+fn fits_some_way(drawing: [Shape], sections: [Section]) -> Bool {
+  fits(drawing, sections)
+    or Flip.all.any(flip => fits(drawing.map(shape => shape.flipped(flip)), sections))
+}
+
+// Whether the shapes can be paired off with the true ones, each rightly labeled and near enough to
+// be right. match_shapes can't say, since it may give up such a pairing for a better outline.
+fn fits(drawing: [Shape], sections: [Section]) -> Bool {
+  if drawing.size != sections.size { return false }
+
+  costs = sections.flat_map(
+    section => drawing.map(shape => u32(if suits(shape, section) { 0 } else { 1 }))
+  )
+  for at, partner in graph.min_cost_assignment(sections.size, drawing.size, costs) {
+    if not (partner is some(drawn) and suits(drawing[drawn], sections[at])) { return false }
+  }
+
+  true
+}
+
+fn suits(shape: Shape, section: Section) -> Bool {
+  shape.tissue == section.tissue
+    and (shape.oval.center - section.oval.center).length() <= place_tolerance
+}
+
+fn average(spots: [Spot]) -> Spot? {
+  if spots.is_empty() { return none }
+
+  var sum = vec2(0.0, 0.0)
+  for spot in spots { sum += spot }
+  sum / F64(spots.size)
+}
