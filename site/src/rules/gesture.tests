@@ -1,4 +1,5 @@
 import random
+import ./flaws { is_plainly_oval }
 import ./growth { between }
 import ./samples { circle }
 
@@ -67,6 +68,15 @@ test "a line is as wide as a tube, however it points or bows" (angle: u8, bow: i
   oval = oval_from_stroke(spots)
   expect oval.width == 11.0 and oval.length.is_near(30.0, 0.01)
   expect (oval.center - along * 15.0).length() < 0.01
+}
+
+type LineLength = Int where 4 <= it <= 80
+
+test "a line of any length makes a plain oval along it" (length: LineLength, angle: u8) {
+  end = heading(F64(angle) * 1.5) * (F64(length) / 2.0)
+  oval = oval_from_stroke([-end, end])
+  expect is_plainly_oval(oval) and oval.length.is_near(F64(length), 0.01)
+  expect oval.contains(end * 0.99) and oval.contains(end * -0.99)
 }
 
 test "any scribble makes an oval that's on the sheet" (first: (i8, i8), rest: List<(i8, i8)>) {

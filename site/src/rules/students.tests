@@ -3,6 +3,7 @@ import random { Rng }
 import vectors { vec2 }
 import ./drawing { Flip, Shape }
 import ./flaws { flaws_of }
+import ./gesture { oval_from_stroke }
 import ./growth { between }
 import ./lesson { Lesson, Step }
 import ./marking { Report, Skill, mark, mark_against, model_drawing }
@@ -181,6 +182,17 @@ test "an inexact drawing that's all circles slips on slant alone" (step: Step, s
       drawing.map(shape => Shape { ..shape, oval: Oval { ..shape.oval, length: shape.oval.width } })
     expect slips_in(mark(question, round)) == [:slant]
   }
+}
+
+test "a line from end to end of each shape is no slip" (focus: Skill?, step: Step, seed: u32) {
+  set_time_limit(120s)
+  question = set_question(Lesson { focus, step }, seed)
+  lines = model_drawing(question).map(shape => {
+    (center, reach) = (shape.oval.center, heading(shape.oval.angle) * (shape.oval.length / 2.0))
+    Shape { ..shape, oval: oval_from_stroke([center - reach, center + reach]) }
+  })
+
+  expect slips_in(mark(question, lines)) == []
 }
 
 test "ovals that are all too large or too small neither pass the drill on slant nor slip" (
