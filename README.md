@@ -16,7 +16,8 @@ It's written in Stet, whose pages are experimental. It has only been tried in Ch
    the cut is made, one TOP beside that edge is framed, and nothing is ever in front of it. It moves
    along the edge to cover as little as it can.
 2. Choose a label and sketch a loop for each shape, or tap for a circle. Each becomes an oval that
-   you can move, stretch and turn. "How it works" lists the keys.
+   you can move, stretch and turn. A line makes an oval that's three fifths as wide as it's long, but
+   no more than 11 mm and no less than 3. "How it works" lists the keys.
 3. Press **Make the cut**. Each shape gets a remark, and you can then turn the specimen freely and
    slide the blade down to the glass. Up to three sentences say which relationships you flipped or
    flattened, and choosing one picks out its shapes on the sheet.

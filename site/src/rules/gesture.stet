@@ -12,6 +12,9 @@ pub const widest = 80.0
 // A tap makes a circle that's about as wide as most tubes are.
 const usual_width = 11.0
 
+// A line's oval is this much of its length across, up to the usual width.
+const line_width_share = 0.6
+
 // Handles stand this far outside the outline, and can be grabbed from this far away.
 const handle_reach = 3.0
 
@@ -93,7 +96,7 @@ pub fn oval_from_stroke(spots: [Spot]) -> Oval {
 
   if loop_in(spots) is some(laps) and Oval.fitted_to(laps) is some(oval) { return on_sheet(oval) }
 
-  width = min(extent.length(), usual_width)
+  width = min(extent.length() * line_width_share, usual_width)
   on_sheet(Oval {
     center: start + extent / 2.0,
     length: extent.length(),

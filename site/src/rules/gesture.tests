@@ -62,7 +62,13 @@ test "a loop settles into the oval that it went round, wherever it starts and en
   expect stretch < 1.3 or oval.turn_from(meant) < 10.0
 }
 
-test "a line is as wide as a tube, however it points or bows" (angle: u8, bow: i8) {
+test "a line's oval is three fifths as wide as it's long, from 3 mm to 11, and a tap is a circle" {
+  ovals = [2.0, 4.0, 10.0, 15.0, 30.0].map(x => oval_from_stroke([vec2(0.0, 0.0), vec2(x, 0.0)]))
+  expect ovals.map(oval => (oval.length, oval.width))
+    == [(11.0, 11.0), (4.0, 3.0), (10.0, 6.0), (15.0, 9.0), (30.0, 11.0)]
+}
+
+test "a long line is as wide as a tube, however it points or bows" (angle: u8, bow: i8) {
   along = heading(F64(angle) * 1.5)
   spots = List.filled_by(31, i => vec2(F64(i), F64(i * (30 - i)) * F64(bow) / 4000.0).rotate(along))
   oval = oval_from_stroke(spots)
