@@ -3,7 +3,7 @@ import test_tabs { BrowserTab, css, role }
 import vectors { vec2 }
 import ./rules/drawing { Shape }
 import ./rules/marking { model_drawing }
-import ./rules/samples { series_of, slid }
+import ./rules/samples { series_of, slid, with_labels_swapped }
 import ./steps {
   choose, draw, draw_correctly, drawn, make_the_cut, open_at, press_at, question_in, release_at,
 }
@@ -72,4 +72,16 @@ test "a short line along a slanted branch isn't too round" {
   draw(tab, exact_in(tab).filter(shape => not shape.oval.contains(vec2(-23.0, -13.0))))
   expect make_the_cut(tab)
     == ["You saw the slice", "Up next: Mixed practice Level 2 of 4 · 32° tilt"]
+}
+
+test "two labels that are swapped are called wrong labels, and open no drill" {
+  tab = open_at("\{}", 33)
+  draw(tab, with_labels_swapped(exact_in(tab), :vein, :duct))
+  expect make_the_cut(tab) == ["1 of 4 right", "Up next: Mixed practice Level 1 of 4 · 20° tilt"]
+  expect tab.texts(css(".remarks p")) == [
+    "Vein. You labeled it “duct”.",
+    "Vein branch. You labeled it “duct”.",
+    "Duct. You labeled it “vein”.",
+    "Gland. Well seen.",
+  ]
 }

@@ -40,6 +40,13 @@ pub fn slid(drawing: [Shape], offset: Spot) -> List<Shape> {
   shapes
 }
 
+pub fn with_labels_swapped(drawing: [Shape], a: Tissue, b: Tissue) -> List<Shape> {
+  drawing.map(shape => {
+    tissue = if shape.tissue == a { b } else if shape.tissue == b { a } else { shape.tissue }
+    Shape { ..shape, tissue }
+  })
+}
+
 // From either side, its shapes are 10 across: (1) an artery at (-30, -20), (2) a vein at (20, -10)
 // and (3) a duct at (10, 30).
 pub fn three_tubes(side: Side = :above) -> Question {
