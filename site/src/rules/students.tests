@@ -17,6 +17,7 @@ import ./samples { series_of, slid }
 import ./setter { set_question }
 import ./slice { Section }
 import ./space { Spot, heading }
+import ./specimen { Tissue }
 
 // Half of these are at one end or the other, where a mistake in the marking is likeliest to show.
 fn leaning_to_ends(edit rng: Rng, low: F64, high: F64) -> F64 {
@@ -90,6 +91,16 @@ fn farthest_right(drawing: [Shape], sections: [Section]) -> F64 {
 fn slide_of_up_to(edit rng: Rng, most: F64) -> Spot {
   direction = heading(between(edit rng, 0.0, 360.0))
   direction * leaning_to_ends(edit rng, 10.1, most)
+}
+
+// Each structure gets another's label, or its own by chance.
+fn with_labels_mixed(edit rng: Rng, drawing: [Shape]) -> List<Shape> {
+  labels = Tissue.all.filter(tissue => drawing.any(shape => shape.tissue == tissue))
+  mixed = rng.sample(labels, labels.size)
+  drawing.map(shape => Shape {
+    ..shape,
+    tissue: mixed[labels.find(shape.tissue) else panic("no label")],
+  })
 }
 
 fn slips_in(report: Report) -> List<Skill> {
@@ -291,5 +302,22 @@ test "an inexact drawing that has slid is never mirrored or turned" (
   for rough in rough_drawings(question, seed) {
     drawing = slid(rough, slide_of_up_to(edit rng, 22.0))
     if plain_fit.has_slid(drawing, sections) { expect mark_against(sections, drawing).flip is none }
+  }
+}
+
+test "a drawing whose labels alone are wrong is never mirrored or turned, unless it fits so" (
+  focus: Skill?,
+  step: Step,
+  seed: u32,
+) {
+  set_time_limit(120s)
+  var rng = random.new(seed)
+  for question in series_of(set_question(Lesson { focus, step }, seed)) {
+    sections = question.answer()
+    for right in rough_drawings(question, seed) + List.filled(10, model_drawing(question)) {
+      drawing = with_labels_mixed(edit rng, right)
+      expect mark_against(sections, drawing).flip is none
+        or plain_fit.fits_some_way(drawing, sections)
+    }
   }
 }
