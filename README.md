@@ -84,6 +84,8 @@ These rules haven't been tried on students.
   drawn, and pairing them after the move would leave fewer right, they're paired as drawn. That gives
   way only if the slide fits better: the move leaves every shape nearer to its partner than the
   farthest of those right ones was.
+- If a drawing doesn't fit as drawn, flipped or turned, but fits as drawn once labels are ignored,
+  *only its labels are wrong*, and it's never called mirrored or turned.
 - A shape earns a point of *credit* for being in place, and another for being right.
 - Any other layout is mirrored if at least two of its shapes aren't right as drawn, and flipping it,
   either way, earns more credit and puts more shapes in place. That has to be at least two shapes,

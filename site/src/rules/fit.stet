@@ -21,15 +21,28 @@ pub fn slide_in(drawing: [Shape], sections: [Section]) -> Spot? {
   if has_slid { move } else { none }
 }
 
+// Whether it fits as drawn once its labels are ignored, and in no way with them.
+pub fn is_only_mislabeled(drawing: [Shape], sections: [Section]) -> Bool {
+  can_pair_off(drawing, sections, is_near) and not fits_some_way(drawing, sections)
+}
+
 // Whether it fits as drawn, flipped or turned.
 fn fits_some_way(drawing: [Shape], sections: [Section]) -> Bool {
   fits(drawing, sections)
     or Flip.all.any(flip => fits(drawing.map(shape => shape.flipped(flip)), sections))
 }
 
-// Whether the shapes can be paired off with the true ones, each rightly labeled and near enough to
-// be right. match_shapes can't say, since it may give up such a pairing for a better outline.
 fn fits(drawing: [Shape], sections: [Section]) -> Bool {
+  can_pair_off(
+    drawing,
+    sections,
+    (shape, section) => shape.tissue == section.tissue and is_near(shape, section),
+  )
+}
+
+// Whether each true shape can have a drawn one of its own that suits it, with none left over.
+// match_shapes can't say, since it may give up such a pairing for a better outline.
+fn can_pair_off(drawing: [Shape], sections: [Section], suits: fn(Shape, Section) -> Bool) -> Bool {
   if drawing.size != sections.size { return false }
 
   costs = sections.flat_map(
@@ -42,9 +55,8 @@ fn fits(drawing: [Shape], sections: [Section]) -> Bool {
   true
 }
 
-fn suits(shape: Shape, section: Section) -> Bool {
-  shape.tissue == section.tissue
-    and (shape.oval.center - section.oval.center).length() <= place_tolerance
+fn is_near(shape: Shape, section: Section) -> Bool {
+  (shape.oval.center - section.oval.center).length() <= place_tolerance
 }
 
 fn average(spots: [Spot]) -> Spot? {

@@ -2,7 +2,7 @@ import random { Rng }
 import ./growth { between }
 import ./marking { mark_against }
 import ./plain_fit
-import ./samples { circle, section_like, slid }
+import ./samples { circle, section_like, slid, with_labels_swapped }
 import ./space { heading }
 import ./specimen { Tissue }
 
@@ -32,6 +32,12 @@ test "a drawing hasn't slid if a shape is missing, extra or wrongly labeled" {
 test "a drawing that fits when it's flipped is mirrored, though a move would fit it too" {
   truth = [circle(:artery, -9.0, -20.0, across: 12.0), circle(:vein, -9.0, 20.0, across: 12.0)]
   expect mark_against(truth.map(section_like), slid(truth, vec2(18.0, 0.0))).flip == :sideways
+}
+
+test "a drawing that fits when it's flipped is mirrored, though swapping labels would fit it too" {
+  truth = [circle(:artery, -25.0, 10.0, across: 12.0), circle(:vein, 25.0, 10.0, across: 12.0)]
+  drawing = with_labels_swapped(truth, :artery, :vein)
+  expect mark_against(truth.map(section_like), drawing).flip == :sideways
 }
 
 test "shapes that have slid onto their neighbors' places don't show left and right" {
@@ -71,7 +77,7 @@ fn offset_of_up_to(edit rng: Rng, most: F64) -> Spot {
 // The shapes are huddled, so that they compete for partners.
 test "fitting agrees with a model that tries every pairing" (seed: u32) {
   var rng = random.new(seed)
-  for _ in 0..30 {
+  for _ in 0..45 {
     truth = List.filled_by(rng.between(1, 5), _ => {
       spot = offset_of_up_to(edit rng, 25.0)
       circle(if rng.chance(0.7) { Tissue.artery } else { Tissue.vein }, spot.x, spot.y)
@@ -80,8 +86,11 @@ test "fitting agrees with a model that tries every pairing" (seed: u32) {
     slide = offset_of_up_to(edit rng, 25.0)
     var drawing = truth.map(shape => shape.moved(slide + offset_of_up_to(edit rng, 12.0)))
     rng.shuffle(edit drawing)
+    if rng.chance(0.3) { drawing = with_labels_swapped(drawing, :artery, :vein) }
+
     sections = truth.map(section_like)
     expect fits_some_way(drawing, sections) == plain_fit.fits_some_way(drawing, sections)
     expect (slide_in(drawing, sections) is not none) == plain_fit.has_slid(drawing, sections)
+    expect is_only_mislabeled(drawing, sections) == plain_fit.is_only_mislabeled(drawing, sections)
   }
 }

@@ -1,7 +1,7 @@
 // Tells a layout that's mirrored or turned from one that's merely inexact.
 import vectors { vec2 }
 import ./drawing { Flip, Shape }
-import ./fit { slide_in }
+import ./fit { is_only_mislabeled, slide_in }
 import ./flaws { flaws_of, is_in_place, place_tolerance, roughly_placed }
 import ./matching { match_shapes }
 import ./slice { Section }
@@ -9,7 +9,8 @@ import ./slice { Section }
 // The flip that makes sense of a drawing, if it needs one. It does only if two of its shapes or
 // more aren't right. Flipping has to bring two shapes or more, and most of the drawing, roughly
 // into place, which has to be more than were in place before. It also has to earn more credit, or a
-// flip that fits by chance would spoil right shapes. A drawing that has slid needs none.
+// flip that fits by chance would spoil right shapes. A drawing needs none if it has slid, or if
+// only its labels are wrong.
 pub fn flip_in(drawing: [Shape], sections: [Section]) -> Flip? {
   claim (result is none) == (every flip: Flip { not makes_sense(flip, drawing, sections) })
   claim if result is some(flip) { makes_sense(flip, drawing, sections) }
@@ -38,7 +39,9 @@ pub fn flip_in(drawing: [Shape], sections: [Section]) -> Flip? {
   }
 
   if drawing.size - count_right(drawing, sections) < 2 { return none }
-  if slide_in(drawing, sections) is not none { return none }
+  if slide_in(drawing, sections) is not none or is_only_mislabeled(drawing, sections) {
+    return none
+  }
 
   to_beat = max(count_in_place(drawing, sections), too_few(drawing))
   var best: Flip? = none, most = credit(drawing, sections)
@@ -74,6 +77,7 @@ pub spec fn makes_sense(flip: Flip, drawing: [Shape], sections: [Section]) -> Bo
     and in_place >= 2
     and in_place * 2 > drawing.size
     and slide_in(drawing, sections) is none
+    and not is_only_mislabeled(drawing, sections)
 }
 
 // Whether the drawing is the right way round, and its mirror image would have been caught.

@@ -31,3 +31,11 @@ pub fn has_slid(drawing: [Shape], sections: [Section], within: F64 = 10.0) -> Bo
     and move.length() <= 20.0
     and fits(slid(drawing, move), sections, within: within)
 }
+
+pub fn is_only_mislabeled(drawing: [Shape], sections: [Section]) -> Bool {
+  not fits_some_way(drawing, sections)
+    and fits(
+      drawing.map(shape => Shape { ..shape, tissue: :node }),
+      sections.map(section => Section { ..section, tissue: :node }),
+    )
+}
