@@ -100,8 +100,11 @@ pub fn Progress.record(edit self, lesson: Lesson, verdict: Verdict) {
     }
   }
 
+  // Whichever lesson the cut was set for, it costs the drill that's due one step at most.
+  claim if due.focus is some(skill) and @track(skill).step is some(step) { step >= due.step - 1 }
+
   // A drill that's under way isn't interrupted by another.
-  claim if is_in_hand and due.focus is some(skill) {
+  claim if due.focus is some(skill) {
     @track(skill).step is none or @lesson().focus == skill
   }
 
