@@ -32,7 +32,8 @@ drill that's waiting goes back to its first step on a slip, or when it's set asi
 
 Progress is kept in the browser. An unfinished drawing is kept with its specimen until its tab is
 closed, so a reload loses only its Undo history. Leaving that cut for another asks first. A cut
-that's open in two tabs counts twice.
+that's open in two tabs counts twice. In any tab, and whichever lesson the cut was set for, a slip
+sends the drill that's due back one step from where it now stands, and that drill stays due.
 
 ## The next slice
 
@@ -194,9 +195,8 @@ of the rules below, and are only tested:
   then by one step. Mixed practice is due just when no drill is open, and only a flawless cut of its
   own raises its level. Each step calls for more tilt than the one before, and in "Slanted tubes" for
   a more slanted tube.
-- Proved: a slip sends the drill that's due back one step, and any other to its first. But going back
-  just one is proved only if the cut's step is still the one that's due. If another tab has changed
-  that step, the drill goes back to its first, which is a bug in REVIEWS.md.
+- Proved: a slip sends the drill that's due back one step, and any other to its first, whichever
+  lesson the cut was set for. The drill that's due stays due until it's finished.
 - Checked each time that a lesson's cut is set: that an exact drawing shows the drill's skill, that a
   layout of two shapes or more is far from its own mirror image, and that in "Slanted tubes" the most
   slanted tube is cut within 3° of the step's tilt. The search for such a cut gives up, with a panic,

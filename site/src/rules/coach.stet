@@ -80,18 +80,18 @@ fn Progress.drill(self, skill: Skill) -> Lesson? {
 }
 
 // Takes in the verdict on a cut that was set for `lesson`. That may no longer be the lesson that's
-// due, if another tab has moved on, and then the cut earns no step. A next slice earns none either,
-// but its slips count as they would on a cut of the lesson that's due.
+// due, if another tab has moved on, and then the cut earns no step. A next slice earns none either.
+// Slips always count as they would on a cut of the lesson that's due.
 pub fn Progress.record(edit self, lesson: Lesson, verdict: Verdict) {
   spec due = (old self).lesson()
-  spec is_in_hand = lesson == due or verdict.has_seen_inside
+  spec is_own_cut = lesson == due and not verdict.has_seen_inside
   claim every skill: Skill {
     before = (old self).track(skill).step
     after = @track(skill).step
-    is_drilled = is_in_hand and due.focus == skill
+    is_drilled = due.focus == skill
     match verdict.outcome(skill) {
       :slipped => after == some(if is_drilled { max(due.step - 1, 0) } else { 0 })
-      :shown if is_drilled and not verdict.has_seen_inside => if lesson.step == last_step {
+      :shown if is_drilled and is_own_cut => if lesson.step == last_step {
         after is none
       } else {
         after == some(lesson.step + 1)
@@ -104,13 +104,10 @@ pub fn Progress.record(edit self, lesson: Lesson, verdict: Verdict) {
   claim if due.focus is some(skill) and @track(skill).step is some(step) { step >= due.step - 1 }
 
   // A drill that's under way isn't interrupted by another.
-  claim if due.focus is some(skill) {
-    @track(skill).step is none or @lesson().focus == skill
-  }
+  claim if due.focus is some(skill) { @track(skill).step is none or @lesson().focus == skill }
 
   // Mixed practice goes up a level just after a flawless cut of its own.
-  spec earns_level =
-    verdict.is_perfect and lesson.focus is none and lesson == due and not verdict.has_seen_inside
+  spec earns_level = verdict.is_perfect and lesson.focus is none and is_own_cut
   claim @mixed_step == if earns_level { min(lesson.step + 1, 3) } else { old @mixed_step }
 
   // Whatever those rules say, a next slice never raises the level, or moves up or ends a drill.
@@ -135,7 +132,7 @@ pub fn Progress.record(edit self, lesson: Lesson, verdict: Verdict) {
   }
 
   may_earn = lesson == @lesson() and not verdict.has_seen_inside
-  drilled = if may_earn or verdict.has_seen_inside { @lesson().focus } else { none }
+  drilled = @lesson().focus
   @sides.record(verdict.sides, drilled == :sides, may_earn)
   @slant.record(verdict.slant, drilled == :slant, may_earn)
   @branches.record(verdict.branches, drilled == :branches, may_earn)

@@ -58,12 +58,12 @@ test "a flawless next slice neither finishes a drill nor raises the level" {
     == "mixed 20, sides 0, sides 0, sides 18, sides 36, sides 50, sides 50"
 }
 
-test "a slip on a next slice sends the due drill back one step, and any other to its first" {
+test "a slip on any cut or slice sends the due drill back one step, and any other to its first" {
   var progress = Progress { slant: Track { step: 3 }, branches: Track { step: 2 } }
   slips = Verdict { sides: :slipped, slant: :slipped, branches: :slipped }
 
   // The specimen was set for a lesson that's no longer due.
-  progress.record(Lesson { focus: :branches, step: 2 }, on_a_slice(slips))
+  progress.record(Lesson { focus: :branches, step: 2 }, each(slips, on_a_slice(slips)))
   expect Skill.all.map(skill => progress.track(skill).step) == [some(0), some(2), some(0)]
   expect progress.lesson() == Lesson { focus: :slant, step: 2 }
 }
