@@ -37,3 +37,16 @@ test "the help opens at its top each time, and is closed by scrolling, by keys o
     expect tab.count(css("dialog")) == 0
   }
 }
+
+test "every dialog that the masthead opens shows its heading, in windows of many sizes" {
+  set_time_limit(120s)
+  (width, height) = (each(320, 700, 1366), each(320, 550, 900))
+  tab = open_window(width, height)
+  buttons = tab.texts(css(".masthead button"))
+  expect not buttons.is_empty()
+  for button in buttons {
+    tab.click(button)
+    expect is_in_sight(tab, css("dialog h2", text: button), height)
+    tab.press("escape")
+  }
+}
