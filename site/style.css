@@ -33,7 +33,7 @@ h1, p { margin: 0; }
 .habit { padding-left: 0.75rem; border-left: 3px solid var(--wrong); font-weight: 600; }
 
 .help { width: 36rem; background: var(--paper); }
-.help h2 { font: 600 1.4rem var(--font-heading); }
+.help h2 { outline: none; font: 600 1.4rem var(--font-heading); }
 .help h2 + p { color: inherit; }
 .help > * + * { margin-top: 0.75rem; }
 

@@ -22,7 +22,8 @@ pub view Help(on.close) {
   }
 
   <dialog.Dialog class="help" aria-label="About the drill" on.close={on.close()}>
-    <h2>"How it works"</h2>
+    // The browser scrolls to where the focus starts.
+    <h2 tabindex="-1" autofocus>"How it works"</h2>
     <p>
       "Each specimen is invented. The glass is the cutting plane, and your sheet is that same square, 100 mm across, as the eyes see it. Draw and label a shape wherever the glass passes through something."
     </p>
@@ -42,7 +43,7 @@ pub view Help(on.close) {
     <p class="caption">"Your progress is kept in this browser, and isn’t sent anywhere."</p>
     <footer class="row">
       <button class="ghost" on.click={await start_over()}>"Start over"</button>
-      <button class="primary end" autofocus on.click={on.close()}>"Close"</button>
+      <button class="primary end" on.click={on.close()}>"Close"</button>
     </footer>
   </dialog.Dialog>
 }
