@@ -1,9 +1,9 @@
 // Marks a drawing against the true slice, and says what that shows about each skill.
 import json { Json }
 import ./drawing { Flip, Shape }
-import ./fit { slide_in }
+import ./fit { is_only_mislabeled, slide_in }
 import ./flaws { Flaw, deserves, flaws_of, is_in_place, is_plainly_oval }
-import ./matching { is_one_to_one, match_shapes, match_slid_shapes }
+import ./matching { is_one_to_one, keeps_limbs_in_reach, match_shapes, match_slid_shapes }
 import ./mirror { flip_in, flipped, shows_its_side }
 import ./question { Question }
 import ./slice { Section, slice }
@@ -26,6 +26,7 @@ pub type Report {
 }
   claim @partners.size == @sections.size
   claim is_one_to_one(@partners, @shapes.size)
+  claim keeps_limbs_in_reach(@partners, @sections, @shapes)
 
 pub fn mark(question: Question, drawing: [Shape]) -> Report {
   claim identical(result.sections, slice(question.specimen, question.plane))
@@ -35,6 +36,12 @@ pub fn mark(question: Question, drawing: [Shape]) -> Report {
   claim result.partners == match slide_in(drawing, result.sections) {
     some(move) => match_slid_shapes(result.sections, result.shapes, move)
     none => match_shapes(result.sections, result.shapes)
+  }
+
+  // If her drawing has slid, or only its labels are wrong, it's marked just as she drew it.
+  claim if slide_in(drawing, result.sections) is not none
+      or is_only_mislabeled(drawing, result.sections) {
+    result.flip is none and identical(result.shapes[..], drawing)
   }
 
   mark_against(question.answer(), drawing)

@@ -25,16 +25,7 @@ const stray_penalty: u32 = 100_000
 pub fn match_shapes(sections: [Section], drawing: [Shape], after: Spot? = none) -> List<Int?> {
   claim result.size == sections.size
   claim is_one_to_one(result, drawing.size)
-
-  // Where a side branch is cut, a shape that's over 30 mm from a limb never stands for it.
-  claim every at, section in sections {
-    if result[at] is some(drawn)
-        and sections.any(
-          other => other.tissue == section.tissue and other.source is :tube(_, true)
-        ) {
-      not ((drawing[drawn].oval.center - section.oval.center).length() > 30.0)
-    }
-  }
+  claim keeps_limbs_in_reach(result, sections, drawing)
 
   placed = drawing.map(shape => if after is some(move) { shape.moved(move) } else { shape })
   costs = sections.flat_map(
@@ -98,6 +89,20 @@ pub spec fn is_one_to_one(partners: [Int?], drawn_count: Int) -> Bool {
   every i in 0..partners.size {
     if partners[i] is some(drawn) {
       0 <= drawn < drawn_count and every earlier in 0..i { partners[earlier] != partners[i] }
+    }
+  }
+}
+
+// Where a side branch is cut, a shape that's over 30 mm from a limb never stands for it.
+pub spec fn keeps_limbs_in_reach(partners: [Int?], sections: [Section], drawing: [Shape]) -> Bool {
+  require partners.size == sections.size and is_one_to_one(partners, drawing.size)
+
+  every at, section in sections {
+    if partners[at] is some(drawn)
+        and sections.any(
+          other => other.tissue == section.tissue and other.source is :tube(_, true)
+        ) {
+      not ((drawing[drawn].oval.center - section.oval.center).length() > 30.0)
     }
   }
 }
