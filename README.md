@@ -10,6 +10,13 @@ shaves the specimen down to the glass, and lays your drawing over the true slice
 
 It's written in Stet, whose pages are experimental. It has only been tried in Chromium.
 
+## A question for the owner
+
+When one shape lands on its neighbor's place, the same drawing can be a slide, or one stray shape
+among right ones. A slide is to be paired as after the move, but a stray is never to cost you the
+others, and both can't hold. For now the closer reading wins, as "How a drawing is marked" says. Is
+that the line that you want?
+
 ## Using it
 
 1. Drag the specimen to rock it. The eyes mark the viewing side, and the heavy edge is the top. Until
@@ -109,6 +116,32 @@ These rules haven't been tried on students.
 A drawing that does neither leaves that drill where it is. A mirrored or turned drawing is judged
 put back, so it may still earn a step in "Slanted tubes" or "Every branch".
 
+## Limits
+
+These rules can't settle every drawing.
+
+- A slide or a swap of labels that happens to fit when it's flipped or turned is marked like any
+  mirror or turn. You're told of the way that earns the most credit, which on rare occasions isn't
+  the way that it fits.
+- A drawing hasn't slid if it's over 20 mm out, has a shape missing, extra or wrongly labeled, or has
+  one that's over 10 mm out after the move. It may then be called mirrored, turned, too round or
+  short of a branch. So may wrong labels, if a shape is also missing, extra or over 10 mm out.
+- A real mirror or turn that's too inexact to fit may pass for a slide, or for wrong labels.
+- An inexact slide that puts a shape on its neighbor's place may be paired as one stray shape, and be
+  a slip. And one stray among inexact shapes may pass for a slide, and cost you the others.
+- Wrong labels don't change the pairing. Where two structures are close, a shape may be paired with
+  the one whose label it has, and be called misplaced or too round, or leave a branch missed.
+- A line of 3 mm still makes a circle. A line across a round shape is usually "Too stretched", which
+  is no slip.
+
+These stay as they are, by the owner's choice:
+
+- A mirror on a next slice, or an upside-down drawing on any cut, may count as another skill's slip.
+- A second tab can earn a step or a level on a cut that the first has revealed.
+- Most hard specimens have no next slice.
+- A stroke that begins on a handle takes that handle.
+- The first pointer on the sheet holds it, even if it's a palm.
+
 ## Relationships
 
 There are two directions: left to right, and top to bottom. Two true shapes have a relationship in
@@ -154,9 +187,9 @@ of the rules below, and are only tested:
 - **Pairing your shapes with the true ones.** Every proof about marks, slips and relationships takes
   the pairs as given. That shapes get paired at all, and with the best partners, is tested against
   every pairing of up to four.
-- **Geometry:** working out the slice, measuring distances, sizes and angles, and flipping or turning
-  a drawing. The proofs use the same formulas as the code. The slice is tested by hand and against a
-  plain model.
+- **Geometry:** working out the slice, measuring distances, sizes and angles, and moving, flipping or
+  turning a drawing. The proofs use the same formulas as the code. The slice is tested by hand and
+  against a plain model.
 - **Joining the rules to the page:** that the drawing on your sheet is the one that's marked, that
   its marks are the ones that move your drills and level, and all that's shown, said or saved.
 
@@ -176,7 +209,8 @@ of the rules below, and are only tested:
   fault just when it's outside a tolerance above. A cut is flawless just when nothing is mirrored,
   turned, missed, extra or faulted.
 - Only tested: turning a stroke into an oval; that on a lesson's cut, a drawing that's inside the
-  tolerances is flawless and passes its drill; and that one stray shape costs you only one.
+  tolerances is flawless and passes its drill; and that one stray shape costs you only one, unless
+  a slide fits better.
 
 **Cuts that barely graze a structure are never set.**
 - Proved, of every cut and next slice: a tube that comes within 3 mm of the glass doesn't end, level
@@ -205,7 +239,11 @@ of the rules below, and are only tested:
   flipped left to right; that the glass has the step's tilt; that first steps have just one or two
   tubes; and that each drill's cuts catch its slip in an inexact drawing.
 - Only tested: that "Left and right" is shown just when the mirror image would have been caught.
-- Not promised: that a mirror is caught on a next slice, where it may count as another skill's slip.
+
+**If your drawing has slid, or only its labels are wrong, it's never called mirrored or turned.**
+- Proved: a drawing that's found to be either is never called so, and is marked where you drew it.
+- Only tested: finding that, against a model that tries every pairing; and that an exact drawing that
+  has slid has each shape paired with its own, and is no slip.
 
 **Unless a layout is mirrored, two shapes that are right are never said to be flipped or
 flattened.**
