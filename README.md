@@ -10,13 +10,6 @@ shaves the specimen down to the glass, and lays your drawing over the true slice
 
 It's written in Stet, whose pages are experimental. It has only been tried in Chromium.
 
-## A question for the owner
-
-When one shape lands on its neighbor's place, the same drawing can be a slide, or one stray shape
-among right ones. A slide is to be paired as after the move, but a stray is never to cost you the
-others, and both can't hold. For now the closer reading wins, as "How a drawing is marked" says. Is
-that the line that you want?
-
 ## Using it
 
 1. Drag the specimen to rock it. The eyes mark the viewing side, and the heavy edge is the top. Until
@@ -88,10 +81,10 @@ These rules haven't been tried on students.
   *slid*, and is never called mirrored or turned. Its shapes are paired as they would be after the
   move, but are marked, shown and recorded where you drew them. Still no branch is matched from over
   30 mm.
-- One stray shape can make a drawing seem to have slid. So if all your shapes but one are right as
-  drawn, and pairing them after the move would leave fewer right, they're paired as drawn. That gives
-  way only if the slide fits better: the move leaves every shape nearer to its partner than the
-  farthest of those right ones was.
+- When a drawing could be a slide or one stray shape, the closer reading wins. It could be one stray
+  if all your shapes but one are right as drawn, and pairing them after the move would leave fewer
+  right. They're then paired as drawn, unless the move leaves every shape nearer to its partner than
+  the farthest of those right ones was.
 - If a drawing doesn't fit as drawn, flipped or turned, but fits as drawn once labels are ignored,
   *only its labels are wrong*, and it's never called mirrored or turned.
 - A shape earns a point of *credit* for being in place, and another for being right.
@@ -217,8 +210,10 @@ of the rules below, and are only tested:
   off or turn back there, and its slant there is under 70°. No mass is missed by less than 3 mm, or
   cut in the last 30% of the way out from its center. The points that outline a shape keep 3 mm from
   the sheet's edge, and from those of any other shape.
-- Only tested: that fair cuts are accepted; that moving the glass 2 mm neither adds a shape nor loses
-  one; and that each shape's place can be seen in the opening picture, and is never covered by a name.
+- Only tested: that fair cuts are accepted; that each shape's place can be seen in the opening
+  picture, and is never covered by a name; and that moving the glass 2 mm doesn't change the number
+  of places where a tube or a mass crosses it. Two limbs of a fork can still join within 2 mm, as at
+  level 4 with seed 87.
 
 **Each slip leads to cuts that start simple and tilt further.**
 - Proved: mirrors, turns and slips are called by the rules above, and so is showing "Slanted tubes"

@@ -73,8 +73,9 @@ fn check_slice(question: Question) {
 }
 
 // This doesn't go by graze.stet's formulas. A graze is what a slightly misjudged plane would
-// change.
-test "moving the plane 2 mm either way neither adds a shape nor loses one" (
+// change. This counts crossings and not separate outlines, since two limbs of a fork can join
+// within 2 mm, as at level 4 with seed 87.
+test "tubes and masses cross the glass in as many places when it's moved 2 mm either way" (
   focus: Skill?,
   step: Step,
   seed: u32,
