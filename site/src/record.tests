@@ -1,10 +1,12 @@
 // The record of her cuts, as it's kept and as it's shown.
 import json
 import test_tabs { BrowserTab, css, open_blank_tab, open_tab }
+import ./rules/marking { model_drawing }
+import ./rules/mirror { flipped }
 import ./rules/record { Cut, Record }
 import ./rules/samples { exact, mirrored, recorded, squashed, turned }
 import ./rules/specimen { Tissue }
-import ./steps { briefing, draw_first_cut, drawn, numbers, place, question_in }
+import ./steps { briefing, draw, draw_first_cut, drawn, numbers, open_at, place, question_in }
 
 with test_tabs
 
@@ -94,6 +96,22 @@ test "an empty record has no habit, count or picture" {
   tab.click("Your habits")
   expect tab.count(css(".no-habit")) == 1 and tab.count(css(".habit, .habits, .cuts")) == 0
   expect column(tab, 2) + column(tab, 3) == List.filled(10, "Not tested yet")
+}
+
+test "one mirrored cut is counted from its own side, and choosing its count heads the pictures" {
+  tab = open_at("\{}", 1)
+  draw(tab, flipped(model_drawing(question_in(tab)), :sideways))
+  tab.click("Make the cut")
+  tab.click("Your habits")
+  expect tab.count(css(".no-habit")) == 1
+  expect column(tab, 2) == ["1 of 1 cut", "0 of 1 cut", "0 of 1 cut", "0 of 1 cut", "0 of 1 cut"]
+  expect column(tab, 3) == List.filled(5, "Not tested yet")
+
+  tab.click("Flipping left to right, from above: 1 of 1 cut")
+  expect tab.texts(css("#cuts h3")) == ["Seen from above, where you flip left and right"]
+  expect cards(tab) == ["Mirrored left to right"]
+  tab.click("Show all")
+  expect tab.texts(css("#cuts h3")) == ["Your cuts, newest first"]
 }
 
 test "the record has her habits, then its counts, and then its cuts with the newest first" {
