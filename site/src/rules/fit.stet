@@ -2,7 +2,7 @@
 import graph
 import vectors { vec2 }
 import ./drawing { Flip, Shape }
-import ./flaws { place_tolerance }
+import ./flaws { distance_from_place, place_tolerance }
 import ./slice { Section }
 import ./space { Spot }
 
@@ -56,7 +56,7 @@ fn can_pair_off(drawing: [Shape], sections: [Section], suits: fn(Shape, Section)
 }
 
 fn is_near(shape: Shape, section: Section) -> Bool {
-  (shape.oval.center - section.oval.center).length() <= place_tolerance
+  distance_from_place(shape, section) <= place_tolerance
 }
 
 fn average(spots: [Spot]) -> Spot? {

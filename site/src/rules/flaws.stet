@@ -18,12 +18,15 @@ pub fn is_plainly_oval(oval: Oval) -> Bool { oval.elongation() >= plainly_oval }
 // A shape can be recognized when it's a little too far out to be marked right.
 pub const roughly_placed = 15.0
 
+pub fn distance_from_place(shape: Shape, section: Section) -> F64 {
+  (shape.oval.center - section.oval.center).length()
+}
+
 pub fn is_in_place(shape: Shape, section: Section) -> Bool {
   spec distance = (shape.oval.center - section.oval.center).length()
   claim result == (shape.tissue == section.tissue and distance <= 15.0)
 
-  shape.tissue == section.tissue
-    and (shape.oval.center - section.oval.center).length() <= roughly_placed
+  shape.tissue == section.tissue and distance_from_place(shape, section) <= roughly_placed
 }
 
 pub fn flaws_of(shape: Shape, section: Section) -> List<Flaw> {
@@ -32,7 +35,7 @@ pub fn flaws_of(shape: Shape, section: Section) -> List<Flaw> {
   (drawn, truth) = (shape.oval, section.oval)
   var flaws = List<Flaw>()
   if shape.tissue != section.tissue { flaws.push(:wrong_label) }
-  if (drawn.center - truth.center).length() > place_tolerance { flaws.push(:misplaced) }
+  if distance_from_place(shape, section) > place_tolerance { flaws.push(:misplaced) }
   if outline_flaw(drawn, truth) is some(flaw) { flaws.push(flaw) }
   if drawn.size() * size_tolerance < truth.size() { flaws.push(:too_small) }
   if drawn.size() > truth.size() * size_tolerance { flaws.push(:too_large) }

@@ -1,7 +1,7 @@
 // Decides which drawn shape was meant for each true one.
 import graph
 import ./drawing { Shape }
-import ./flaws { flaws_of, is_in_place }
+import ./flaws { distance_from_place, flaws_of, is_in_place }
 import ./slice { Section }
 import ./space { Spot }
 
@@ -71,7 +71,7 @@ fn pairs_of(sections: [Section], drawing: [Shape], partners: [Int?]) -> List<Pai
   var pairs = List<Pair>()
   for at, section in sections {
     shape = drawing[partners[at] else continue]
-    distance = (shape.oval.center - section.oval.center).length()
+    distance = distance_from_place(shape, section)
     pairs.push(Pair { distance, is_right: flaws_of(shape, section).is_empty() })
   }
 
@@ -114,7 +114,7 @@ fn penalty(section: Section, shape: Shape) -> u32 {
 
 // The cost levels off with distance, so a stray shape can't pull a good pair apart.
 fn cost(section: Section, shape: Shape, sections: [Section]) -> u32 {
-  distance = (shape.oval.center - section.oval.center).length()
+  distance = distance_from_place(shape, section)
   is_mislabeled = shape.tissue != section.tissue
   if is_mislabeled and distance > mislabeled_reach { return unmatched_cost }
   if is_beyond_limb(section, shape, sections) { return unmatched_cost }
@@ -125,6 +125,5 @@ fn cost(section: Section, shape: Shape, sections: [Section]) -> u32 {
 }
 
 fn is_beyond_limb(section: Section, shape: Shape, sections: [Section]) -> Bool {
-  (shape.oval.center - section.oval.center).length() > limb_reach
-    and section.is_limb_among(sections)
+  distance_from_place(shape, section) > limb_reach and section.is_limb_among(sections)
 }

@@ -1,6 +1,6 @@
 // Puts a report into words.
 import ./drawing { Shape }
-import ./flaws { Flaw, is_in_place, place_tolerance, turn_tolerance }
+import ./flaws { Flaw, distance_from_place, is_in_place, place_tolerance, turn_tolerance }
 import ./marking { Report }
 import ./oval { Oval }
 import ./relationships { Relationship }
@@ -93,7 +93,7 @@ fn explain(flaw: Flaw, shape: Shape, section: Section) -> Text {
   (drawn, truth) = (shape.oval, section.oval)
   match flaw {
     :wrong_label => "You labeled it “{shape.tissue.name}”."
-    :misplaced => "Yours is {figure_past(place_tolerance, (drawn.center - truth.center).length())} mm out, too far {direction(drawn.center - truth.center)}."
+    :misplaced => "Yours is {figure_past(place_tolerance, distance_from_place(shape, section))} mm out, too far {direction(drawn.center - truth.center)}."
     :too_round if section.source is :tube(slant, _) =>
       "Too round. A {slant.to_fixed(0)}° slant stretches it to {measurements(truth)}."
     :too_round => "Too round. It’s {measurements(truth)}."
