@@ -1,8 +1,7 @@
 // Tells a layout that's mirrored or turned from one that's merely inexact.
-import vectors { vec2 }
 import ./drawing { Flip, Shape }
 import ./fit { is_only_mislabeled, slide_in }
-import ./flaws { flaws_of, is_in_place, place_tolerance, roughly_placed }
+import ./flaws { flaws_of, is_in_place }
 import ./matching { match_shapes }
 import ./slice { Section }
 
@@ -94,24 +93,6 @@ pub fn shows_its_side(drawing: [Shape], sections: [Section], partners: [Int?]) -
 
   count_partners_in_place(drawing, sections, partners) > too_few(drawing)
     and flip_in(flipped(drawing, :sideways), sections) == :sideways
-}
-
-// Whether every drawing that's inside the tolerances can be told from its mirror image. That takes
-// two shapes whose mirror images aren't right, and one of them out of place, even if they're drawn
-// as far off as a right shape can be.
-pub fn is_lopsided(sections: [Section]) -> Bool {
-  count_images_beyond(place_tolerance + place_tolerance, sections) >= 2
-    and count_images_beyond(roughly_placed + place_tolerance, sections) >= 1
-}
-
-// How many true shapes have a mirror image that's farther than this from each with their label.
-fn count_images_beyond(distance: F64, sections: [Section]) -> Int {
-  sections.count(section => {
-    image = section.oval.center * vec2(-1.0, 1.0)
-    sections.all(
-      other => other.tissue != section.tissue or (other.oval.center - image).length() > distance
-    )
-  })
 }
 
 pub fn flipped(drawing: [Shape], flip: Flip?) -> List<Shape> {

@@ -116,16 +116,3 @@ test "wherever one shape has strayed, the layout isn't mirrored" (seed: u32) {
     expect flip_in(drawing, sections) is none and count_right(drawing, sections) >= truth.size - 1
   }
 }
-
-test "a lopsided layout has a shape whose mirror image is over 25 mm from any with its label" {
-  expect is_lopsided([circle(:artery, 12.6, 30.0), circle(:vein, -12.6, 30.0)].map(section_like))
-  expect not is_lopsided(
-    [circle(:artery, 12.4, 30.0), circle(:vein, -12.4, 30.0)].map(section_like)
-  )
-  expect not is_lopsided([circle(:vein, 30.0, 0.0), circle(:vein, -30.0, 24.0)].map(section_like))
-}
-
-test "a lopsided layout has a second shape whose mirror image is over 20 mm from any" {
-  expect is_lopsided([circle(:artery, 40.0, 30.0), circle(:vein, 10.1, 0.0)].map(section_like))
-  expect not is_lopsided([circle(:artery, 40.0, 30.0), circle(:vein, 9.9, 0.0)].map(section_like))
-}

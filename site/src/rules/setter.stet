@@ -3,10 +3,10 @@
 import random { Rng }
 import vectors { vec2 }
 import ./camera { Camera, opening_pose }
+import ./flaws { place_tolerance, roughly_placed }
 import ./growth { between, grow_mass, grow_vessel, has_room }
 import ./lesson { Lesson }
 import ./marking { Skill, mark, model_drawing }
-import ./mirror { is_lopsided }
 import ./plane { Plane, Side }
 import ./question { Question }
 import ./slice { Section, slice }
@@ -169,6 +169,24 @@ fn steepest_slant(question: Question) -> F64 {
 
 // One shape is never called mirrored, so it may be anywhere.
 fn catches_mirror(sections: [Section]) -> Bool { sections.size == 1 or is_lopsided(sections) }
+
+// Whether every drawing that's inside the tolerances can be told from its mirror image. That takes
+// two shapes whose mirror images aren't right, and one of them out of place, even if they're drawn
+// as far off as a right shape can be.
+fn is_lopsided(sections: [Section]) -> Bool {
+  count_images_beyond(place_tolerance + place_tolerance, sections) >= 2
+    and count_images_beyond(roughly_placed + place_tolerance, sections) >= 1
+}
+
+// How many true shapes have a mirror image that's farther than this from each with their label.
+fn count_images_beyond(distance: F64, sections: [Section]) -> Int {
+  sections.count(section => {
+    image = section.oval.center * vec2(-1.0, 1.0)
+    sections.all(
+      other => other.tissue != section.tissue or (other.oval.center - image).length() > distance
+    )
+  })
+}
 
 // A right answer has to show the skill.
 fn tests_skill(question: Question, skill: Skill) -> Bool {

@@ -2,7 +2,7 @@ import ./drawing { Shape }
 import ./lesson { Step }
 import ./mirror { flipped }
 import ./oval { Oval }
-import ./samples { circle, column, is_inside, series_of, tissue_at }
+import ./samples { circle, column, is_inside, section_like, series_of, tissue_at }
 
 test "every lesson gets a cut at its tilt, which a right drawing passes" (
   focus: Skill?,
@@ -128,6 +128,19 @@ test "a layout that a right drawing could leave unclear isn't set" {
   on_the_midline = mark(question, [circle(:artery, 0.0, -30.0), circle(:vein, 0.0, 30.0)])
   expect on_the_midline.is_perfect() and on_the_midline.outcome(:sides) == :unclear
   expect not catches_mirror(question.answer())
+}
+
+test "a lopsided layout has a shape whose mirror image is over 25 mm from any with its label" {
+  expect is_lopsided([circle(:artery, 12.6, 30.0), circle(:vein, -12.6, 30.0)].map(section_like))
+  expect not is_lopsided(
+    [circle(:artery, 12.4, 30.0), circle(:vein, -12.4, 30.0)].map(section_like)
+  )
+  expect not is_lopsided([circle(:vein, 30.0, 0.0), circle(:vein, -30.0, 24.0)].map(section_like))
+}
+
+test "a lopsided layout has a second shape whose mirror image is over 20 mm from any" {
+  expect is_lopsided([circle(:artery, 40.0, 30.0), circle(:vein, 10.1, 0.0)].map(section_like))
+  expect not is_lopsided([circle(:artery, 40.0, 30.0), circle(:vein, 9.9, 0.0)].map(section_like))
 }
 
 test "a mirrored drawing isn't flawless at the first step on branches" {
