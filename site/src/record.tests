@@ -1,8 +1,8 @@
 // The record of her cuts, as it's kept and as it's shown.
 import json
 import test_tabs { BrowserTab, css, open_blank_tab, open_tab }
+import ./rules/drawing { reoriented }
 import ./rules/marking { model_drawing }
-import ./rules/mirror { flipped }
 import ./rules/record { Cut, Record }
 import ./rules/samples { exact, mirrored, recorded, squashed, turned }
 import ./rules/specimen { Tissue }
@@ -100,7 +100,7 @@ test "an empty record has no habit, count or picture" {
 
 test "one mirrored cut is counted from its own side, and choosing its count heads the pictures" {
   tab = open_at("\{}", 1)
-  draw(tab, flipped(model_drawing(question_in(tab)), :sideways))
+  draw(tab, reoriented(model_drawing(question_in(tab)), :sideways))
   tab.click("Make the cut")
   tab.click("Your habits")
   expect tab.count(css(".no-habit")) == 1

@@ -1,9 +1,8 @@
 // On the page, she isn't blamed for a slip that she didn't make, or charged twice for one she did.
 import test_tabs { BrowserTab, css, open_tab, role }
 import vectors { vec2 }
-import ./rules/drawing { Flip, Shape }
+import ./rules/drawing { Reorientation, Shape, reoriented }
 import ./rules/marking { model_drawing }
-import ./rules/mirror { flipped }
 import ./rules/samples { series_of, slid, with_labels_swapped }
 import ./steps {
   choose, draw, draw_correctly, draw_first_cut, drawn, make_the_cut, open_at, press_at, question_in,
@@ -90,15 +89,15 @@ test "two labels that are swapped are called wrong labels, and open no drill" {
 
 test "a slip in a second tab goes back one step from where the first has left the drill" {
   set_time_limit(120s)
-  (step, first_flip, after_first, after_second) = each(
+  (step, first_way, after_first, after_second) = each(
     (2, none, "Step 4 of 4 · 50° tilt", "Step 3 of 4 · 36° tilt"),
-    (3, some(Flip.sideways), "Step 3 of 4 · 36° tilt", "Step 2 of 4 · 18° tilt"),
+    (3, some(Reorientation.sideways), "Step 3 of 4 · 36° tilt", "Step 2 of 4 · 18° tilt"),
   )
   first = open_at("\{\"sides\":\{\"step\":{step}}}", 14)
   second = open_tab("/")
   exact = exact_in(first)
-  draw(first, flipped(exact, first_flip))
-  draw(second, flipped(exact, :sideways))
+  draw(first, reoriented(exact, first_way))
+  draw(second, reoriented(exact, :sideways))
   expect make_the_cut(first)[1] == "Up next: Left and right {after_first}"
   expect make_the_cut(second)
     == ["Mirrored left to right", "Up next: Left and right {after_second}"]

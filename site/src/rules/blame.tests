@@ -57,12 +57,12 @@ test "an exact slanted trunk isn't too round, though its round branch is drawn o
     == (["1 of 2 right", "Well seen.", "Yours is 19 mm out, too far up."], no_slip)
 }
 
-test "one misplaced shape isn't a mirror, though a flip would bring it into place" {
+test "one misplaced shape isn't a mirror, though mirroring would bring it into place" {
   expect told(forked_artery, :branches, [trunk, limb(31.0, 20.0)])
     == (["1 of 2 right", "Well seen.", "Yours is 29 mm out, too far down."], no_slip)
 }
 
-test "two shapes that are exact but flipped are a mirror" {
+test "two shapes that are exact but mirrored are called so" {
   drawing = [circle(:artery, -21.0, 2.0, across: 11.0), limb(-31.0, -9.0)]
   expect told(forked_artery, :branches, drawing)
     == (

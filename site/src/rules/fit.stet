@@ -1,7 +1,7 @@
 // Recognizes a drawing that has the true layout, though its shapes aren't right as they stand.
 import graph
 import vectors { vec2 }
-import ./drawing { Flip, Shape }
+import ./drawing { Reorientation, Shape, put_back }
 import ./flaws { distance_from_place, place_tolerance }
 import ./slice { Section }
 import ./space { Spot }
@@ -26,10 +26,9 @@ pub fn is_only_mislabeled(drawing: [Shape], sections: [Section]) -> Bool {
   can_pair_off(drawing, sections, is_near) and not fits_some_way(drawing, sections)
 }
 
-// Whether it fits as drawn, flipped or turned.
+// Whether it fits as drawn, mirrored or turned.
 fn fits_some_way(drawing: [Shape], sections: [Section]) -> Bool {
-  fits(drawing, sections)
-    or Flip.all.any(flip => fits(drawing.map(shape => shape.flipped(flip)), sections))
+  fits(drawing, sections) or Reorientation.all.any(way => fits(put_back(drawing, way), sections))
 }
 
 fn fits(drawing: [Shape], sections: [Section]) -> Bool {

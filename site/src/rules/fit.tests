@@ -29,15 +29,16 @@ test "a drawing hasn't slid if a shape is missing, extra or wrongly labeled" {
   expect slide_of([drawing[0], Shape { ..drawing[1], tissue: :duct }]) is none
 }
 
-test "a drawing that fits when it's flipped is mirrored, though a move would fit it too" {
+test "a drawing that fits when it's mirrored is called so, though a move would fit it too" {
   truth = [circle(:artery, -9.0, -20.0, across: 12.0), circle(:vein, -9.0, 20.0, across: 12.0)]
-  expect mark_against(truth.map(section_like), slid(truth, vec2(18.0, 0.0))).flip == :sideways
+  expect mark_against(truth.map(section_like), slid(truth, vec2(18.0, 0.0))).reorientation
+    == :sideways
 }
 
-test "a drawing that fits when it's flipped is mirrored, though swapping labels would fit it too" {
+test "a drawing that fits when it's mirrored is called so, though swapping labels would fit it too" {
   truth = [circle(:artery, -25.0, 10.0, across: 12.0), circle(:vein, 25.0, 10.0, across: 12.0)]
   drawing = with_labels_swapped(truth, :artery, :vein)
-  expect mark_against(truth.map(section_like), drawing).flip == :sideways
+  expect mark_against(truth.map(section_like), drawing).reorientation == :sideways
 }
 
 test "shapes that have slid onto their neighbors' places don't show left and right" {

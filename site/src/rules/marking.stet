@@ -1,10 +1,10 @@
 // Marks a drawing against the true slice, and says what that shows about each skill.
 import json { Json }
-import ./drawing { Flip, Shape }
+import ./drawing { Reorientation, Shape, put_back }
 import ./fit { is_only_mislabeled, slide_in }
 import ./flaws { Flaw, deserves, flaws_of, is_in_place, is_plainly_oval }
 import ./matching { is_one_to_one, keeps_limbs_in_reach, match_shapes, match_slid_shapes }
-import ./mirror { flip_in, flipped, shows_its_side }
+import ./reading { reorientation_in, shows_its_side }
 import ./question { Question }
 import ./slice { Section, slice }
 
@@ -20,7 +20,7 @@ pub type Outcome = shown | slipped | unclear
 // she drew it.
 pub type Report {
   pub readonly sections: List<Section>,
-  pub readonly flip: Flip?,
+  pub readonly reorientation: Reorientation?,
   pub readonly shapes: List<Shape>,
   pub readonly partners: List<Int?>,
 }
@@ -31,8 +31,8 @@ pub type Report {
 pub fn mark(question: Question, drawing: [Shape]) -> Report {
   claim identical(result.sections, slice(question.specimen, question.plane))
   claim result.shapes.size == drawing.size
-  claim result.flip == flip_in(drawing, result.sections)
-  claim identical(result.shapes, flipped(drawing, result.flip))
+  claim result.reorientation == reorientation_in(drawing, result.sections)
+  claim identical(result.shapes, put_back(drawing, result.reorientation))
   claim result.partners == match slide_in(drawing, result.sections) {
     some(move) => match_slid_shapes(result.sections, result.shapes, move)
     none => match_shapes(result.sections, result.shapes)
@@ -41,7 +41,7 @@ pub fn mark(question: Question, drawing: [Shape]) -> Report {
   // If her drawing has slid, or only its labels are wrong, it's marked just as she drew it.
   claim if slide_in(drawing, result.sections) is not none
       or is_only_mislabeled(drawing, result.sections) {
-    result.flip is none and identical(result.shapes[..], drawing)
+    result.reorientation is none and identical(result.shapes[..], drawing)
   }
 
   mark_against(question.answer(), drawing)
@@ -49,14 +49,14 @@ pub fn mark(question: Question, drawing: [Shape]) -> Report {
 
 // The record marks its cuts again by this, since it keeps no specimens.
 pub fn mark_against(take sections: List<Section>, drawing: [Shape]) -> Report {
-  flip = flip_in(drawing, sections)
-  shapes = flipped(drawing, flip)
+  reorientation = reorientation_in(drawing, sections)
+  shapes = put_back(drawing, reorientation)
   partners = match slide_in(drawing, sections) {
     some(move) => match_slid_shapes(sections, shapes, move)
     none => match_shapes(sections, shapes)
   }
 
-  Report { sections, flip, shapes, partners }
+  Report { sections, reorientation, shapes, partners }
 }
 
 // The drawing that's exactly right.
@@ -75,7 +75,7 @@ pub fn Report.is_missed(self, at: Int) -> Bool { @partners[at] is none }
 pub fn Report.is_right(self, at: Int) -> Bool { not @is_missed(at) and @flaws(at).is_empty() }
 pub fn Report.is_branch(self, at: Int) -> Bool { @sections[at].is_limb_among(@sections) }
 
-pub fn Report.is_turned(self) -> Bool { @flip is some(flip) and flip.is_turn }
+pub fn Report.is_turned(self) -> Bool { @reorientation is some(way) and way.is_turn }
 pub fn Report.right_count(self) -> Int { @positions().count(at => @is_right(at)) }
 
 // The positions in the drawing of the shapes that stand for nothing.
@@ -87,11 +87,11 @@ pub fn Report.extras(self) -> List<Int> {
 
 pub fn Report.is_perfect(self) -> Bool {
   claim result
-    == (@flip is none and @has_no_extras() and every at in 0..@sections.size {
+    == (@reorientation is none and @has_no_extras() and every at in 0..@sections.size {
       @partners[at] is some(drawn) and flaws_of(@shapes[drawn], @sections[at]).is_empty()
     })
 
-  @flip is none and @right_count() == @sections.size and @extras().is_empty()
+  @reorientation is none and @right_count() == @sections.size and @extras().is_empty()
 }
 
 pub fn Report.outcome(self, skill: Skill) -> Outcome {
@@ -106,7 +106,7 @@ pub fn Report.outcome(self, skill: Skill) -> Outcome {
   }
 
   match skill {
-    :sides => outcome_of(@flip is not none, shows_its_side(@shapes, @sections, @partners))
+    :sides => outcome_of(@reorientation is not none, shows_its_side(@shapes, @sections, @partners))
     :slant => @slant_outcome()
     :branches => @branches_outcome()
   }
@@ -147,7 +147,7 @@ fn Report.positions(self) -> List<Int> { List.filled_by(@sections.size, at => at
 
 spec fn Report.slips_on(self, skill: Skill) -> Bool {
   match skill {
-    :sides => @flip is not none
+    :sides => @reorientation is not none
     :slant => any at in 0..@sections.size { @is_slanted_tube(at) and @has_flaw(at, :too_round) }
     :branches => any at in 0..@sections.size { @is_limb(at) and @partners[at] is none }
   }

@@ -1,4 +1,5 @@
 import vectors { vec2, vec3 }
+import ./drawing { reoriented }
 import ./oval { Oval }
 import ./plane { Plane }
 import ./samples { circle, column, egg }
@@ -41,15 +42,15 @@ test "a right drawing shows the skills that the cut tests" {
 test "a turn carries an oval's direction round with it" {
   leaning = Shape { ..vein, oval: Oval { ..vein.oval, length: 30.0, angle: 30.0 } }
   expect leaning.oval.contains(vec2(37.0, -23.0))
-  expect leaning.flipped(:half_turn).oval.contains(vec2(-37.0, 23.0))
-  expect leaning.flipped(:quarter_left).oval.contains(vec2(-23.0, -37.0))
-  expect leaning.flipped(:quarter_right).oval.contains(vec2(23.0, 37.0))
+  expect leaning.reoriented(:half_turn).oval.contains(vec2(-37.0, 23.0))
+  expect leaning.reoriented(:quarter_counterclockwise).oval.contains(vec2(-23.0, -37.0))
+  expect leaning.reoriented(:quarter_clockwise).oval.contains(vec2(23.0, 37.0))
 }
 
 test "a mirrored layout is one mistake, and not three misplaced shapes" {
-  flip = each(Flip.sideways, Flip.upside_down)
-  report = fork(flipped([trunk, limb, vein], flip))
-  expect report.flip == flip and report.right_count() == 3 and not report.is_perfect()
+  way = each(Reorientation.sideways, Reorientation.upside_down)
+  report = fork(reoriented([trunk, limb, vein], way))
+  expect report.reorientation == way and report.right_count() == 3 and not report.is_perfect()
   expect outcomes(report) == [:slipped, :unclear, :shown]
 }
 
@@ -60,8 +61,8 @@ test "a layout can be mirrored and miss a branch" {
 
 test "one shape on the wrong side is only misplaced" {
   report = fork([trunk, limb, circle(:vein, -25.0, -30.0)])
-  expect report.flip is none and report.flaws(2) == [:misplaced]
-  expect fork([circle(:vein, -25.0, -30.0)]).flip is none
+  expect report.reorientation is none and report.flaws(2) == [:misplaced]
+  expect fork([circle(:vein, -25.0, -30.0)]).reorientation is none
 }
 
 test "either limb of a fork is a branch to miss, but a lone vessel isn't" {
@@ -123,6 +124,6 @@ test "a mass that's drawn too round isn't a slanted tube" {
 test "a mirror turns an oval the other way" {
   leaning = Shape { ..vein, oval: Oval { ..vein.oval, length: 30.0, angle: 45.0 } }
   expect leaning.oval.contains(vec2(35.0, -20.0))
-  expect leaning.flipped(:sideways).oval.contains(vec2(-35.0, -20.0))
-  expect leaning.flipped(:upside_down).oval.contains(vec2(35.0, 20.0))
+  expect leaning.reoriented(:sideways).oval.contains(vec2(-35.0, -20.0))
+  expect leaning.reoriented(:upside_down).oval.contains(vec2(35.0, 20.0))
 }

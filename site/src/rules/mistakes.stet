@@ -1,5 +1,5 @@
 // The five mistakes that the record counts, and what one marked cut says about each.
-import ./drawing { Flip }
+import ./drawing { Reorientation }
 import ./marking { Report }
 import ./relationships { Direction, Fate, Relationship, relationships }
 
@@ -21,8 +21,8 @@ pub fn finding(report: Report, mistake: Mistake) -> Finding {
 }
 
 fn finding_in(report: Report, direction: Direction, fate: Fate) -> Finding {
-  mirror = if direction == :across { Flip.sideways } else { Flip.upside_down }
-  is_mirrored = report.flip == mirror
+  mirror = if direction == :across { Reorientation.sideways } else { Reorientation.upside_down }
+  is_mirrored = report.reorientation == mirror
   along = relationships(report).filter(found => found.direction == direction)
   is_usual = along.count(found => found.fate == fate) * 2 > along.size
   finding_of(is_usual or (is_mirrored and fate == :flipped), is_mirrored or not along.is_empty())
@@ -39,19 +39,23 @@ table finding_of(is_made: Bool, is_tested: Bool) -> Finding {
 spec fn tests(report: Report, mistake: Mistake) -> Bool {
   match mistake {
     :flips_across | :flattens_across =>
-      report.flip == :sideways or related(report, :across).size > 0
-    :flips_down | :flattens_down => report.flip == :upside_down or related(report, :down).size > 0
+      report.reorientation == :sideways or related(report, :across).size > 0
+    :flips_down | :flattens_down =>
+      report.reorientation == :upside_down or related(report, :down).size > 0
     :turns => report.sections.size >= 2
   }
 }
 
 spec fn makes(report: Report, mistake: Mistake) -> Bool {
   match mistake {
-    :flips_across => report.flip == :sideways or are_mostly(related(report, :across), :flipped)
-    :flips_down => report.flip == :upside_down or are_mostly(related(report, :down), :flipped)
+    :flips_across =>
+      report.reorientation == :sideways or are_mostly(related(report, :across), :flipped)
+    :flips_down =>
+      report.reorientation == :upside_down or are_mostly(related(report, :down), :flipped)
     :flattens_across => are_mostly(related(report, :across), :flattened)
     :flattens_down => are_mostly(related(report, :down), :flattened)
-    :turns => report.flip is some(:half_turn | :quarter_left | :quarter_right)
+    :turns =>
+      report.reorientation is some(:half_turn | :quarter_clockwise | :quarter_counterclockwise)
   }
 }
 

@@ -1,6 +1,6 @@
 // A slow, plain model of when a drawing fits its cut, which tries every pairing.
 import vectors { vec2 }
-import ./drawing { Flip, Shape }
+import ./drawing { Reorientation, Shape }
 import ./samples { slid }
 import ./slice { Section }
 
@@ -19,7 +19,7 @@ fn fits(drawing: [Shape], sections: [Section], within: F64 = 10.0) -> Bool {
 
 pub fn fits_some_way(drawing: [Shape], sections: [Section]) -> Bool {
   fits(drawing, sections)
-    or Flip.all.any(flip => fits(drawing.map(shape => shape.flipped(flip)), sections))
+    or Reorientation.all.any(way => fits(drawing.map(shape => shape.reoriented(way)), sections))
 }
 
 pub fn has_slid(drawing: [Shape], sections: [Section], within: F64 = 10.0) -> Bool {

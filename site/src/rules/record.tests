@@ -1,6 +1,6 @@
+import ./drawing { reoriented }
 import ./lesson { Lesson, Step }
 import ./marking { Skill, mark, model_drawing }
-import ./mirror { flipped }
 import ./samples { three_circles, three_tubes }
 import ./setter { set_question }
 
@@ -17,7 +17,7 @@ test "the record has the last 30 cuts, newest first" {
 test "a cut that's saved and read back is marked as it was" (focus: Skill?, step: Step, seed: u32) {
   set_time_limit(120s)
   question = set_question(Lesson { focus, step }, seed)
-  drawing = flipped(model_drawing(question), :quarter_left)
+  drawing = reoriented(model_drawing(question), :quarter_counterclockwise)
   cut = json.decode<Cut>(json.encode(Cut.of(question, drawing)))
   expect cut.side == question.plane.side() and cut.drawing == drawing
   expect cut.report() == mark(question, drawing)

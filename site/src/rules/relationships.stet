@@ -105,8 +105,13 @@ fn place_of(report: Report, at: Int, direction: Direction) -> Place? {
   (judged, section) = (try report.shape_for(at), report.sections[at])
   if judged.tissue != section.tissue { return none }
 
-  // A mirrored drawing was flipped to be judged, and a second flip gives it back as she drew it.
-  shape = if report.flip is some(flip) and not flip.is_turn { judged.flipped(flip) } else { judged }
+  // A mirrored drawing was put back to be judged, and mirroring it again gives what she drew.
+  shape = if report.reorientation is some(way) and not way.is_turn {
+    judged.reoriented(way)
+  } else {
+    judged
+  }
+
   Place { truth: direction.of(section.oval.center), drawn: direction.of(shape.oval.center) }
 }
 
@@ -169,8 +174,8 @@ spec fn her_place(report: Report, at: Int, direction: Direction) -> F64 {
 
   center = report.shapes[report.partners[at] else 0].oval.center
   match direction {
-    :across => if report.flip == :sideways { -center.x } else { center.x }
-    :down => if report.flip == :upside_down { -center.y } else { center.y }
+    :across => if report.reorientation == :sideways { -center.x } else { center.x }
+    :down => if report.reorientation == :upside_down { -center.y } else { center.y }
   }
 }
 
@@ -178,7 +183,7 @@ spec fn her_place(report: Report, at: Int, direction: Direction) -> F64 {
 // flattened.
 pub proof fn right_shapes_are_kept(report: Report, found: Relationship) {
   require is_as_defined(report, found)
-  require report.flip != :sideways and report.flip != :upside_down
+  require report.reorientation != :sideways and report.reorientation != :upside_down
   require is_well_seen(report, found.first) and is_well_seen(report, found.second)
 
   claim found.fate == :kept
@@ -196,7 +201,9 @@ spec fn is_well_seen(report: Report, at: Int) -> Bool {
 }
 
 proof fn right_shape_is_near(report: Report, at: Int, direction: Direction) {
-  require is_well_seen(report, at) and report.flip != :sideways and report.flip != :upside_down
+  require is_well_seen(report, at)
+    and report.reorientation != :sideways
+    and report.reorientation != :upside_down
 
   claim (her_place(report, at, direction) - true_place(report, at, direction)).abs() <= 10.0
 

@@ -19,7 +19,7 @@ pub data Remark {
 }
 
 pub fn headline(report: Report) -> Text {
-  if report.flip is some(flip) { return flip.mistake }
+  if report.reorientation is some(way) { return way.words }
   if report.is_perfect() { "You saw the slice" } else { score(report) }
 }
 

@@ -1,6 +1,5 @@
-import ./drawing { Shape }
+import ./drawing { Shape, reoriented }
 import ./lesson { Step }
-import ./mirror { flipped }
 import ./oval { Oval }
 import ./samples { circle, column, is_inside, section_like, series_of, tissue_at }
 
@@ -37,7 +36,7 @@ test "each drill's cuts catch the slip that they're about" (skill: Skill, step: 
   question = set_question(Lesson { focus: skill, step }, seed)
   right = model_drawing(question)
   wrong = match skill {
-    :sides => flipped(right, :sideways)
+    :sides => reoriented(right, :sideways)
     :slant =>
       right.map(shape => Shape { ..shape, oval: Oval { ..shape.oval, length: shape.oval.width } })
     :branches => right.filter(shape => shape != right[1])
@@ -145,7 +144,7 @@ test "a lopsided layout has a second shape whose mirror image is over 20 mm from
 
 test "a mirrored drawing isn't flawless at the first step on branches" {
   question = set_question(Lesson { focus: :branches, step: 0 }, each(1, 26))
-  expect mark(question, flipped(model_drawing(question), :sideways)).flip == :sideways
+  expect mark(question, reoriented(model_drawing(question), :sideways)).reorientation == :sideways
 }
 
 test "a tube isn't added where another would hide its cut" {

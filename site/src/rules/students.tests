@@ -1,14 +1,13 @@
 // Generated cuts, drawn as inexactly as README.md's tolerances allow, or with one kind of mistake.
 import random { Rng }
 import vectors { vec2 }
-import ./drawing { Flip, Shape }
+import ./drawing { Reorientation, Shape, reoriented }
 import ./flaws { flaws_of }
 import ./gesture { oval_from_stroke }
 import ./growth { between }
 import ./lesson { Lesson, Step }
 import ./marking { Report, Skill, mark, mark_against, model_drawing }
 import ./matching { match_shapes }
-import ./mirror { flipped }
 import ./oval { Oval }
 import ./plain_fit
 import ./question { Question }
@@ -60,7 +59,7 @@ fn rough_drawings(question: Question, seed: Int) -> List<List<Shape>> {
 fn misleading_drawings(question: Question) -> List<List<Shape>> {
   exact = model_drawing(question)
   List.filled_by(exact.size, turn => exact.map(shape => {
-    images = flipped(exact.filter(other => other.tissue == shape.tissue), :sideways)
+    images = reoriented(exact.filter(other => other.tissue == shape.tissue), :sideways)
     ways = images.map(image => image.oval.center - shape.oval.center).sorted_by(way => way.length())
     way = ways[turn % ways.size]
     center = shape.oval.center + way.normalize_or_zero() * min(way.length(), 9.99)
@@ -134,7 +133,7 @@ test "one stray shape is no mirror, and never costs her the others, unless a sli
   for rough in rough_drawings(question, seed) {
     drawing = with_a_stray(edit rng, rough)
     report = mark(question, drawing)
-    expect report.flip is none
+    expect report.reorientation is none
     expect report.right_count() >= drawing.size - 1
       or plain_fit.has_slid(drawing, sections, within: farthest_right(drawing, sections))
   }
@@ -166,8 +165,8 @@ test "in any lesson, a right drawing of two shapes or more that's mirrored is ca
   if question.answer().size == 1 { return }
 
   for drawing in rough_drawings(question, seed) + misleading_drawings(question) {
-    report = mark(question, flipped(drawing, :sideways))
-    expect report.flip == :sideways and report.right_count() == drawing.size
+    report = mark(question, reoriented(drawing, :sideways))
+    expect report.reorientation == :sideways and report.right_count() == drawing.size
   }
 }
 
@@ -179,9 +178,9 @@ test "in any lesson, an exact drawing that's turned is all right if it's put bac
   set_time_limit(120s)
   question = set_question(Lesson { focus, step }, seed)
   exact = model_drawing(question)
-  for turn in [Flip.half_turn, :quarter_left, :quarter_right] {
-    report = mark(question, flipped(exact, turn))
-    if report.flip is not none { expect report.right_count() == exact.size }
+  for turn in [Reorientation.half_turn, :quarter_counterclockwise, :quarter_clockwise] {
+    report = mark(question, reoriented(exact, turn))
+    if report.reorientation is not none { expect report.right_count() == exact.size }
   }
 }
 
@@ -301,7 +300,9 @@ test "an inexact drawing that has slid is never mirrored or turned" (
   sections = question.answer()
   for rough in rough_drawings(question, seed) {
     drawing = slid(rough, slide_of_up_to(edit rng, 22.0))
-    if plain_fit.has_slid(drawing, sections) { expect mark_against(sections, drawing).flip is none }
+    if plain_fit.has_slid(drawing, sections) {
+      expect mark_against(sections, drawing).reorientation is none
+    }
   }
 }
 
@@ -316,7 +317,7 @@ test "a drawing whose labels alone are wrong is never mirrored or turned, unless
     sections = question.answer()
     for right in rough_drawings(question, seed) + List.filled(10, model_drawing(question)) {
       drawing = with_labels_mixed(edit rng, right)
-      expect mark_against(sections, drawing).flip is none
+      expect mark_against(sections, drawing).reorientation is none
         or plain_fit.fits_some_way(drawing, sections)
     }
   }

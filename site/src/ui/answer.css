@@ -10,8 +10,8 @@
 .sideways { scale: -1 1; }
 .upside-down { scale: 1 -1; }
 .half-turn { rotate: 180deg; }
-.quarter-left { rotate: -90deg; }
-.quarter-right { rotate: 90deg; }
+.quarter-counterclockwise { rotate: -90deg; }
+.quarter-clockwise { rotate: 90deg; }
 
 .picking .part:not(.picked) { opacity: 0.18; }
 .picked .wall { stroke-width: 0.7; }

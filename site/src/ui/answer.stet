@@ -9,8 +9,10 @@ import ./session
 import ./sheet { DrawnOval, Ruling, points_of, view_box }
 import ./sketch
 
-pub view AnswerSheet(report: Report, is_flipped_back: Bool, chosen: Relationship?) {
-  live flip = if is_flipped_back { report.flip } else { none }
+pub view AnswerSheet(report: Report, is_put_back: Bool, chosen: Relationship?) {
+  // The move that's applied to her drawing, if she has asked to see it put back.
+  live correction = if is_put_back { report.reorientation?.inverse() } else { none }
+  live is_as_judged = is_put_back or report.reorientation is none
   live picked: List<Int> = if chosen is some(lost) { [lost.first, lost.second] } else { [] }
 
   <svg
@@ -27,11 +29,11 @@ pub view AnswerSheet(report: Report, is_flipped_back: Bool, chosen: Relationship
     }
     <g
       class="attempt"
-      class.sideways={@flip == :sideways}
-      class.upside-down={@flip == :upside_down}
-      class.half-turn={@flip == :half_turn}
-      class.quarter-left={@flip == :quarter_left}
-      class.quarter-right={@flip == :quarter_right}
+      class.sideways={@correction == :sideways}
+      class.upside-down={@correction == :upside_down}
+      class.half-turn={@correction == :half_turn}
+      class.quarter-counterclockwise={@correction == :quarter_counterclockwise}
+      class.quarter-clockwise={@correction == :quarter_clockwise}
     >
       for i, shape in sketch.drawing key i {
         <g class="part" class.picked={@picked.any(at => report.partners[at] == i)}>
@@ -41,9 +43,9 @@ pub view AnswerSheet(report: Report, is_flipped_back: Bool, chosen: Relationship
     </g>
     // These belong to the drawing as it was judged, so they wait until a mirrored or turned one is
     // put back.
-    if @flip == report.flip { <Ties report={report} picked={@picked}/> }
+    if @is_as_judged { <Ties report={report} picked={@picked}/> }
     for remark in remarks(report) {
-      if remark.number > report.sections.size and @flip != report.flip { continue }
+      if remark.number > report.sections.size and not @is_as_judged { continue }
       <g
         class="pin part"
         class.picked={@picked.has(remark.number - 1)}
@@ -80,7 +82,7 @@ view Ties(report: Report, picked: List<Int>) {
   }
 }
 
-pub view Feedback(report: Report, edit is_flipped_back: Bool, edit chosen: Relationship?) {
+pub view Feedback(report: Report, edit is_put_back: Bool, edit chosen: Relationship?) {
   live lost = worst_relationships(report)
 
   // The sheet shows the drawing as it was measured, so that it agrees with the sentence.
@@ -91,14 +93,14 @@ pub view Feedback(report: Report, edit is_flipped_back: Bool, edit chosen: Relat
     }
 
     @chosen = relationship
-    @is_flipped_back = report.is_turned()
+    @is_put_back = report.is_turned()
     Window.scroll_into_view("answer")
   }
 
   <h2 class="headline" class.perfect={report.is_perfect()} tabindex="-1" autofocus>
     {headline(report)}
   </h2>
-  if report.flip is not none {
+  if report.reorientation is not none {
     <div class="mirror-note">
       <p>
         if report.is_turned() {
@@ -108,7 +110,7 @@ pub view Feedback(report: Report, edit is_flipped_back: Bool, edit chosen: Relat
         }
       </p>
       <label>
-        <input type="checkbox" role="switch" checked={edit @is_flipped_back}/>
+        <input type="checkbox" role="switch" checked={edit @is_put_back}/>
         if report.is_turned() { "Turn my drawing back" } else { "Flip my drawing back" }
       </label>
     </div>

@@ -47,17 +47,17 @@ view Asking() {
 }
 
 view Answered(report: Report) {
-  var is_flipped_back = false
+  var is_put_back = false
   var chosen: Relationship? = none
 
   <CutFace>
     <div class="plate">
-      <AnswerSheet report={report} is_flipped_back={@is_flipped_back} chosen={@chosen}/>
+      <AnswerSheet report={report} is_put_back={@is_put_back} chosen={@chosen}/>
     </div>
     <p class="caption">"The filled shapes are the true slice, and the dashed ones are yours."</p>
   </CutFace>
   <section class="notes" aria-label="How you did">
-    <Feedback report={report} is_flipped_back={edit @is_flipped_back} chosen={edit @chosen}/>
+    <Feedback report={report} is_put_back={edit @is_put_back} chosen={edit @chosen}/>
     <footer>
       <UpNext/>
       <button class="primary" on.click={await drill.move_on()}>

@@ -1,39 +1,39 @@
 // Tells a layout that's mirrored or turned from one that's merely inexact.
-import ./drawing { Flip, Shape }
+import ./drawing { Reorientation, Shape, put_back, reoriented }
 import ./fit { is_only_mislabeled, slide_in }
 import ./flaws { flaws_of, is_in_place }
 import ./matching { match_shapes }
 import ./slice { Section }
 
-// The flip that makes sense of a drawing, if it needs one. It does only if two of its shapes or
-// more aren't right. Flipping has to bring two shapes or more, and most of the drawing, roughly
-// into place, which has to be more than were in place before. It also has to earn more credit, or a
-// flip that fits by chance would spoil right shapes. A drawing needs none if it has slid, or if
-// only its labels are wrong.
-pub fn flip_in(drawing: [Shape], sections: [Section]) -> Flip? {
-  claim (result is none) == (every flip: Flip { not makes_sense(flip, drawing, sections) })
-  claim if result is some(flip) { makes_sense(flip, drawing, sections) }
+// The mirror or turn that makes sense of a drawing, if it needs one. It does only if two of its
+// shapes or more aren't right. Putting it back has to bring two shapes or more, and most of the
+// drawing, roughly into place, which has to be more than were in place before. It also has to earn
+// more credit, or one that fits by chance would spoil right shapes. A drawing needs none if it has
+// slid, or if only its labels are wrong.
+pub fn reorientation_in(drawing: [Shape], sections: [Section]) -> Reorientation? {
+  claim (result is none) == (every way: Reorientation { not makes_sense(way, drawing, sections) })
+  claim if result is some(way) { makes_sense(way, drawing, sections) }
 
   // A student who has all of her shapes right but one is never told that they're mirrored or
   // turned.
   claim if count_right(drawing, sections) >= drawing.size - 1 { result is none }
 
   // One shape that's out of place never costs a student the others that she had right.
-  claim if result is some(flip) and count_in_place(drawing, sections) >= sections.size - 1 {
-    count_right(flipped(drawing, flip), sections) >= count_right(drawing, sections)
+  claim if result is some(way) and count_in_place(drawing, sections) >= sections.size - 1 {
+    count_right(put_back(drawing, way), sections) >= count_right(drawing, sections)
   }
 
-  // She's never told of one flip when the other would have given her more credit.
-  claim every other: Flip {
-    if result is some(flip) and makes_sense(other, drawing, sections) {
-      credit(flipped(drawing, flip), sections) >= credit(flipped(drawing, other), sections)
+  // She's never told of one mirror or turn when another would have given her more credit.
+  claim every other: Reorientation {
+    if result is some(way) and makes_sense(other, drawing, sections) {
+      credit(put_back(drawing, way), sections) >= credit(put_back(drawing, other), sections)
     }
   }
 
   // Of two that earn the same, she's told of the earlier.
-  claim every other: Flip {
-    if result is some(flip) and makes_sense(other, drawing, sections) and Int(other) < Int(flip) {
-      credit(flipped(drawing, flip), sections) > credit(flipped(drawing, other), sections)
+  claim every other: Reorientation {
+    if result is some(way) and makes_sense(other, drawing, sections) and Int(other) < Int(way) {
+      credit(put_back(drawing, way), sections) > credit(put_back(drawing, other), sections)
     }
   }
 
@@ -43,32 +43,32 @@ pub fn flip_in(drawing: [Shape], sections: [Section]) -> Flip? {
   }
 
   to_beat = max(count_in_place(drawing, sections), too_few(drawing))
-  var best: Flip? = none, most = credit(drawing, sections)
-  for at, flip in Flip.all {
+  var best: Reorientation? = none, most = credit(drawing, sections)
+  for at, way in Reorientation.all {
     invariant most
-      == credit(if best is some(way) { flipped(drawing, way) } else { drawing }, sections)
-    invariant if best is some(way) { Int(way) < at and makes_sense(way, drawing, sections) }
-    invariant every other: Flip {
+      == credit(if best is some(found) { put_back(drawing, found) } else { drawing }, sections)
+    invariant if best is some(found) { Int(found) < at and makes_sense(found, drawing, sections) }
+    invariant every other: Reorientation {
       if Int(other) < at and makes_sense(other, drawing, sections) {
-        earned = credit(flipped(drawing, other), sections)
-        best is some(way) and (earned < most or (earned == most and Int(way) <= Int(other)))
+        earned = credit(put_back(drawing, other), sections)
+        best is some(found) and (earned < most or (earned == most and Int(found) <= Int(other)))
       }
     }
 
-    put_back = flipped(drawing, flip)
-    if count_in_place(put_back, sections) > to_beat and credit(put_back, sections) > most {
-      best = flip
-      most = credit(put_back, sections)
+    shapes = put_back(drawing, way)
+    if count_in_place(shapes, sections) > to_beat and credit(shapes, sections) > most {
+      best = way
+      most = credit(shapes, sections)
     }
   }
 
   best
 }
 
-pub spec fn makes_sense(flip: Flip, drawing: [Shape], sections: [Section]) -> Bool {
-  in_place = count_in_place(flipped(drawing, flip), sections)
+pub spec fn makes_sense(way: Reorientation, drawing: [Shape], sections: [Section]) -> Bool {
+  in_place = count_in_place(put_back(drawing, way), sections)
   gained = in_place - count_in_place(drawing, sections)
-  spoiled = count_right(drawing, sections) - count_right(flipped(drawing, flip), sections)
+  spoiled = count_right(drawing, sections) - count_right(put_back(drawing, way), sections)
   not_right = drawing.size - count_right(drawing, sections)
   not_right >= 2
     and gained > 0
@@ -92,11 +92,7 @@ pub fn shows_its_side(drawing: [Shape], sections: [Section], partners: [Int?]) -
   }
 
   count_partners_in_place(drawing, sections, partners) > too_few(drawing)
-    and flip_in(flipped(drawing, :sideways), sections) == :sideways
-}
-
-pub fn flipped(drawing: [Shape], flip: Flip?) -> List<Shape> {
-  drawing.map(shape => if flip is some(way) { shape.flipped(way) } else { shape })
+    and reorientation_in(reoriented(drawing, :sideways), sections) == :sideways
 }
 
 // A layout can't be recognized from this many shapes in place.
