@@ -52,3 +52,7 @@ pub fn put_back(drawing: [Shape], reorientation: Reorientation?) -> List<Shape> 
 pub fn Shape.moved(self, move: Spot) -> Shape {
   Shape { ..self, oval: Oval { ..@oval, center: @oval.center + move } }
 }
+
+pub fn moved(drawing: [Shape], move: Spot) -> List<Shape> {
+  drawing.map(shape => shape.moved(move))
+}

@@ -1,7 +1,7 @@
 // Recognizes a drawing that has the true layout, though its shapes aren't right as they stand.
 import graph
 import vectors { vec2 }
-import ./drawing { Reorientation, Shape, put_back }
+import ./drawing { Reorientation, Shape, moved, put_back }
 import ./flaws { distance_from_place, place_tolerance }
 import ./slice { Section }
 import ./space { Spot }
@@ -16,7 +16,7 @@ pub fn slide_in(drawing: [Shape], sections: [Section]) -> Spot? {
   move = (try average(sections.map(section => section.oval.center)))
     - (try average(drawing.map(shape => shape.oval.center)))
   has_slid = move.length() <= longest_slide + rounding
-    and fits(drawing.map(shape => shape.moved(move)), sections)
+    and fits(moved(drawing, move), sections)
     and not fits_some_way(drawing, sections)
   if has_slid { move } else { none }
 }

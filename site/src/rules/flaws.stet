@@ -29,6 +29,8 @@ pub fn is_in_place(shape: Shape, section: Section) -> Bool {
   shape.tissue == section.tissue and distance_from_place(shape, section) <= roughly_placed
 }
 
+pub fn is_right(shape: Shape, section: Section) -> Bool { flaws_of(shape, section).is_empty() }
+
 pub fn flaws_of(shape: Shape, section: Section) -> List<Flaw> {
   claim every flaw: Flaw { result.has(flaw) == deserves(flaw, shape, section) }
 

@@ -2,11 +2,12 @@
 import json { Json }
 import ./drawing { Reorientation, Shape, put_back }
 import ./fit { is_only_mislabeled, slide_in }
-import ./flaws { Flaw, deserves, flaws_of, is_in_place, is_plainly_oval }
-import ./matching { is_one_to_one, keeps_limbs_in_reach, match_shapes, match_slid_shapes }
-import ./reading { reorientation_in, shows_its_side }
+import ./flaws { Flaw, deserves, flaws_of, is_in_place, is_plainly_oval, is_right }
+import ./matching { is_one_to_one, keeps_limbs_in_reach, match_moved_shapes, match_shapes }
+import ./reading { is_one_astray, reorientation_in, shows_its_side }
 import ./question { Question }
 import ./slice { Section, slice }
+import ./tally { count_right }
 
 // Keeping left and right, stretching a slanted tube, and finding every branch.
 pub type Skill = sides | slant | branches
@@ -34,8 +35,9 @@ pub fn mark(question: Question, drawing: [Shape]) -> Report {
   claim result.reorientation == reorientation_in(drawing, result.sections)
   claim identical(result.shapes, put_back(drawing, result.reorientation))
   claim result.partners == match slide_in(drawing, result.sections) {
-    some(move) => match_slid_shapes(result.sections, result.shapes, move)
-    none => match_shapes(result.sections, result.shapes)
+    some(move) if not is_one_astray(drawing, result.sections, move) =>
+      match_moved_shapes(result.sections, result.shapes, move)
+    else => match_shapes(result.sections, result.shapes)
   }
 
   // If her drawing has slid, or only its labels are wrong, it's marked just as she drew it.
@@ -52,8 +54,9 @@ pub fn mark_against(take sections: List<Section>, drawing: [Shape]) -> Report {
   reorientation = reorientation_in(drawing, sections)
   shapes = put_back(drawing, reorientation)
   partners = match slide_in(drawing, sections) {
-    some(move) => match_slid_shapes(sections, shapes, move)
-    none => match_shapes(sections, shapes)
+    some(move) if not is_one_astray(drawing, sections, move) =>
+      match_moved_shapes(sections, shapes, move)
+    else => match_shapes(sections, shapes)
   }
 
   Report { sections, reorientation, shapes, partners }
@@ -72,11 +75,15 @@ pub fn Report.flaws(self, at: Int) -> List<Flaw> {
 }
 
 pub fn Report.is_missed(self, at: Int) -> Bool { @partners[at] is none }
-pub fn Report.is_right(self, at: Int) -> Bool { not @is_missed(at) and @flaws(at).is_empty() }
+
+pub fn Report.is_right(self, at: Int) -> Bool {
+  @shape_for(at) is some(shape) and is_right(shape, @sections[at])
+}
+
 pub fn Report.is_branch(self, at: Int) -> Bool { @sections[at].is_limb_among(@sections) }
 
 pub fn Report.is_turned(self) -> Bool { @reorientation is some(way) and way.is_turn }
-pub fn Report.right_count(self) -> Int { @positions().count(at => @is_right(at)) }
+pub fn Report.right_count(self) -> Int { count_right(@shapes, @sections, @partners) }
 
 // The positions in the drawing of the shapes that stand for nothing.
 pub fn Report.extras(self) -> List<Int> {

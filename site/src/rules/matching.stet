@@ -1,7 +1,7 @@
 // Decides which drawn shape was meant for each true one.
 import graph
-import ./drawing { Shape }
-import ./flaws { distance_from_place, flaws_of, is_in_place }
+import ./drawing { Shape, moved }
+import ./flaws { distance_from_place, is_in_place, is_right }
 import ./slice { Section }
 import ./space { Spot }
 
@@ -20,27 +20,23 @@ const unmatched_cost: u32 = 1000
 const flaw_penalty: u32 = 10_000_000
 const stray_penalty: u32 = 100_000
 
-// For each true shape, the position in the drawing of the shape that's matched to it. Given a move,
-// it pairs the shapes as they would be after that.
-pub fn match_shapes(sections: [Section], drawing: [Shape], after: Spot? = none) -> List<Int?> {
+// For each true shape, the position in the drawing of the shape that's matched to it.
+pub fn match_shapes(sections: [Section], drawing: [Shape]) -> List<Int?> {
   claim result.size == sections.size
   claim is_one_to_one(result, drawing.size)
   claim keeps_limbs_in_reach(result, sections, drawing)
 
-  placed = drawing.map(shape => if after is some(move) { shape.moved(move) } else { shape })
   costs = sections.flat_map(
-    section => placed.map(shape => penalty(section, shape) + cost(section, shape, sections))
+    section => drawing.map(shape => penalty(section, shape) + cost(section, shape, sections))
   )
   proposals = graph.min_cost_assignment(sections.size, drawing.size, costs)
 
-  // The solver only proposes. A pair is kept here if it's plausible, and its drawn shape is free
-  // and in reach from where she drew it.
+  // The solver only proposes. A pair is kept here if it's plausible, and its drawn shape is free.
   var partners = List<Int?>()
   for i, section in sections {
     if proposals[i] is some(drawn)
         and drawn < drawing.size
-        and cost(section, placed[drawn], sections) < unmatched_cost
-        and not is_beyond_limb(section, drawing[drawn], sections)
+        and cost(section, drawing[drawn], sections) < unmatched_cost
         and not partners.has(Int(drawn)) {
       partners.push(Int(drawn))
     } else {
@@ -51,37 +47,18 @@ pub fn match_shapes(sections: [Section], drawing: [Shape], after: Spot? = none) 
   partners
 }
 
-// Pairs a drawing that has slid as it would be after `move`, which brings it back. But one stray
-// shape can make a drawing seem to have slid, and mustn't cost her the others that are right. So
-// those keep their partners, unless the move leaves every shape nearer than the farthest of them.
-pub fn match_slid_shapes(sections: [Section], drawing: [Shape], move: Spot) -> List<Int?> {
-  as_drawn = match_shapes(sections, drawing)
-  as_moved = match_shapes(sections, drawing, after: move)
-  right = pairs_of(sections, drawing, as_drawn).filter(pair => pair.is_right)
-  moved = drawing.map(shape => shape.moved(move))
-  is_one_astray = right.size >= drawing.size - 1
-    and pairs_of(sections, drawing, as_moved).count(pair => pair.is_right) < right.size
-    and farthest(right) <= farthest(pairs_of(sections, moved, as_moved))
-  if is_one_astray { as_drawn } else { as_moved }
-}
+// Pairs the shapes as they would be after `move`. A limb still has to be in reach from where she
+// drew its shape.
+pub fn match_moved_shapes(sections: [Section], drawing: [Shape], move: Spot) -> List<Int?> {
+  claim result.size == sections.size
+  claim is_one_to_one(result, drawing.size)
+  claim keeps_limbs_in_reach(result, sections, drawing)
 
-data Pair { distance: F64, is_right: Bool }
-
-fn pairs_of(sections: [Section], drawing: [Shape], partners: [Int?]) -> List<Pair> {
-  var pairs = List<Pair>()
-  for at, section in sections {
-    shape = drawing[partners[at] else continue]
-    distance = distance_from_place(shape, section)
-    pairs.push(Pair { distance, is_right: flaws_of(shape, section).is_empty() })
-  }
-
-  pairs
-}
-
-fn farthest(pairs: [Pair]) -> F64 {
-  var most = 0.0
-  for pair in pairs { most = max(most, pair.distance) }
-  most
+  partners = match_shapes(sections, moved(drawing, move))
+  List.filled_by(sections.size, at => {
+    drawn = try partners[at]
+    if is_beyond_limb(sections[at], drawing[drawn], sections) { none } else { drawn }
+  })
 }
 
 // Each partner is a shape of the drawing, and none of those serves two true shapes.
@@ -109,7 +86,7 @@ pub spec fn keeps_limbs_in_reach(partners: [Int?], sections: [Section], drawing:
 
 fn penalty(section: Section, shape: Shape) -> u32 {
   if not is_in_place(shape, section) { return flaw_penalty + stray_penalty }
-  if flaws_of(shape, section).is_empty() { 0 } else { flaw_penalty }
+  if is_right(shape, section) { 0 } else { flaw_penalty }
 }
 
 // The cost levels off with distance, so a stray shape can't pull a good pair apart.

@@ -1,9 +1,11 @@
 // Tells a layout that's mirrored or turned from one that's merely inexact.
-import ./drawing { Reorientation, Shape, put_back, reoriented }
+import ./drawing { Reorientation, Shape, moved, put_back, reoriented }
 import ./fit { is_only_mislabeled, slide_in }
-import ./flaws { flaws_of, is_in_place }
-import ./matching { match_shapes }
+import ./flaws { distance_from_place, is_in_place, is_right }
+import ./matching { match_moved_shapes, match_shapes }
 import ./slice { Section }
+import ./space { Spot }
+import ./tally { count_in_place, count_right, tally_of }
 
 // The mirror or turn that makes sense of a drawing, if it needs one. It does only if two of its
 // shapes or more aren't right. Putting it back has to bring two shapes or more, and most of the
@@ -16,60 +18,93 @@ pub fn reorientation_in(drawing: [Shape], sections: [Section]) -> Reorientation?
 
   // A student who has all of her shapes right but one is never told that they're mirrored or
   // turned.
-  claim if count_right(drawing, sections) >= drawing.size - 1 { result is none }
+  claim if tally_of(drawing, sections).right >= drawing.size - 1 { result is none }
 
   // One shape that's out of place never costs a student the others that she had right.
-  claim if result is some(way) and count_in_place(drawing, sections) >= sections.size - 1 {
-    count_right(put_back(drawing, way), sections) >= count_right(drawing, sections)
+  claim if result is some(way) and tally_of(drawing, sections).in_place >= sections.size - 1 {
+    tally_of(put_back(drawing, way), sections).right >= tally_of(drawing, sections).right
   }
 
   // She's never told of one mirror or turn when another would have given her more credit.
   claim every other: Reorientation {
     if result is some(way) and makes_sense(other, drawing, sections) {
-      credit(put_back(drawing, way), sections) >= credit(put_back(drawing, other), sections)
+      tally_of(put_back(drawing, way), sections).credit()
+        >= tally_of(put_back(drawing, other), sections).credit()
     }
   }
 
   // Of two that earn the same, she's told of the earlier.
   claim every other: Reorientation {
     if result is some(way) and makes_sense(other, drawing, sections) and Int(other) < Int(way) {
-      credit(put_back(drawing, way), sections) > credit(put_back(drawing, other), sections)
+      tally_of(put_back(drawing, way), sections).credit()
+        > tally_of(put_back(drawing, other), sections).credit()
     }
   }
 
-  if drawing.size - count_right(drawing, sections) < 2 { return none }
+  as_drawn = tally_of(drawing, sections)
+  if drawing.size - as_drawn.right < 2 { return none }
   if slide_in(drawing, sections) is not none or is_only_mislabeled(drawing, sections) {
     return none
   }
 
-  to_beat = max(count_in_place(drawing, sections), too_few(drawing))
-  var best: Reorientation? = none, most = credit(drawing, sections)
+  to_beat = max(as_drawn.in_place, too_few(drawing))
+  var best: Reorientation? = none, most = as_drawn.credit()
   for at, way in Reorientation.all {
     invariant most
-      == credit(if best is some(found) { put_back(drawing, found) } else { drawing }, sections)
+      == tally_of(if best is some(found) { put_back(drawing, found) } else { drawing }, sections)
+        .credit()
     invariant if best is some(found) { Int(found) < at and makes_sense(found, drawing, sections) }
     invariant every other: Reorientation {
       if Int(other) < at and makes_sense(other, drawing, sections) {
-        earned = credit(put_back(drawing, other), sections)
+        earned = tally_of(put_back(drawing, other), sections).credit()
         best is some(found) and (earned < most or (earned == most and Int(found) <= Int(other)))
       }
     }
 
-    shapes = put_back(drawing, way)
-    if count_in_place(shapes, sections) > to_beat and credit(shapes, sections) > most {
+    tally = tally_of(put_back(drawing, way), sections)
+    if tally.in_place > to_beat and tally.credit() > most {
       best = way
-      most = credit(shapes, sections)
+      most = tally.credit()
     }
   }
 
   best
 }
 
+// Whether a drawing that seems to have slid is better read as one stray shape, which mustn't cost
+// her the others that are right. The closer reading wins.
+pub fn is_one_astray(drawing: [Shape], sections: [Section], move: Spot) -> Bool {
+  as_drawn = match_shapes(sections, drawing)
+  right = count_right(drawing, sections, as_drawn)
+  if right < drawing.size - 1 { return false }
+
+  as_moved = match_moved_shapes(sections, drawing, move)
+  count_right(drawing, sections, as_moved) < right
+    and farthest(drawing, sections, as_drawn, is_right)
+      <= farthest(moved(drawing, move), sections, as_moved, (_, _) => true)
+}
+
+// The greatest distance between a shape and its partner, of the pairs that `counts` accepts.
+fn farthest(
+  drawing: [Shape],
+  sections: [Section],
+  partners: [Int?],
+  counts: fn(Shape, Section) -> Bool,
+) -> F64 {
+  var most = 0.0
+  for at, section in sections {
+    shape = drawing[partners[at] else continue]
+    if counts(shape, section) { most = max(most, distance_from_place(shape, section)) }
+  }
+
+  most
+}
+
 pub spec fn makes_sense(way: Reorientation, drawing: [Shape], sections: [Section]) -> Bool {
-  in_place = count_in_place(put_back(drawing, way), sections)
-  gained = in_place - count_in_place(drawing, sections)
-  spoiled = count_right(drawing, sections) - count_right(put_back(drawing, way), sections)
-  not_right = drawing.size - count_right(drawing, sections)
+  in_place = tally_of(put_back(drawing, way), sections).in_place
+  gained = in_place - tally_of(drawing, sections).in_place
+  spoiled = tally_of(drawing, sections).right - tally_of(put_back(drawing, way), sections).right
+  not_right = drawing.size - tally_of(drawing, sections).right
   not_right >= 2
     and gained > 0
     and gained > spoiled
@@ -83,7 +118,7 @@ pub spec fn makes_sense(way: Reorientation, drawing: [Shape], sections: [Section
 pub fn shows_its_side(drawing: [Shape], sections: [Section], partners: [Int?]) -> Bool {
   require partners.size == sections.size
 
-  spec placed = count_partners_in_place(drawing, sections, partners)
+  spec placed = count_in_place(drawing, sections, partners)
   claim if result { placed >= 2 and placed * 2 > drawing.size }
   claim if result {
     any shape in drawing {
@@ -91,50 +126,9 @@ pub fn shows_its_side(drawing: [Shape], sections: [Section], partners: [Int?]) -
     }
   }
 
-  count_partners_in_place(drawing, sections, partners) > too_few(drawing)
+  count_in_place(drawing, sections, partners) > too_few(drawing)
     and reorientation_in(reoriented(drawing, :sideways), sections) == :sideways
 }
 
 // A layout can't be recognized from this many shapes in place.
 fn too_few(drawing: [Shape]) -> Int { max(drawing.size / 2, 1) }
-
-// A shape earns one point for being in place, and another for being right.
-fn credit(drawing: [Shape], sections: [Section]) -> Int {
-  count_in_place(drawing, sections) + count_right(drawing, sections)
-}
-
-fn count_right(drawing: [Shape], sections: [Section]) -> Int {
-  spec partners = match_shapes(sections, drawing)
-  claim result == range_list(0, sections.size)
-    .count(at => partners[at] is some(drawn) and flaws_of(drawing[drawn], sections[at]).is_empty())
-
-  var count = 0
-  for i, partner in match_shapes(sections, drawing) {
-    if flaws_of(drawing[partner else continue], sections[i]).is_empty() { count += 1 }
-  }
-
-  count
-}
-
-fn count_in_place(drawing: [Shape], sections: [Section]) -> Int {
-  count_partners_in_place(drawing, sections, match_shapes(sections, drawing))
-}
-
-fn count_partners_in_place(drawing: [Shape], sections: [Section], partners: [Int?]) -> Int {
-  require partners.size == sections.size
-
-  claim result == range_list(0, sections.size)
-    .count(at => partners[at] is some(drawn) and is_in_place(drawing[drawn], sections[at]))
-  claim if result > 0 {
-    any shape in drawing {
-      any section in sections { is_in_place(shape, section) }
-    }
-  }
-
-  var count = 0
-  for i, partner in partners {
-    if is_in_place(drawing[partner else continue], sections[i]) { count += 1 }
-  }
-
-  count
-}

@@ -75,7 +75,7 @@ test "ties go to the mirrors, then to a half turn, and then to a clockwise one" 
 test "a turn that earns more credit is named, though a mirror would make sense too" {
   truth = [circle(:artery, -30.0, 6.0), circle(:vein, 20.0, -6.0)]
   drawing = reoriented(truth, :half_turn)
-  expect count_in_place(reoriented(drawing, :sideways), truth.map(section_like)) == 2
+  expect tally_of(reoriented(drawing, :sideways), truth.map(section_like)).in_place == 2
   expect reorientation_in(drawing, truth.map(section_like)) == :half_turn
 }
 
@@ -108,7 +108,7 @@ test "an exact drawing that's called mirrored is all right once it's put back" (
   for way in Reorientation.all {
     drawing = reoriented(truth, way)
     named = reorientation_in(drawing, sections) else continue
-    expect count_right(put_back(drawing, named), sections) == truth.size
+    expect tally_of(put_back(drawing, named), sections).right == truth.size
   }
 }
 
@@ -119,6 +119,6 @@ test "wherever one shape has strayed, the layout isn't mirrored" (seed: u32) {
   for stray_limb in limbs(edit rng) {
     drawing = truth[1..] + [stray_limb]
     expect reorientation_in(drawing, sections) is none
-      and count_right(drawing, sections) >= truth.size - 1
+      and tally_of(drawing, sections).right >= truth.size - 1
   }
 }
