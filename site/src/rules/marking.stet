@@ -4,7 +4,7 @@ import ./drawing { Reorientation, Shape, put_back }
 import ./fit { is_only_mislabeled, slide_in }
 import ./flaws { Flaw, deserves, flaws_of, is_in_place, is_plainly_oval, is_right }
 import ./matching { is_one_to_one, keeps_limbs_in_reach, match_moved_shapes, match_shapes }
-import ./reading { is_one_astray, reorientation_in, shows_its_side }
+import ./reading { reading_of, shows_its_side }
 import ./question { Question }
 import ./slice { Section, slice }
 import ./tally { count_right }
@@ -32,12 +32,13 @@ pub type Report {
 pub fn mark(question: Question, drawing: [Shape]) -> Report {
   claim identical(result.sections, slice(question.specimen, question.plane))
   claim result.shapes.size == drawing.size
-  claim result.reorientation == reorientation_in(drawing, result.sections)
+
+  spec reading = reading_of(drawing, slice(question.specimen, question.plane))
+  claim result.reorientation == reading.reorientation()
   claim identical(result.shapes, put_back(drawing, result.reorientation))
-  claim result.partners == match slide_in(drawing, result.sections) {
-    some(move) if not is_one_astray(drawing, result.sections, move) =>
-      match_moved_shapes(result.sections, result.shapes, move)
-    else => match_shapes(result.sections, result.shapes)
+  claim result.partners == match reading {
+    :slid(move) => match_moved_shapes(result.sections, result.shapes, move)
+    :as_drawn | :reoriented(_) => match_shapes(result.sections, result.shapes)
   }
 
   // If her drawing has slid, or only its labels are wrong, it's marked just as she drew it.
@@ -51,12 +52,12 @@ pub fn mark(question: Question, drawing: [Shape]) -> Report {
 
 // The record marks its cuts again by this, since it keeps no specimens.
 pub fn mark_against(take sections: List<Section>, drawing: [Shape]) -> Report {
-  reorientation = reorientation_in(drawing, sections)
+  reading = reading_of(drawing, sections)
+  reorientation = reading.reorientation()
   shapes = put_back(drawing, reorientation)
-  partners = match slide_in(drawing, sections) {
-    some(move) if not is_one_astray(drawing, sections, move) =>
-      match_moved_shapes(sections, shapes, move)
-    else => match_shapes(sections, shapes)
+  partners = match reading {
+    :slid(move) => match_moved_shapes(sections, shapes, move)
+    :as_drawn | :reoriented(_) => match_shapes(sections, shapes)
   }
 
   Report { sections, reorientation, shapes, partners }

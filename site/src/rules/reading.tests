@@ -11,6 +11,10 @@ const layout: List<Shape> = [
 const mirrored = reoriented(layout, :sideways)
 const stray = circle(:node, 0.0, 0.0)
 
+fn reorientation_in(drawing: [Shape], sections: [Section]) -> Reorientation? {
+  reading_of(drawing, sections).reorientation()
+}
+
 fn reorientation_of(drawing: [Shape]) -> Reorientation? {
   reorientation_in(drawing, layout.map(section_like))
 }
