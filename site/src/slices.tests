@@ -1,5 +1,5 @@
 // Going on through one specimen, slice after slice. The page only sets generated specimens, so the
-// hand-built ones are in rules/series.tests and rules/turn.tests.
+// hand-built ones are in rules/series.tests and rules/attempt.tests.
 import test_tabs { BrowserTab, css, open_tab, role, wait }
 import vectors { vec2 }
 import ./picture/marks { framed }
@@ -12,7 +12,7 @@ import ./steps {
 
 with test_tabs
 
-const next_slice = role(:button, "Next slice")
+const next_slice_button = role(:button, "Next slice")
 
 fn cut_anyhow(tab: BrowserTab) {
   tab.click("Add a shape")
@@ -22,7 +22,7 @@ fn cut_anyhow(tab: BrowserTab) {
 fn go_deeper(tab: BrowserTab, slices: Int) {
   for _ in 0..slices {
     cut_anyhow(tab)
-    tab.click(next_slice)
+    tab.click(next_slice_button)
   }
 }
 
@@ -34,14 +34,15 @@ test "a next slice starts afresh on the same specimen, until there are no more" 
   tab = open_at("\{}", 1)
   tab.set_reduced_motion(true)
   stage = css(".stage")
-  expect tab.count(next_slice) == 0
+  expect tab.count(next_slice_button) == 0
   cut_anyhow(tab)
   expect true_vein(tab) == [-22, -30]
   wait(2s)
   tab.press_in(stage, "left")
 
-  tab.click(next_slice)
-  expect briefing(tab) == "Next slice 10 mm deeper than the last cut" and tab.count(next_slice) == 0
+  tab.click(next_slice_button)
+  expect briefing(tab) == "Next slice 10 mm deeper than the last cut"
+    and tab.count(next_slice_button) == 0
   expect tab.texts(css(".tag")) == ["Artery", "Vein", "Gland"] and tab.count(css(".truth")) == 0
   tab.press("ctrl+z")
   expect labels(tab) == [] and tab.is_disabled("Undo") and not tab.is_visible("Face the cut")
@@ -57,11 +58,11 @@ test "a next slice starts afresh on the same specimen, until there are no more" 
 
   cut_anyhow(tab)
   expect true_vein(tab) == [-25, -29]
-  tab.click(next_slice)
+  tab.click(next_slice_button)
   expect briefing(tab) == "Next slice 7 mm deeper than the last cut"
   cut_anyhow(tab)
   expect true_vein(tab) == [-27, -28]
-  expect tab.is_disabled("No more slices") and tab.count(next_slice) == 0
+  expect tab.is_disabled("No more slices") and tab.count(next_slice_button) == 0
 
   tab.click("Next cut")
   expect briefing(tab) == "Every branch Step 1 of 4 · 0° tilt"
@@ -101,7 +102,7 @@ test "slices are tallied and recorded, earn no step, and can lose one" {
     draw_answer(tab, question)
     expect make_the_cut(tab)
       == ["You saw the slice", "Up next: Left and right Step 4 of 4 · 50° tilt"]
-    tab.click(next_slice)
+    tab.click(next_slice_button)
   }
 
   for section in series[2].answer() {
@@ -133,12 +134,12 @@ test "a flawless slice earns no level, and Skip goes to the lesson that's due" {
   tab = open_at("\{}", 1)
   series = series_of(question_in(tab))
   miss_first_level(tab)
-  tab.click(next_slice)
+  tab.click(next_slice_button)
   draw_answer(tab, series[1])
   expect make_the_cut(tab)
     == ["You saw the slice", "Up next: Mixed practice Level 1 of 4 · 20° tilt"]
 
-  tab.click(next_slice)
+  tab.click(next_slice_button)
   tab.click("Skip")
   expect briefing(tab) == "Mixed practice Level 1 of 4 · 20° tilt"
   draw_answer(tab, question_in(tab))
@@ -173,7 +174,7 @@ test "a reload brings back a slice that has a drawing, until it's marked" {
 test "a reload leaves a slice that's blank, and doesn't set its specimen again" {
   tab = open_at("\{}", 1)
   miss_first_level(tab)
-  tab.click(next_slice)
+  tab.click(next_slice_button)
   for button in ["Add a shape", "Undo"][..each(0, 2)] { tab.click(button) }
   tab.reload()
   expect briefing(tab) == "Mixed practice Level 1 of 4 · 20° tilt" and stored(tab).seed != 1
@@ -184,7 +185,7 @@ test "a slice that's brought back by a reload still earns no level" {
   tab = open_at("\{}", 1)
   series = series_of(question_in(tab))
   miss_first_level(tab)
-  tab.click(next_slice)
+  tab.click(next_slice_button)
   draw_answer(tab, series[1])
   tab.reload()
   expect make_the_cut(tab)
@@ -225,7 +226,7 @@ test "a slice stays put while another tab moves on, and its slip goes by the dri
 test "the next slice is reached by keys" {
   tab = open_at("\{}", 1)
   for key in ["a", "ctrl+enter", "tab", "tab"] { tab.press(key) }
-  expect tab.is_focused(next_slice)
+  expect tab.is_focused(next_slice_button)
   tab.press("enter")
   expect tab.is_focused(css("#briefing", text: "Next slice"))
   for key in ["a", "ctrl+enter"] { tab.press(key) }
@@ -243,7 +244,7 @@ test "the two buttons are side by side, on a phone too, and the next slice comes
     expect not tab.overflows_horizontally(css("html, .notes > *, .notes button"))
     if label == "No more slices" { break }
 
-    tab.click(next_slice)
+    tab.click(next_slice_button)
     expect 0.0 < tab.bounding_box(css(".stage")).y < 700.0
   }
 }

@@ -33,7 +33,7 @@ pub fn Pose.facing(plane: Plane) -> Pose {
   Pose { yaw, pitch, roll, half_width: 62.0, target: plane.center }
 }
 
-pub fn Pose.turned(self, yaw: F64, pitch: F64) -> Pose {
+pub fn Pose.rotated(self, yaw: F64, pitch: F64) -> Pose {
   Pose {
     ..self,
     yaw: (@yaw + yaw + 180.0).floor_mod(360.0) - 180.0,
@@ -41,7 +41,7 @@ pub fn Pose.turned(self, yaw: F64, pitch: F64) -> Pose {
   }
 }
 
-// Until the cut is made, the specimen can only be rocked enough to show its depth. A turn is
+// Until the cut is made, the specimen can only be rocked enough to show its depth. A move is
 // refused if it would give the answer away, by going round the plane or looking squarely at it.
 pub fn Pose.rocked(self, yaw: F64, pitch: F64, plane: Plane) -> Pose {
   spec before = Camera(self).facing(plane)

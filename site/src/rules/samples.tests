@@ -5,7 +5,7 @@ import ./oval { Oval }
 import ./plane { Plane, Side }
 import ./question { Question }
 import ./record { Cut }
-import ./series { next_slice }
+import ./series { find_next_slice }
 import ./slice { Section }
 import ./space { Point, Spot }
 import ./specimen { Mass, Specimen, Tissue, Tube }
@@ -97,7 +97,7 @@ pub fn two_tubes(side: Side = :above, masses: List<Mass> = []) -> Question {
 // A cut, and then every slice that follows it.
 pub fn series_of(first: Question) -> List<Question> {
   var series: List<Question> = [first]
-  while next_slice(series[series.size - 1]) is some(next) { series.push(next.question) }
+  while find_next_slice(series[series.size - 1]) is some(next) { series.push(next.question) }
   series
 }
 

@@ -14,7 +14,7 @@ const distances: List<Distance> = [
 ]
 
 // It's none if there's no fair slice left to set.
-pub fn next_slice(last: Question) -> NextSlice? {
+pub fn find_next_slice(last: Question) -> NextSlice? {
   claim (result is none) == (every distance: Distance { slice_at(last, distance) is none })
   claim if result is some(next) {
     identical(slice_at(last, next.distance), some(next.question))

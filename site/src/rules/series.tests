@@ -6,7 +6,7 @@ import ./samples { ball, column, layout, series_of, straight, two_tubes }
 import ./setter { set_question }
 import ./specimen { Mass, Specimen }
 
-fn after(last: Question) -> NextSlice { next_slice(last) else panic("no more slices") }
+fn after(last: Question) -> NextSlice { find_next_slice(last) else panic("no more slices") }
 
 test "the glass goes down 10 mm at a time, until the tubes run out" {
   second = after(two_tubes())
@@ -40,7 +40,7 @@ test "a gland that's below the glass grows, and one that's above it is left behi
 
 test "a slice with no shape isn't set" {
   gland = Specimen { masses: [ball(vec3(0.0, 8.0, 0.0), 12.0)] }
-  expect next_slice(Question.of(gland, Plane(:above)) else panic("not set")) is none
+  expect find_next_slice(Question.of(gland, Plane(:above)) else panic("not set")) is none
 }
 
 test "the glass stops short of a graze or goes past it, whichever is nearer to 10 mm" {
@@ -55,7 +55,7 @@ test "the glass moves as little as 5 mm and as much as 25, but no less and no mo
   // A tube's end is grazed from within 8 mm.
   distances = [13.5, 12.5].map(length => {
     tubes = [straight(:vein, vec3(0.0, 40.0, 0.0), vec3(0.0, -length, 0.0), 5.0)]
-    next_slice(Question.of(Specimen { tubes }, Plane(:above)) else panic("not set"))?.distance
+    find_next_slice(Question.of(Specimen { tubes }, Plane(:above)) else panic("not set"))?.distance
   })
 
   expect distances == [some(5), none]
@@ -63,7 +63,7 @@ test "the glass moves as little as 5 mm and as much as 25, but no less and no mo
   // This gland is grazed until the glass is within 8.4 mm of its center.
   to_gland = [33.0, 34.0].map(depth => {
     masses = [ball(vec3(0.0, -depth, 0.0), 12.0)]
-    next_slice(Question.of(Specimen { masses }, Plane(:above)) else panic("not set"))?.distance
+    find_next_slice(Question.of(Specimen { masses }, Plane(:above)) else panic("not set"))?.distance
   })
 
   expect to_gland == [some(25), none]
@@ -86,7 +86,7 @@ test "in any lesson, each slice is straight behind the last, by the distance tha
 ) {
   set_time_limit(120s)
   for last in series_of(set_question(Lesson { focus, step }, seed)) {
-    next = next_slice(last) else break
+    next = find_next_slice(last) else break
     expect next.question.specimen == last.specimen and not next.question.answer().is_empty()
     for spot in [vec2(0.0, 0.0), vec2(50.0, 0.0), vec2(0.0, -50.0)] {
       point = next.question.plane.point_at(spot)

@@ -63,7 +63,7 @@ view Answered(report: Report) {
       <button class="primary" on.click={await drill.move_on()}>
         "Next cut"<Icon name={icons.arrow_right}/>
       </button>
-      <button disabled={not session.has_next_slice} on.click={drill.next_slice()}>
+      <button disabled={not session.has_next_slice} on.click={drill.go_to_next_slice()}>
         if session.has_next_slice { "Next slice" } else { "No more slices" }
       </button>
     </footer>

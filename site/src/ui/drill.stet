@@ -19,7 +19,7 @@ pub fn move_on() {
   if await may_clear_sheet() { next_cut() }
 }
 
-pub fn next_slice() {
+pub fn go_to_next_slice() {
   if not session.has_next_slice { return }
 
   session.set_next_slice()

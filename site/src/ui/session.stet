@@ -1,6 +1,7 @@
 // The cut that's being worked on, and the progress that's kept in the browser.
 import json { Json }
 import storage
+import ../rules/attempt { Attempt }
 import ../rules/coach { Progress }
 import ../rules/drawing { Shape }
 import ../rules/habits { Count, Entry, entries_of, habits_in }
@@ -9,7 +10,6 @@ import ../rules/marking { Report, Skill }
 import ../rules/question { Question }
 import ../rules/record { Cut, Record }
 import ../rules/series { Distance }
-import ../rules/turn { Turn }
 
 // The seed is saved so that a reload brings back the same specimen.
 data Saved { progress: Progress = Progress(), seed: Int = 1 }
@@ -32,21 +32,21 @@ pub live habits: List<Count> = habits_in(@entries)
 pub live progress = @saved.value.progress
 
 // This is a var, so that progress in another tab can't change the specimen under a drawing.
-var turn = drafted_turn() else Turn(@progress.lesson(), @saved.value.seed)
+var attempt = drafted_attempt() else Attempt(@progress.lesson(), @saved.value.seed)
 
-pub live lesson: Lesson = @turn.lesson
-pub live question: Question = @turn.question
-pub live report: Report? = @turn.report
+pub live lesson: Lesson = @attempt.lesson
+pub live question: Question = @attempt.question
+pub live report: Report? = @attempt.report
 
 // How far the glass has gone for each slice since the specimen's first cut.
-pub live moves: List<Distance> = @turn.moves
+pub live moves: List<Distance> = @attempt.moves
 
-live next_slice: Turn? = @turn.next_slice()
-pub live has_next_slice = @next_slice is not none
+live deeper_attempt: Attempt? = @attempt.at_next_slice()
+pub live has_next_slice = @deeper_attempt is not none
 
-fn drafted_turn() -> Turn? {
+fn drafted_attempt() -> Attempt? {
   kept = try @draft.value
-  Turn.resumed(kept.lesson, kept.seed, kept.moves)
+  Attempt.resumed(kept.lesson, kept.seed, kept.moves)
 }
 
 // A drawing isn't brought back without its slice.
@@ -57,14 +57,14 @@ pub fn kept_drawing() -> List<Shape> {
 // Keeps a drawing for a reload to bring back, until it's been marked or the sheet is blank.
 pub fn keep(drawing: [Shape]) {
   if @report is none and not drawing.is_empty() {
-    @draft.set(Draft { lesson: @lesson, seed: @turn.seed, moves: @moves, drawing })
+    @draft.set(Draft { lesson: @lesson, seed: @attempt.seed, moves: @moves, drawing })
   } else if @draft.value is not none {
     @draft.set(none)
   }
 }
 
 pub fn hand_in(drawing: [Shape]) {
-  verdict = @turn.hand_in(drawing) else return
+  verdict = @attempt.hand_in(drawing) else return
   (set_for, seed, cut) = (@lesson, fresh_seed(), Cut.of(@question, drawing))
 
   // The seed moves on now, so a reload can't bring back a cut whose answer has been seen.
@@ -79,10 +79,10 @@ pub fn hand_in(drawing: [Shape]) {
 pub fn set_next_cut() {
   seed = fresh_seed()
   @saved.change(it => it.seed = seed)
-  @turn = Turn(@progress.lesson(), seed)
+  @attempt = Attempt(@progress.lesson(), seed)
 }
 
-pub fn set_next_slice() { @turn = @next_slice else return }
+pub fn set_next_slice() { @attempt = @deeper_attempt else return }
 
 pub fn practice(skill: Skill) { @saved.change(it => it.progress.practice(skill)) }
 pub fn set_aside(skill: Skill) { @saved.change(it => it.progress.set_aside(skill)) }

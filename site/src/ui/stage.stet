@@ -43,15 +43,15 @@ pub view Stage() {
     on.pointerdown={if event.button == 0 { @held_by = event.id }}
     on.pointermove={
       if @held_by == event.id {
-        viewer.turn(-event.dx * degrees_per_pixel, event.dy * degrees_per_pixel)
+        viewer.rotate(-event.dx * degrees_per_pixel, event.dy * degrees_per_pixel)
       }
     }
     on.pointerup={@held_by = none}
     on.pointercancel={@held_by = none}
-    on.keydown.left.prevent={viewer.turn(degrees_per_key, 0.0)}
-    on.keydown.right.prevent={viewer.turn(-degrees_per_key, 0.0)}
-    on.keydown.up.prevent={viewer.turn(0.0, -degrees_per_key)}
-    on.keydown.down.prevent={viewer.turn(0.0, degrees_per_key)}
+    on.keydown.left.prevent={viewer.rotate(degrees_per_key, 0.0)}
+    on.keydown.right.prevent={viewer.rotate(-degrees_per_key, 0.0)}
+    on.keydown.up.prevent={viewer.rotate(0.0, -degrees_per_key)}
+    on.keydown.down.prevent={viewer.rotate(0.0, degrees_per_key)}
   >
     <TopMarks/>
     <canvas id="specimen" aria-hidden="true"></canvas>

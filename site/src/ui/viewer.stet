@@ -12,12 +12,12 @@ pub var blade_height = @blade_clear
 
 pub live camera = Camera(@pose)
 
-pub fn turn(yaw: F64, pitch: F64) {
+pub fn rotate(yaw: F64, pitch: F64) {
   swing_to.stop()
   @pose = if session.report is none {
     fitted(@pose.rocked(yaw, pitch, session.question.plane))
   } else {
-    @pose.turned(yaw, pitch)
+    @pose.rotated(yaw, pitch)
   }
 }
 

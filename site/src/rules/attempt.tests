@@ -5,39 +5,45 @@ import ./record { Cut, Record }
 import ./remarks { headline }
 import ./samples { circle, layout, two_tubes }
 
-test "only the first drawing of a turn is marked" {
-  var turn = Turn(Lesson { focus: :branches, step: 0 }, 1)
-  right = model_drawing(turn.question)
-  first = turn.hand_in(right[..1])
-  second = turn.hand_in(right)
+test "only the first drawing of an attempt is marked" {
+  var attempt = Attempt(Lesson { focus: :branches, step: 0 }, 1)
+  right = model_drawing(attempt.question)
+  first = attempt.hand_in(right[..1])
+  second = attempt.hand_in(right)
   expect first?.branches == :slipped and second is none
-  expect turn.report?.right_count() == 1
+  expect attempt.report?.right_count() == 1
 }
 
-// A student's progress and record, with a turn on the two tubes for the lesson that's due.
-data Student { progress: Progress, record: Record = Record(), turn: Turn }
+// A student's progress and record, with an attempt on the two tubes for the lesson that's due.
+data Student { progress: Progress, record: Record = Record(), attempt: Attempt }
 
 fn student_at(progress: Progress) -> Student {
-  Student { progress, turn: Turn { lesson: progress.lesson(), seed: 0, question: two_tubes() } }
+  Student {
+    progress,
+    attempt: Attempt { lesson: progress.lesson(), seed: 0, question: two_tubes() },
+  }
 }
 
 // Returns the headline, and the lesson that's up next.
 fn Student.draw(edit self, drawing: [Shape]) -> (Text, Lesson) {
-  @progress.record(@turn.lesson, @turn.hand_in(drawing) else panic("marked already"))
-  @record.add(Cut.of(@turn.question, drawing))
-  (headline(@turn.report else panic("not marked")), @progress.lesson())
+  @progress.record(@attempt.lesson, @attempt.hand_in(drawing) else panic("marked already"))
+  @record.add(Cut.of(@attempt.question, drawing))
+  (headline(@attempt.report else panic("not marked")), @progress.lesson())
 }
 
-fn Student.go_deeper(edit self) { @turn = @turn.next_slice() else panic("no more slices") }
-fn Student.exact(self) -> List<Shape> { model_drawing(@turn.question) }
+fn Student.go_deeper(edit self) {
+  @attempt = @attempt.at_next_slice() else panic("no more slices")
+}
+
+fn Student.exact(self) -> List<Shape> { model_drawing(@attempt.question) }
 
 test "there's no next slice until the cut is marked, and then it's unmarked itself" {
   var student = student_at(Progress())
   for moves in [[10][..], [10, 10][..]] {
-    expect student.turn.next_slice() is none
+    expect student.attempt.at_next_slice() is none
     _ = student.draw(student.exact())
     student.go_deeper()
-    expect student.turn.moves.map(move => Int(move)) == moves and student.turn.report is none
+    expect student.attempt.moves.map(move => Int(move)) == moves and student.attempt.report is none
   }
 }
 
@@ -69,12 +75,12 @@ test "a flawless next slice earns no level, though its specimen's lesson is stil
   expect student.draw(student.exact()) == ("You saw the slice", first_level)
 }
 
-test "a turn that's resumed is the one that was left" (focus: Skill?, step: Step, seed: u32) {
+test "an attempt that's resumed is the one that was left" (focus: Skill?, step: Step, seed: u32) {
   set_time_limit(120s)
-  var turn = Turn(Lesson { focus, step }, seed)
+  var attempt = Attempt(Lesson { focus, step }, seed)
   loop {
-    expect Turn.resumed(turn.lesson, turn.seed, turn.moves) == turn
-    _ = turn.hand_in([])
-    turn = turn.next_slice() else break
+    expect Attempt.resumed(attempt.lesson, attempt.seed, attempt.moves) == attempt
+    _ = attempt.hand_in([])
+    attempt = attempt.at_next_slice() else break
   }
 }
