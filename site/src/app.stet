@@ -3,17 +3,17 @@ import site
 import widgets/dialog
 import ./ui/bench { Bench }
 import ./ui/help { Help }
-import ./ui/history { History }
 import ./ui/keys
 import ./ui/lessons { Skills }
 import ./ui/session
+import ./ui/your_habits { YourHabits }
 
 // As JavaScript, the painter is too slow to follow a drag.
 const config = site.Config { base: "./", wasm: ["site/src/picture/paint"] }
 
 view Page() {
   var shows_help = false
-  var shows_history = false
+  var shows_habits = false
 
   <main class="light" on.keydown={keys.hear(event)}>
     <header class="masthead">
@@ -25,7 +25,7 @@ view Page() {
             "{session.progress.cuts_perfect} of {session.progress.cuts_marked.with_noun("cut", "cuts")} flawless"
           </span>
         }
-        <button class="ghost small" on.click={@shows_history = true}>
+        <button class="ghost small" on.click={@shows_habits = true}>
           <Icon name={icons.history}/>"Your habits"
         </button>
         <button class="ghost small" on.click={@shows_help = true}>
@@ -39,7 +39,7 @@ view Page() {
     <Bench/>
     <Skills/>
     if @shows_help { <Help on.close={@shows_help = false}/> }
-    if @shows_history { <History on.close={@shows_history = false}/> }
+    if @shows_habits { <YourHabits on.close={@shows_habits = false}/> }
     <dialog.ConfirmDialog/>
   </main>
 }

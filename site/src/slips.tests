@@ -37,7 +37,7 @@ test "a slice that has slid isn't mirrored, and is shown and recorded where she 
   tab.click("Your habits")
   expect tab.texts(css(".cuts b")) == ["0 of 3 right", "You saw the slice"]
   expect drawn(tab, ".cuts li:first-child .drawn.tissue-gland")[..2] == [38, 33]
-  expect tab.texts(css(".history td button")) == ["0 of 2 cuts"; 5]
+  expect tab.texts(css(".your-habits td button")) == ["0 of 2 cuts"; 5]
 }
 
 test "a fork that has slid by up to 20 mm isn't short of a branch" {

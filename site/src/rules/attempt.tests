@@ -26,7 +26,7 @@ fn student_at(progress: Progress) -> Student {
 
 // Returns the headline, and the lesson that's up next.
 fn Student.draw(edit self, drawing: [Shape]) -> (Text, Lesson) {
-  @progress.record(@attempt.lesson, @attempt.hand_in(drawing) else panic("marked already"))
+  @progress.apply_verdict(@attempt.lesson, @attempt.hand_in(drawing) else panic("marked already"))
   @record.add(Cut.of(@attempt.question, drawing))
   (headline(@attempt.report else panic("not marked")), @progress.lesson())
 }

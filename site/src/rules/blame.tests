@@ -15,7 +15,7 @@ fn told(tubes: [Tube], drill: Skill, drawing: [Shape]) -> (List<Text>, List<Text
   report = mark(Question.of(Specimen { tubes }, Plane(:above)) else panic("not set"), drawing)
   var progress = Progress()
   progress.practice(drill)
-  progress.record(progress.lesson(), Verdict.of(report))
+  progress.apply_verdict(progress.lesson(), Verdict.of(report))
   drills = Skill.all.filter_map(skill => {
     track = progress.track(skill)
     "{skill.name} at step {(try track.step) + 1}, {track.times_slipped} slipped"

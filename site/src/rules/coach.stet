@@ -82,7 +82,7 @@ fn Progress.drill(self, skill: Skill) -> Lesson? {
 // Takes in the verdict on a cut that was set for `lesson`. That may no longer be the lesson that's
 // due, if another tab has moved on, and then the cut earns no step. A next slice earns none either.
 // Slips always count as they would on a cut of the lesson that's due.
-pub fn Progress.record(edit self, lesson: Lesson, verdict: Verdict) {
+pub fn Progress.apply_verdict(edit self, lesson: Lesson, verdict: Verdict) {
   spec due = (old self).lesson()
   spec is_own_cut = lesson == due and not verdict.has_seen_inside
   claim every skill: Skill {
@@ -133,9 +133,9 @@ pub fn Progress.record(edit self, lesson: Lesson, verdict: Verdict) {
 
   may_earn = lesson == @lesson() and not verdict.has_seen_inside
   drilled = @lesson().focus
-  @sides.record(verdict.sides, drilled == :sides, may_earn)
-  @slant.record(verdict.slant, drilled == :slant, may_earn)
-  @branches.record(verdict.branches, drilled == :branches, may_earn)
+  @sides.apply_outcome(verdict.sides, drilled == :sides, may_earn)
+  @slant.apply_outcome(verdict.slant, drilled == :slant, may_earn)
+  @branches.apply_outcome(verdict.branches, drilled == :branches, may_earn)
   @preferred = drilled else @preferred
   @cuts_marked += 1
   if not verdict.is_perfect { return }
@@ -144,7 +144,7 @@ pub fn Progress.record(edit self, lesson: Lesson, verdict: Verdict) {
   if may_earn and lesson.focus is none { @mixed_step = min(@mixed_step + 1, last_step) }
 }
 
-fn Track.record(edit self, outcome: Outcome, is_drilled: Bool, may_earn: Bool) {
+fn Track.apply_outcome(edit self, outcome: Outcome, is_drilled: Bool, may_earn: Bool) {
   drilled_step = if is_drilled { @step } else { none }
   match outcome {
     :slipped => {

@@ -5,7 +5,7 @@ const perfect = Verdict { sides: :shown, slant: :shown, branches: :shown, is_per
 fn lessons_after(verdicts: [Verdict]) -> Text {
   var progress = Progress(), lessons = List<Text>()
   for verdict in verdicts {
-    progress.record(progress.lesson(), verdict)
+    progress.apply_verdict(progress.lesson(), verdict)
     lesson = progress.lesson()
     lessons.push("{lesson.focus?.name else "mixed"} {lesson.tilt()}")
   }
@@ -41,8 +41,8 @@ test "a cut that's no longer due earns no step" {
   var progress = Progress()
   progress.practice(:slant)
   first = progress.lesson()
-  progress.record(first, perfect)
-  progress.record(first, perfect)
+  progress.apply_verdict(first, perfect)
+  progress.apply_verdict(first, perfect)
   expect progress.track(:slant) == Track { step: 1, times_shown: 2 }
 
   progress.set_aside(:slant)
@@ -63,7 +63,7 @@ test "a slip on any cut or slice sends the due drill back one step, and any othe
   slips = Verdict { sides: :slipped, slant: :slipped, branches: :slipped }
 
   // The specimen was set for a lesson that's no longer due.
-  progress.record(Lesson { focus: :branches, step: 2 }, each(slips, on_a_slice(slips)))
+  progress.apply_verdict(Lesson { focus: :branches, step: 2 }, each(slips, on_a_slice(slips)))
   expect Skill.all.map(skill => progress.track(skill).step) == [some(0), some(2), some(0)]
   expect progress.lesson() == Lesson { focus: :slant, step: 2 }
 }

@@ -69,7 +69,7 @@ pub fn hand_in(drawing: [Shape]) {
 
   // The seed moves on now, so a reload can't bring back a cut whose answer has been seen.
   @saved.change(it => {
-    it.progress.record(set_for, verdict)
+    it.progress.apply_verdict(set_for, verdict)
     it.seed = seed
   })
 

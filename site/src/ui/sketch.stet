@@ -13,7 +13,7 @@ data Press { pointer: Int, gesture: Gesture }
 
 pub var drawing: List<Shape> = session.kept_drawing()
 pub var selected: Int? = none
-var history = undo.History<List<Shape>>.new()
+var undo_history = undo.History<List<Shape>>.new()
 var press: Press? = none
 var chosen_label: Tissue? = none
 
@@ -26,8 +26,8 @@ pub live label: Tissue = @chosen_label else session.question.specimen.tissues()[
 pub live shown: List<Shape> = @press?.gesture.preview(@drawing) else @drawing
 pub live selected_shape: Shape? = @selected.map(index => @shown[index])
 pub live stroke: List<Spot> = if @press?.gesture is some(:stroke(spots)) { spots } else { [] }
-pub live can_undo = @history.can_undo()
-pub live can_redo = @history.can_redo()
+pub live can_undo = @undo_history.can_undo()
+pub live can_redo = @undo_history.can_redo()
 
 task keep_for_a_reload {
   restart on @drawing, session.report
@@ -98,17 +98,17 @@ pub fn remove_selected() {
 fn change_to(take shapes: List<Shape>) {
   @press = none
   @adjusted = none
-  if shapes != @drawing { @history.record(replace(edit @drawing, shapes)) }
+  if shapes != @drawing { @undo_history.record(replace(edit @drawing, shapes)) }
 }
 
 pub fn step_back() {
   let_go()
-  @history.undo(edit @drawing)
+  @undo_history.undo(edit @drawing)
 }
 
 pub fn step_forward() {
   let_go()
-  @history.redo(edit @drawing)
+  @undo_history.redo(edit @drawing)
 }
 
 pub fn let_go() {
@@ -120,6 +120,6 @@ pub fn let_go() {
 pub fn start_afresh() {
   let_go()
   @drawing = []
-  @history.clear()
+  @undo_history.clear()
   @chosen_label = none
 }

@@ -28,10 +28,10 @@ table advice(mistake: Mistake) -> Str {
   :turns           => "Find the edge that’s marked TOP first, and picture the glass with that edge uppermost."
 }
 
-pub view History(on.close) {
+pub view YourHabits(on.close) {
   var chosen: Topic? = none
 
-  <dialog.Dialog class="history" aria-label="Your habits" on.close={on.close()}>
+  <dialog.Dialog class="your-habits" aria-label="Your habits" on.close={on.close()}>
     <header class="row">
       <h2 tabindex="-1" autofocus>"Your habits"</h2>
       <button class="ghost small end" on.click={on.close()}><Icon name={icons.x}/>"Close"</button>
