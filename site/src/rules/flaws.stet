@@ -8,10 +8,14 @@ pub type Flaw = wrong_label | misplaced | too_round | too_long | wrong_way | too
 // The tolerances are what a careful eye can manage without a ruler.
 pub const place_tolerance = 10.0
 const size_tolerance = 1.5
+const stretch_tolerance = 1.5
 pub const turn_tolerance = 30.0
 
 // A true shape that's at least this elongated is plainly not a circle.
 const plainly_oval = 1.3
+
+// A drawing of such a shape has to show this share of its stretch.
+const least_stretch_shown = 0.4
 
 pub fn is_plainly_oval(oval: Oval) -> Bool { oval.elongation() >= plainly_oval }
 
@@ -45,11 +49,13 @@ pub fn flaws_of(shape: Shape, section: Section) -> List<Flaw> {
 }
 
 fn outline_flaw(drawn: Oval, truth: Oval) -> Flaw? {
-  if drawn.elongation() > truth.elongation() * size_tolerance { return :too_long }
+  if drawn.elongation() > truth.elongation() * stretch_tolerance { return :too_long }
   if not is_plainly_oval(truth) { return none }
 
-  // A drawing has to show two fifths of the stretch.
-  if drawn.elongation() - 1.0 < (truth.elongation() - 1.0) * 0.4 { return :too_round }
+  if drawn.elongation() - 1.0 < (truth.elongation() - 1.0) * least_stretch_shown {
+    return :too_round
+  }
+
   if drawn.turn_from(truth) > turn_tolerance { :wrong_way } else { none }
 }
 

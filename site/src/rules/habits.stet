@@ -4,6 +4,12 @@ import ./mistakes { Mistake, finding }
 import ./plane { Side }
 import ./record { Cut, Record }
 
+// A mistake is a habit once it's made in this many cuts, so that a few unlucky ones aren't.
+const least_cuts_for_habit = 4
+
+// It also has to be made in one in this many of the cuts that tested it, or more.
+const rarest_habit_one_in = 3
+
 // A recorded cut with its report, so that it's marked once and not for every count.
 pub type Entry { pub readonly cut: Cut, pub readonly report: Report }
   claim identical(@report, @cut.report())
@@ -64,7 +70,9 @@ pub fn habits_in(entries: [Entry]) -> List<Count> {
     .sorted_by(count => -count.share())
 }
 
-fn Count.is_habit(self) -> Bool { @made >= 4 and @made * 3 >= @tested }
+fn Count.is_habit(self) -> Bool {
+  @made >= least_cuts_for_habit and @made * rarest_habit_one_in >= @tested
+}
 
 fn Count.share(self) -> F64 { F64(@made) / F64(@tested) }
 

@@ -15,6 +15,9 @@ const limb_reach = 30.0
 const wrong_label_cost = 250.0
 const unmatched_cost: u32 = 1000
 
+// A pair that's this far apart costs half as much as leaving its true shape unmatched.
+const half_cost_distance = 20.0
+
 // Each of these outweighs all the lesser costs of 50 pairs. So the cheapest pairing has the most
 // shapes that are right, then the most in place, and only then the least distance.
 const flaw_penalty: u32 = 10_000_000
@@ -96,7 +99,7 @@ fn cost(section: Section, shape: Shape, sections: [Section]) -> u32 {
   if is_mislabeled and distance > mislabeled_reach { return unmatched_cost }
   if is_beyond_limb(section, shape, sections) { return unmatched_cost }
 
-  for_distance = F64(unmatched_cost) * distance / (distance + 20.0)
+  for_distance = F64(unmatched_cost) * distance / (distance + half_cost_distance)
   for_label = if is_mislabeled { wrong_label_cost } else { 0.0 }
   u32((for_distance + for_label).to_int_clamped(0, unmatched_cost))
 }

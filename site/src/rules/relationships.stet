@@ -75,10 +75,13 @@ pub fn worst_relationships(report: Report) -> List<Relationship> {
   lost
 }
 
-// An error is in whole thousandths of a millimeter, so that the slicer's rounding breaks no tie.
+// The lowest rank is told first. A gap that wasn't kept is always drawn short or reversed, so its
+// error is positive, and negating that puts the largest first. It's compared in whole thousandths
+// of a millimeter, so that the slicer's rounding breaks no tie.
 fn Relationship.rank(self) -> (Int, Int, Int, Int) {
-  surplus = ((@drawn_gap - @true_gap) * 1000.0).round().to_int_clamped()
-  (surplus, min(@first, @second), max(@first, @second), Int(@direction))
+  error = @true_gap - @drawn_gap
+  largest_first = (-error * 1000.0).round().to_int_clamped()
+  (largest_first, min(@first, @second), max(@first, @second), Int(@direction))
 }
 
 fn relationship(report: Report, first: Int, second: Int, direction: Direction) -> Relationship? {

@@ -13,6 +13,19 @@ import ./slice { Section, slice }
 import ./solid { Part, Ray, parts_of }
 import ./specimen { Specimen, Tissue }
 
+// These say how squarely the opening picture faces the plane, from 0 for edge on to 1. It mustn't
+// be nearly edge on, or so square that the slice could be copied.
+const least_facing = 0.42
+const most_facing = 0.78
+
+// A plane that's tilted by more degrees than this is harder to read, so more of it has to show.
+const steep_tilt = 30
+const least_steep_facing = 0.56
+
+// The plane's side edges have to go this far across the picture for each millimeter of their
+// length. If they were upright there, it would look like a wall.
+const least_edge_lean = 0.25
+
 // `vessels` has the number of branches on each, and `bend` is as for `grow_vessel`.
 data Recipe { vessels: List<Int>, masses: Int = 0, bend: F64 = 1.0 }
 
@@ -48,28 +61,30 @@ pub fn set_question(lesson: Lesson, seed: Int) -> Question {
     question = Question.of(specimen, plane) else continue
     if not lesson.allows_slant(steepest_slant(question)) { continue }
     if not catches_mirror(question.answer()) { continue }
-    if tests_skill(question, lesson.focus else :sides) { return question }
+    if tests_skill(question, skill_to_test(lesson)) { return question }
   }
 
   panic("no question fits the lesson")
 }
 
-// It's none if the plane would open nearly edge on, or so squarely that the slice could be copied.
-// A steep plane is harder to read, so more of its face has to show.
+// Mixed practice has no skill of its own. Its cuts needn't have a slanted tube or a branch, but
+// like every lesson's they have to catch a mirror, so they're tested on sides.
+fn skill_to_test(lesson: Lesson) -> Skill { lesson.focus else :sides }
+
+// It's none if the plane would be hard to read in the opening picture, or would give the slice
+// away.
 fn choose_plane(edit rng: Rng, lesson: Lesson) -> Plane? {
   side = choose_side(edit rng, lesson)
   hinge = between(edit rng, -110.0, 110.0)
   spin = between(edit rng, -35.0, 35.0)
   height = between(edit rng, -6.0, 6.0)
   plane = Plane(side, tilt: F64(lesson.tilt()), hinge: hinge, spin: spin, height: height)
-
-  // With its side edges upright in the picture, the plane would look like a wall.
-  if plane.top.x.abs() < 0.25 { return none }
+  if plane.top.x.abs() < least_edge_lean { return none }
 
   // The camera always starts over the plane, so a view from below is always from its far side.
   facing = Camera(opening_pose).facing(plane) * if side == :above { 1.0 } else { -1.0 }
-  least = if lesson.tilt() > 30 { 0.56 } else { 0.42 }
-  if least <= facing <= 0.78 { plane } else { none }
+  least = if lesson.tilt() > steep_tilt { least_steep_facing } else { least_facing }
+  if least <= facing <= most_facing { plane } else { none }
 }
 
 // One cut of the drill on sides is seen from above, so that flipping everything doesn't pass it.
