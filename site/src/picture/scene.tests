@@ -1,7 +1,8 @@
 import ../rules/camera { Pose }
 import ../rules/lesson { Lesson, Step }
 import ../rules/marking { Skill }
-import ../rules/samples { is_inside, series_of }
+import ../rules/plain_solid { is_inside }
+import ../rules/samples { series_of }
 import ../rules/setter { set_question }
 
 test "the cut face that's pictured is the answer, pixel for pixel" (

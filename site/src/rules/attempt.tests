@@ -3,7 +3,7 @@ import ./lesson { Step }
 import ./marking { Skill, model_drawing }
 import ./record { Cut, Record }
 import ./remarks { headline }
-import ./samples { circle, layout, two_tubes }
+import ./samples { circle, summary_of, two_tubes }
 
 test "only the first drawing of an attempt is marked" {
   var attempt = Attempt(Lesson { focus: :branches, step: 0 }, 1)
@@ -62,7 +62,7 @@ test "next slices are tallied and recorded, earn no step, and can lose one" {
 
   expect (student.progress.cuts_perfect, student.progress.cuts_marked) == (2, 3)
   expect student.progress.track(:sides) == Track { step: 2, times_shown: 2, times_slipped: 1 }
-  expect student.record.cuts.map(cut => layout(cut.sections)[0])
+  expect student.record.cuts.map(cut => summary_of(cut.sections)[0])
     == ["artery (-20, 20) 11 by 10", "artery (-25, 20) 11 by 10", "artery (-30, 20) 11 by 10"]
 }
 

@@ -6,15 +6,15 @@ import ./samples { circle, section_like, slid, with_labels_swapped }
 import ./space { heading }
 import ./specimen { Tissue }
 
-const layout: List<Shape> = [circle(:artery, -30.0, -20.0), circle(:vein, 20.0, -10.0)]
+const two_shapes: List<Shape> = [circle(:artery, -30.0, -20.0), circle(:vein, 20.0, -10.0)]
 
-fn slide_of(drawing: [Shape]) -> Spot? { slide_in(drawing, layout.map(section_like)) }
+fn slide_of(drawing: [Shape]) -> Spot? { slide_in(drawing, two_shapes.map(section_like)) }
 
 test "an exact drawing has slid from over 10 mm to 20, inclusive" {
-  expect slide_of(slid(layout, vec2(6.0, 8.0))) is none
-  expect slide_of(slid(layout, vec2(6.0, 8.5))) == vec2(-6.0, -8.5)
-  expect slide_of(slid(layout, vec2(12.0, 16.0))) == vec2(-12.0, -16.0)
-  expect slide_of(slid(layout, vec2(12.0, 16.001))) is none
+  expect slide_of(slid(two_shapes, vec2(6.0, 8.0))) is none
+  expect slide_of(slid(two_shapes, vec2(6.0, 8.5))) == vec2(-6.0, -8.5)
+  expect slide_of(slid(two_shapes, vec2(12.0, 16.0))) == vec2(-12.0, -16.0)
+  expect slide_of(slid(two_shapes, vec2(12.0, 16.001))) is none
 }
 
 test "after the move, each shape has to be within 10 mm, inclusive" {
@@ -23,7 +23,7 @@ test "after the move, each shape has to be within 10 mm, inclusive" {
 }
 
 test "a drawing hasn't slid if a shape is missing, extra or wrongly labeled" {
-  drawing = slid(layout, vec2(0.0, 15.0))
+  drawing = slid(two_shapes, vec2(0.0, 15.0))
   expect slide_of([]) is none and slide_of(drawing[..1]) is none
   expect slide_of(drawing + [circle(:vein, -5.0, 0.0)]) is none
   expect slide_of([drawing[0], Shape { ..drawing[1], tissue: :duct }]) is none

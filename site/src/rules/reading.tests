@@ -3,12 +3,12 @@ import ./growth { between }
 import ./samples { circle, section_like }
 
 // Each has its own label, and is far from both of its mirror images.
-const layout: List<Shape> = [
+const four_shapes: List<Shape> = [
   circle(:artery, -30.0, -20.0), circle(:vein, 25.0, -30.0), circle(:duct, -20.0, 25.0),
   circle(:gland, 35.0, 30.0),
 ]
 
-const mirrored = reoriented(layout, :sideways)
+const four_mirrored = reoriented(four_shapes, :sideways)
 const stray = circle(:node, 0.0, 0.0)
 
 fn reorientation_in(drawing: [Shape], sections: [Section]) -> Reorientation? {
@@ -16,32 +16,32 @@ fn reorientation_in(drawing: [Shape], sections: [Section]) -> Reorientation? {
 }
 
 fn reorientation_of(drawing: [Shape]) -> Reorientation? {
-  reorientation_in(drawing, layout.map(section_like))
+  reorientation_in(drawing, four_shapes.map(section_like))
 }
 
 test "a mirror has to bring shapes within 15 mm of their places" {
-  expect reorientation_of([mirrored[0], circle(:vein, -25.0, -15.1)]) == :sideways
-  expect reorientation_of([mirrored[0], circle(:vein, -25.0, -14.9)]) is none
+  expect reorientation_of([four_mirrored[0], circle(:vein, -25.0, -15.1)]) == :sideways
+  expect reorientation_of([four_mirrored[0], circle(:vein, -25.0, -14.9)]) is none
 }
 
 test "a mirror has to bring in two shapes, with their own labels" {
-  expect reorientation_of(mirrored[..2]) == :sideways
-  expect reorientation_of(mirrored[..1]) is none and reorientation_of([]) is none
-  expect reorientation_of([mirrored[0], Shape { ..mirrored[1], tissue: :node }]) is none
+  expect reorientation_of(four_mirrored[..2]) == :sideways
+  expect reorientation_of(four_mirrored[..1]) is none and reorientation_of([]) is none
+  expect reorientation_of([four_mirrored[0], Shape { ..four_mirrored[1], tissue: :node }]) is none
 }
 
 test "a mirror has to bring in most of the drawing" {
-  expect reorientation_of(mirrored[..2] + [stray]) == :sideways
-  expect reorientation_of(mirrored[..2] + [stray, stray]) is none
-  expect reorientation_of(mirrored[..3] + [stray, stray]) == :sideways
-  expect reorientation_of(mirrored[..3] + [stray, stray, stray]) is none
+  expect reorientation_of(four_mirrored[..2] + [stray]) == :sideways
+  expect reorientation_of(four_mirrored[..2] + [stray, stray]) is none
+  expect reorientation_of(four_mirrored[..3] + [stray, stray]) == :sideways
+  expect reorientation_of(four_mirrored[..3] + [stray, stray, stray]) is none
 }
 
 test "a layout that's as good either way isn't mirrored, and doesn't show its side" {
   even = [circle(:artery, -7.0, -30.0), circle(:vein, 7.0, 30.0)]
   expect reorientation_in(reoriented(even, :sideways), even.map(section_like)) is none
   expect not shows_its_side(even, even.map(section_like), [0, 1])
-  expect shows_its_side(layout, layout.map(section_like), [0, 1, 2, 3])
+  expect shows_its_side(four_shapes, four_shapes.map(section_like), [0, 1, 2, 3])
 }
 
 test "of two mirrors that help, the one that brings in more is named" {
@@ -71,9 +71,9 @@ test "ties go to the mirrors, then to a half turn, and then to a clockwise one" 
   expect reorientation_in(reoriented(facing, :quarter_counterclockwise), facing.map(section_like))
     == :quarter_clockwise
 
-  // This cut has the layout twice, a quarter turn apart.
-  twice = (layout + reoriented(layout, :quarter_counterclockwise)).map(section_like)
-  expect reorientation_in(reoriented(layout[..2], :half_turn), twice) == :half_turn
+  // This cut has the four shapes twice, a quarter turn apart.
+  twice = (four_shapes + reoriented(four_shapes, :quarter_counterclockwise)).map(section_like)
+  expect reorientation_in(reoriented(four_shapes[..2], :half_turn), twice) == :half_turn
 }
 
 test "a turn that earns more credit is named, though a mirror would make sense too" {
@@ -84,7 +84,7 @@ test "a turn that earns more credit is named, though a mirror would make sense t
 }
 
 test "a turn has to bring in two shapes, and most of the drawing, as a mirror does" {
-  turned = reoriented(layout, :quarter_clockwise)
+  turned = reoriented(four_shapes, :quarter_clockwise)
   expect reorientation_of(turned[..1]) is none
     and reorientation_of(turned[..2] + [stray, stray]) is none
   expect reorientation_of(turned[..2] + [stray]) == :quarter_clockwise

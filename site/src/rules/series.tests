@@ -2,9 +2,9 @@ import vectors { vec2, vec3 }
 import ./lesson { Lesson, Step }
 import ./marking { Skill }
 import ./plane { Plane }
-import ./samples { ball, column, layout, series_of, straight, two_tubes }
+import ./samples { ball, column, series_of, straight, summary_of, two_tubes }
 import ./setter { set_question }
-import ./specimen { Mass, Specimen }
+import ./specimen { Specimen }
 
 fn after(last: Question) -> NextSlice { find_next_slice(last) else panic("no more slices") }
 
@@ -12,8 +12,10 @@ test "the glass goes down 10 mm at a time, until the tubes run out" {
   second = after(two_tubes())
   third = after(second.question)
   expect second.distance == 10 and third.distance == 10
-  expect layout(second.question.answer()) == ["artery (-25, 20) 11 by 10", "vein (25, 10) 10 by 10"]
-  expect layout(third.question.answer()) == ["artery (-20, 20) 11 by 10", "vein (25, 10) 10 by 10"]
+  expect summary_of(second.question.answer())
+    == ["artery (-25, 20) 11 by 10", "vein (25, 10) 10 by 10"]
+  expect summary_of(third.question.answer())
+    == ["artery (-20, 20) 11 by 10", "vein (25, 10) 10 by 10"]
   expect series_of(two_tubes()).map(question => question.plane.center.y)
     == [0.0, -10.0, -20.0, -30.0]
 }
@@ -21,9 +23,9 @@ test "the glass goes down 10 mm at a time, until the tubes run out" {
 test "seen from below, the next slice is higher, and is still seen from below" {
   first = two_tubes(:below)
   next = after(first).question
-  expect layout(first.answer()) == ["artery (30, 20) 11 by 10", "vein (-25, 10) 10 by 10"]
+  expect summary_of(first.answer()) == ["artery (30, 20) 11 by 10", "vein (-25, 10) 10 by 10"]
   expect next.plane.side() == :below and next.plane.center.y.is_near(10.0, 1e-9)
-  expect layout(next.answer()) == ["artery (35, 20) 11 by 10", "vein (-25, 10) 10 by 10"]
+  expect summary_of(next.answer()) == ["artery (35, 20) 11 by 10", "vein (-25, 10) 10 by 10"]
 }
 
 fn with_gland_at(height: F64, radius: F64 = 15.0) -> Question {
@@ -32,9 +34,9 @@ fn with_gland_at(height: F64, radius: F64 = 15.0) -> Question {
 
 test "a gland that's below the glass grows, and one that's above it is left behind" {
   (below, above) = (with_gland_at(-9.0), with_gland_at(9.0))
-  expect [below, above].all(first => layout(first.answer())[2] == "gland (0, -25) 24 by 24")
-  expect layout(after(below).question.answer())[2] == "gland (0, -25) 30 by 30"
-  expect layout(after(above).question.answer())
+  expect [below, above].all(first => summary_of(first.answer())[2] == "gland (0, -25) 24 by 24")
+  expect summary_of(after(below).question.answer())[2] == "gland (0, -25) 30 by 30"
+  expect summary_of(after(above).question.answer())
     == ["artery (-25, 20) 11 by 10", "vein (25, 10) 10 by 10"]
 }
 

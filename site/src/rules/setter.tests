@@ -1,7 +1,8 @@
 import ./drawing { Shape, reoriented }
 import ./lesson { Step }
 import ./oval { Oval }
-import ./samples { circle, column, is_inside, section_like, series_of, tissue_at }
+import ./plain_solid { is_inside, tissue_at }
+import ./samples { circle, column, section_like, series_of }
 
 test "every lesson gets a cut at its tilt, which a right drawing passes" (
   focus: Skill?,

@@ -1,5 +1,6 @@
 import vectors { vec3 }
-import ./samples { column, egg, straight, tissue_at }
+import ./plain_solid { tissue_at }
+import ./samples { column, egg, straight }
 
 fn extent(specimen: Specimen, origin: Point, direction: Point) -> Text {
   spans = parts_of(specimen).filter_map(part => part.span(Ray { origin, direction }))
