@@ -1,9 +1,9 @@
 import ../rules/lesson { Lesson, Step }
 import ../rules/marking { Skill }
+import ../rules/plane { Side }
+import ../rules/samples { column, question_of, series_of, two_tubes }
 import ../rules/setter { set_question }
 import ../rules/specimen { Specimen }
-import ../rules/plane { Side }
-import ../rules/samples { column, series_of, two_tubes }
 
 fn tags_before_cut(question: Question, camera: Camera) -> List<Tag> {
   tags(question, camera, clearest_top(question, camera))
@@ -18,7 +18,7 @@ test "the eyes are on the viewing side" {
 
 test "a name is never written on a structure that hides its own" {
   tubes = [column(:artery, 0.0, 10.0, 8.0), column(:vein, 0.0, -10.0, 5.0)]
-  question = Question.of(Specimen { tubes }, Plane(:above)) else panic("not set")
+  question = question_of(Specimen { tubes })
   in_line = Pose { ..opening_pose, pitch: 0.0 }
   expect tags(question, Camera(in_line), none).map(tag => tag.tissue) == [:artery]
 
@@ -85,7 +85,7 @@ test "a gland that's mostly hidden is still named" {
 test "the raised TOP takes a usual place if that's clear, and otherwise stands between them" {
   columns = [-34.0, 34.0][..each(0..=2)]
   tubes = columns.map(x => column(:artery, x, -30.0, 5.0))
-  question = Question.of(Specimen { tubes }, Plane(:above)) else panic("not set")
+  question = question_of(Specimen { tubes })
   expect clearest_top(question, Camera(opening_pose)) == [-34.0, 34.0, 0.0][columns.size]
 }
 

@@ -1,7 +1,5 @@
-import ../rules/camera { Pose, opening_pose }
-import ../rules/plane { Plane }
-import ../rules/question { Question }
-import ../rules/samples { column }
+import ../rules/camera { opening_pose }
+import ../rules/samples { column, question_of }
 import ../rules/specimen { Specimen }
 
 // The pixel of the opening picture that a point falls in.
@@ -10,7 +8,7 @@ fn pixel_over(point: Point) -> List<u8> {
     column(:artery, -30.0, 30.0, 6.0), column(:vein, -30.0, 10.0, 6.0),
     column(:vein, 30.0, 0.0, 6.0),
   ]
-  question = Question.of(Specimen { tubes }, Plane(:above)) else panic("not set")
+  question = question_of(Specimen { tubes })
   camera = Camera(opening_pose)
   place = camera.project(point) * 176.0
   at = ((place.y + 176.0).to_int_clamped() * 352 + (place.x + 176.0).to_int_clamped()) * 4

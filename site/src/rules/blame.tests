@@ -1,18 +1,17 @@
 // She's told of the mistakes that she made and of no others, and is sent to the drills for them.
-import vectors { vec2, vec3 }
+import vectors { vec3 }
 import ./coach { Progress, Verdict }
 import ./drawing { Shape }
 import ./marking { Skill, mark }
-import ./oval { Oval }
-import ./plane { Plane }
-import ./question { Question }
 import ./remarks { headline, remarks, score }
-import ./samples { circle, column, straight, three_circles, three_tubes }
+import ./samples {
+  circle, column, ellipse, forked_artery, question_of, straight, three_circles, three_tubes,
+}
 import ./specimen { Specimen, Tube }
 
 // What she reads, and then how each open drill stands, after the first step of a drill.
 fn told(tubes: [Tube], drill: Skill, drawing: [Shape]) -> (List<Text>, List<Text>) {
-  report = mark(Question.of(Specimen { tubes }, Plane(:above)) else panic("not set"), drawing)
+  report = mark(question_of(Specimen { tubes }), drawing)
   var progress = Progress()
   progress.practice(drill)
   progress.apply_verdict(progress.lesson(), Verdict.of(report))
@@ -30,15 +29,6 @@ fn leaning_vein(x: F64, y: F64, length: F64, width: F64) -> Tube {
   straight(:vein, vec3(x, 0.0, y) - reach, vec3(x, 0.0, y) + reach, width / 2.0)
 }
 
-fn vein(x: F64, y: F64, length: F64, width: F64, angle: F64 = 90.0) -> Shape {
-  Shape { tissue: :vein, oval: Oval { center: vec2(x, y), length, width, angle } }
-}
-
-const forked_artery: List<Tube> = [
-  column(:artery, 21.0, 2.0, 5.5),
-  Tube { ..column(:artery, 31.0, -9.0, 4.0), is_branch: true },
-]
-
 const trunk = circle(:artery, 21.0, 2.0, across: 11.0)
 
 fn limb(x: F64, y: F64) -> Shape { circle(:artery, x, y, across: 8.0) }
@@ -52,7 +42,7 @@ test "an exact trunk is well seen, though its branch is drawn beyond it" {
 
 test "an exact slanted trunk isn't too round, though its round branch is drawn on it" {
   branch = Tube { ..column(:vein, 11.0, 22.0, 3.5), is_branch: true }
-  drawing = [vein(23.0, 14.0, 16.0, 10.0), circle(:vein, 24.0, 8.0, across: 7.0)]
+  drawing = [ellipse(:vein, 23.0, 14.0, 16.0, 10.0), circle(:vein, 24.0, 8.0, across: 7.0)]
   expect told([leaning_vein(23.0, 14.0, 16.0, 10.0), branch], :branches, drawing)
     == (["1 of 2 right", "Well seen.", "Yours is 19 mm out, too far up."], no_slip)
 }
@@ -126,20 +116,22 @@ test "a second shape on the trunk isn't told that there's no artery there" {
 const slanted_vein: List<Tube> = [leaning_vein(7.0, -1.0, 17.0, 12.0)]
 
 test "a slanted tube has to be about its true size to earn a step, but a wrong size is no slip" {
-  expect told(slanted_vein, :slant, [vein(7.0, -1.0, 68.0, 48.0)])
+  expect told(slanted_vein, :slant, [ellipse(:vein, 7.0, -1.0, 68.0, 48.0)])
     == (["0 of 1 right", "Too large."], ["slant at step 1, 0 slipped"])
-  expect told(slanted_vein, :slant, [vein(7.0, -1.0, 23.0, 17.0)])
+  expect told(slanted_vein, :slant, [ellipse(:vein, 7.0, -1.0, 23.0, 17.0)])
     == (["You saw the slice", "Well seen."], ["slant at step 2, 0 slipped"])
 }
 
 fn remark_on_vein(shape: Shape) -> Text { told(slanted_vein, :slant, [shape]).0[1] }
 
 test "a shape that's just outside a tolerance isn't given a figure inside it" {
-  expect remark_on_vein(vein(-3.3, -1.0, 17.0, 12.0)) == "Yours is 11 mm out, too far left."
-  expect remark_on_vein(vein(7.0, -1.0, 17.0, 12.0, angle: 120.3))
+  expect remark_on_vein(ellipse(:vein, -3.3, -1.0, 17.0, 12.0))
+    == "Yours is 11 mm out, too far left."
+  expect remark_on_vein(ellipse(:vein, 7.0, -1.0, 17.0, 12.0, angle: 120.3))
     == "Your oval is turned 31° from the true one."
 }
 
 test "a vessel with no branch is matched from afar" {
-  expect remark_on_vein(vein(-33.0, -1.0, 17.0, 12.0)) == "Yours is 40 mm out, too far left."
+  expect remark_on_vein(ellipse(:vein, -33.0, -1.0, 17.0, 12.0))
+    == "Yours is 40 mm out, too far left."
 }

@@ -1,9 +1,8 @@
-import random { Rng }
+import random
 import ./growth { between }
 import ./marking { mark_against }
 import ./plain_fit
-import ./samples { circle, section_like, slid, with_labels_swapped }
-import ./space { heading }
+import ./samples { circle, random_offset, section_like, slid, with_labels_swapped }
 import ./specimen { Tissue }
 
 const two_shapes: List<Shape> = [circle(:artery, -30.0, -20.0), circle(:vein, 20.0, -10.0)]
@@ -70,22 +69,18 @@ test "a drawing that has slid still has no branch matched from over 30 mm" {
   expect report.partners == [some(1), partner, some(2)]
 }
 
-fn offset_of_up_to(edit rng: Rng, most: F64) -> Spot {
-  direction = heading(between(edit rng, 0.0, 360.0))
-  direction * between(edit rng, 0.0, most)
-}
-
 // The shapes are huddled, so that they compete for partners.
 test "fitting agrees with a model that tries every pairing" (seed: u32) {
   var rng = random.new(seed)
   for _ in 0..45 {
     truth = List.filled_by(rng.between(1, 5), _ => {
-      spot = offset_of_up_to(edit rng, 25.0)
+      spot = random_offset(edit rng, 0.0, 25.0, between)
       circle(if rng.chance(0.7) { Tissue.artery } else { Tissue.vein }, spot.x, spot.y)
     })
 
-    slide = offset_of_up_to(edit rng, 25.0)
-    var drawing = truth.map(shape => shape.moved(slide + offset_of_up_to(edit rng, 12.0)))
+    slide = random_offset(edit rng, 0.0, 25.0, between)
+    var drawing =
+      truth.map(shape => shape.moved(slide + random_offset(edit rng, 0.0, 12.0, between)))
     rng.shuffle(edit drawing)
     if rng.chance(0.3) { drawing = with_labels_swapped(drawing, :artery, :vein) }
 

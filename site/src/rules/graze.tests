@@ -1,5 +1,5 @@
 import vectors { vec3 }
-import ./samples { column, egg, straight }
+import ./samples { arch, column, egg }
 
 fn is_clean_at(specimen: Specimen, height: F64) -> Bool {
   is_clean_cut(specimen, Plane(:above, height: height))
@@ -24,11 +24,8 @@ test "a tube is never cut nearly along its length" {
 }
 
 test "the top of an arch is never skimmed" {
-  up = straight(:duct, vec3(-30.0, -40.0, 0.0), vec3(0.0, 40.0, 0.0), 4.0)
-  down = straight(:duct, vec3(0.0, 40.0, 0.0), vec3(30.0, -40.0, 0.0), 4.0)
-  arch = Specimen { tubes: [Tube { ..up, path: up.path + down.path[1..] }] }
-  expect is_clean_at(arch, 32.9) and is_clean_at(arch, 47.1)
-  expect not [33.1, 40.0, 46.9].any(height => is_clean_at(arch, height))
+  expect is_clean_at(arch(), 32.9) and is_clean_at(arch(), 47.1)
+  expect not [33.1, 40.0, 46.9].any(height => is_clean_at(arch(), height))
 }
 
 // The tube's radius is 4, and its points are `stride` apart on the level.

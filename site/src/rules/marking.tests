@@ -1,34 +1,22 @@
 import vectors { vec2, vec3 }
 import ./drawing { reoriented }
 import ./oval { Oval }
-import ./plane { Plane }
-import ./samples { circle, column, egg }
+import ./samples { circle, column, egg, ellipse, question_of, slanted_duct }
 import ./specimen { Specimen, Tube }
 
 // The true shapes are circles 10 across: a forked artery on the left, and a vein on the right.
 fn fork(drawing: [Shape]) -> Report {
   branch = Tube { ..column(:artery, -14.0, 20.0, 5.0), is_branch: true }
   tubes = [column(:artery, -30.0, -20.0, 5.0), branch, column(:vein, 25.0, -30.0, 5.0)]
-  mark(Question.of(Specimen { tubes }, Plane(:above)) else panic("not set"), drawing)
+  mark(question_of(Specimen { tubes }), drawing)
 }
 
 const trunk = circle(:artery, -30.0, -20.0)
 const limb = circle(:artery, -14.0, 20.0)
 const vein = circle(:vein, 25.0, -30.0)
 
-// The true shape is 20 high and 10 wide.
-fn slanted_duct(drawing: [Shape]) -> Report {
-  question =
-    Question.of(Specimen { tubes: [column(:duct, 0.0, 0.0, 5.0)] }, Plane(:above, tilt: 60.0))
-  mark(question else panic("not set"), drawing)
-}
-
-fn duct(length: F64, width: F64, angle: F64, x: F64 = 0.0) -> Shape {
-  Shape { tissue: :duct, oval: Oval { center: vec2(x, 0.0), length, width, angle } }
-}
-
 fn slanted(length: F64, width: F64, angle: F64) -> Report {
-  slanted_duct([duct(length, width, angle)])
+  mark(slanted_duct(), [ellipse(:duct, 0.0, 0.0, length, width, angle: angle)])
 }
 
 fn outcomes(report: Report) -> List<Outcome> { Skill.all.map(skill => report.outcome(skill)) }
@@ -88,13 +76,13 @@ test "a skill is shown by shapes that have their labels, within 15 mm of their p
   expect fork([trunk, circle(:artery, -14.0, 34.9)]).outcome(:branches) == :shown
   expect fork([trunk, circle(:artery, -14.0, 35.1)]).outcome(:branches) == :unclear
   expect fork([trunk, Shape { ..limb, tissue: :duct }]).outcome(:branches) == :unclear
-  expect slanted_duct([duct(20.0, 10.0, 90.0, x: 14.9)]).outcome(:slant) == :shown
-  expect slanted_duct([duct(20.0, 10.0, 90.0, x: 15.1)]).outcome(:slant) == :unclear
+  expect mark(slanted_duct(), [ellipse(:duct, 14.9, 0.0, 20.0, 10.0)]).outcome(:slant) == :shown
+  expect mark(slanted_duct(), [ellipse(:duct, 15.1, 0.0, 20.0, 10.0)]).outcome(:slant) == :unclear
 }
 
 test "stacking an oval at each angle doesn't show a slant" {
-  stack = [0.0, 45.0, 90.0, 135.0].map(angle => duct(20.0, 10.0, angle))
-  expect slanted_duct(stack).outcome(:slant) == :unclear
+  stack = [0.0, 45.0, 90.0, 135.0].map(angle => ellipse(:duct, 0.0, 0.0, 20.0, 10.0, angle: angle))
+  expect mark(slanted_duct(), stack).outcome(:slant) == :unclear
 }
 
 test "a shape's label, place and size are each judged" {
@@ -116,8 +104,8 @@ test "a round outline for a slanted tube is a slip, and other bad outlines prove
 }
 
 test "a mass that's drawn too round isn't a slanted tube" {
-  question = Question.of(Specimen { masses: [egg(vec3(0.0, 0.0, 0.0))] }, Plane(:above))
-  report = mark(question else panic("not set"), [circle(:gland, 0.0, 0.0, across: 34.0)])
+  question = question_of(Specimen { masses: [egg(vec3(0.0, 0.0, 0.0))] })
+  report = mark(question, [circle(:gland, 0.0, 0.0, across: 34.0)])
   expect report.flaws(0) == [:too_round] and report.outcome(:slant) == :unclear
 }
 

@@ -1,8 +1,6 @@
 import ./drawing { Shape }
 import ./marking { mark }
-import ./plane { Plane }
-import ./question { Question }
-import ./samples { circle, column, three_circles, three_tubes }
+import ./samples { circle, column, forked_artery, question_of, three_circles, three_tubes }
 import ./specimen { Specimen, Tube }
 
 // The mistakes that a cut makes, and those that it doesn't test.
@@ -21,7 +19,7 @@ fn made_by(artery: (Int, Int), vein: (Int, Int), duct: (Int, Int)) -> List<Mista
 }
 
 fn cut_through(tubes: [Tube], drawing: [Shape]) -> Report {
-  mark(Question.of(Specimen { tubes }, Plane(:above)) else panic("not set"), drawing)
+  mark(question_of(Specimen { tubes }), drawing)
 }
 
 const directions: List<Mistake> = [:flips_across, :flips_down, :flattens_across, :flattens_down]
@@ -48,15 +46,12 @@ test "a turned drawing's only mistake is turning" {
 }
 
 test "two shapes that are close together test turning, and a direction only if it's mirrored" {
-  fork = [
-    column(:artery, 21.0, 2.0, 5.5),
-    Tube { ..column(:artery, 31.0, -9.0, 4.0), is_branch: true },
-  ]
   turned = [circle(:artery, -21.0, -2.0, across: 11.0), circle(:artery, -31.0, 9.0, across: 8.0)]
-  expect found_in(cut_through(fork, turned)) == ([:turns], directions)
+  expect found_in(cut_through(forked_artery, turned)) == ([:turns], directions)
 
   mirrored = [circle(:artery, -21.0, 2.0, across: 11.0), circle(:artery, -31.0, -9.0, across: 8.0)]
-  expect found_in(cut_through(fork, mirrored)) == ([:flips_across], [:flips_down, :flattens_down])
+  expect found_in(cut_through(forked_artery, mirrored))
+    == ([:flips_across], [:flips_down, :flattens_down])
 }
 
 test "one true shape tests nothing, and one drawn shape tests only turning" {

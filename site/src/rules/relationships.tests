@@ -1,7 +1,7 @@
 import ./drawing { Shape }
 import ./marking { Skill, mark }
 import ./remarks { headline, sentence_on }
-import ./samples { three_circles, three_tubes }
+import ./samples { exact, three_circles, three_tubes }
 
 fn marked(artery: (Int, Int), vein: (Int, Int), duct: (Int, Int)) -> Report {
   mark(three_tubes(), three_circles(artery, vein, duct))
@@ -76,7 +76,6 @@ test "a reversal of over 5 mm is a flip, and a gap under two thirds is flattened
 }
 
 test "a shape that's mislabeled or missed has no relationships" {
-  exact = three_circles((-30, -20), (20, -10), (10, 30))
   mislabeled = mark(three_tubes(), [exact[0], Shape { ..exact[1], tissue: :duct }, exact[2]])
   missed = mark(three_tubes(), [exact[0], exact[2]])
   expect mislabeled.flaws(1) == [:wrong_label] and missed.is_missed(1)

@@ -1,13 +1,15 @@
 // Simple solids whose slices can be worked out by hand, and drawings of them.
+import random { Rng }
 import vectors { vec2, vec3 }
 import ./drawing { Shape }
+import ./growth { between }
 import ./oval { Oval }
 import ./plane { Plane, Side }
 import ./question { Question }
 import ./record { Cut }
 import ./series { find_next_slice }
 import ./slice { Section }
-import ./space { Point, Spot }
+import ./space { Point, Spot, heading }
 import ./specimen { Mass, Specimen, Tissue, Tube }
 
 pub fn straight(tissue: Tissue, from: Point, to: Point, radius: F64) -> Tube {
@@ -30,6 +32,41 @@ pub fn egg(center: Point) -> Mass {
   }
 }
 
+// The cut has to be fair.
+pub fn question_of(specimen: Specimen, plane: Plane = Plane(:above)) -> Question {
+  Question.of(specimen, plane) else panic("not set")
+}
+
+// The true shape is a duct in the middle, 20 high and 10 wide.
+pub fn slanted_duct() -> Question {
+  question_of(Specimen { tubes: [column(:duct, 0.0, 0.0, 5.0)] }, plane: Plane(:above, tilt: 60.0))
+}
+
+// Seen from above, the trunk is 11 across at (21, 2), and its branch is 8 across at (31, -9).
+pub const forked_artery: List<Tube> = [
+  column(:artery, 21.0, 2.0, 5.5),
+  Tube { ..column(:artery, 31.0, -9.0, 4.0), is_branch: true },
+]
+
+// A duct of radius 4 that rises to a height of 40, and comes down again.
+pub fn arch() -> Specimen {
+  up = straight(:duct, vec3(-30.0, -40.0, 0.0), vec3(0.0, 40.0, 0.0), 4.0)
+  down = straight(:duct, vec3(0.0, 40.0, 0.0), vec3(30.0, -40.0, 0.0), 4.0)
+  Specimen { tubes: [Tube { ..up, path: up.path + down.path[1..] }] }
+}
+
+// Unless it's given an angle, its length runs from top to bottom.
+pub fn ellipse(
+  tissue: Tissue,
+  x: F64,
+  y: F64,
+  length: F64,
+  width: F64,
+  angle: F64 = 90.0,
+) -> Shape {
+  Shape { tissue, oval: Oval { center: vec2(x, y), length, width, angle } }
+}
+
 pub fn circle(tissue: Tissue, x: F64, y: F64, across: F64 = 10.0) -> Shape {
   Shape { tissue, oval: Oval { center: vec2(x, y), length: across, width: across } }
 }
@@ -38,6 +75,21 @@ pub fn slid(drawing: [Shape], offset: Spot) -> List<Shape> {
   var shapes: List<Shape> = drawing
   for edit shape in shapes { shape.oval.center += offset }
   shapes
+}
+
+pub fn with_round_outlines(drawing: [Shape]) -> List<Shape> {
+  drawing.map(shape => Shape { ..shape, oval: Oval { ..shape.oval, length: shape.oval.width } })
+}
+
+// An offset in any direction, whose length `pick` chooses from a range.
+pub fn random_offset(
+  edit rng: Rng,
+  low: F64,
+  high: F64,
+  pick: fn(edit Rng, F64, F64) -> F64,
+) -> Spot {
+  direction = heading(between(edit rng, 0.0, 360.0))
+  direction * pick(edit rng, low, high)
 }
 
 pub fn with_labels_swapped(drawing: [Shape], a: Tissue, b: Tissue) -> List<Shape> {
@@ -56,7 +108,7 @@ pub fn three_tubes(side: Side = :above) -> Question {
     column(:vein, 20.0 * way, -10.0, 5.0),
     column(:duct, 10.0 * way, 30.0, 5.0),
   ]
-  Question.of(Specimen { tubes }, Plane(side)) else panic("not set")
+  question_of(Specimen { tubes }, plane: Plane(side))
 }
 
 // A drawing of that cut, with the right labels and sizes.
@@ -91,7 +143,7 @@ pub fn two_tubes(side: Side = :above, masses: List<Mass> = []) -> Question {
     straight(:artery, vec3(-50.0, 40.0, 20.0), vec3(-10.0, -40.0, 20.0), 5.0),
     straight(:vein, vec3(25.0, 40.0, 10.0), vec3(25.0, -40.0, 10.0), 5.0),
   ]
-  Question.of(Specimen { tubes, masses }, Plane(side)) else panic("not set")
+  question_of(Specimen { tubes, masses }, plane: Plane(side))
 }
 
 // A cut, and then every slice that follows it.

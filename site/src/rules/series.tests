@@ -2,7 +2,7 @@ import vectors { vec2, vec3 }
 import ./lesson { Lesson, Step }
 import ./marking { Skill }
 import ./plane { Plane }
-import ./samples { ball, column, series_of, straight, summary_of, two_tubes }
+import ./samples { ball, column, question_of, series_of, straight, summary_of, two_tubes }
 import ./setter { set_question }
 import ./specimen { Specimen }
 
@@ -42,7 +42,7 @@ test "a gland that's below the glass grows, and one that's above it is left behi
 
 test "a slice with no shape isn't set" {
   gland = Specimen { masses: [ball(vec3(0.0, 8.0, 0.0), 12.0)] }
-  expect find_next_slice(Question.of(gland, Plane(:above)) else panic("not set")) is none
+  expect find_next_slice(question_of(gland)) is none
 }
 
 test "the glass stops short of a graze or goes past it, whichever is nearer to 10 mm" {
@@ -57,7 +57,7 @@ test "the glass moves as little as 5 mm and as much as 25, but no less and no mo
   // A tube's end is grazed from within 8 mm.
   distances = [13.5, 12.5].map(length => {
     tubes = [straight(:vein, vec3(0.0, 40.0, 0.0), vec3(0.0, -length, 0.0), 5.0)]
-    find_next_slice(Question.of(Specimen { tubes }, Plane(:above)) else panic("not set"))?.distance
+    find_next_slice(question_of(Specimen { tubes }))?.distance
   })
 
   expect distances == [some(5), none]
@@ -65,7 +65,7 @@ test "the glass moves as little as 5 mm and as much as 25, but no less and no mo
   // This gland is grazed until the glass is within 8.4 mm of its center.
   to_gland = [33.0, 34.0].map(depth => {
     masses = [ball(vec3(0.0, -depth, 0.0), 12.0)]
-    find_next_slice(Question.of(Specimen { masses }, Plane(:above)) else panic("not set"))?.distance
+    find_next_slice(question_of(Specimen { masses }))?.distance
   })
 
   expect to_gland == [some(25), none]
@@ -75,8 +75,8 @@ test "a slice isn't set where a shape's place is hidden" {
   // The vein passes behind the artery, 10 mm below the first glass.
   vein = straight(:vein, vec3(-50.0, 30.0, -10.0), vec3(50.0, -50.0, -10.0), 4.0)
   specimen = Specimen { tubes: [column(:artery, 0.0, 10.0, 10.0), vein] }
-  first = Question.of(specimen, Plane(:above)) else panic("not set")
-  hidden = Question.of(specimen, Plane(:above, height: -10.0)) else panic("not clean")
+  first = question_of(specimen)
+  hidden = question_of(specimen, plane: Plane(:above, height: -10.0))
   expect not is_in_sight(hidden)
   expect after(first).distance > 15 and is_in_sight(after(first).question)
 }

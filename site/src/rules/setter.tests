@@ -1,8 +1,7 @@
-import ./drawing { Shape, reoriented }
+import ./drawing { reoriented }
 import ./lesson { Step }
-import ./oval { Oval }
 import ./plain_solid { is_inside, tissue_at }
-import ./samples { circle, column, section_like, series_of }
+import ./samples { circle, column, question_of, section_like, series_of, with_round_outlines }
 
 test "every lesson gets a cut at its tilt, which a right drawing passes" (
   focus: Skill?,
@@ -38,8 +37,7 @@ test "each drill's cuts catch the slip that they're about" (skill: Skill, step: 
   right = model_drawing(question)
   wrong = match skill {
     :sides => reoriented(right, :sideways)
-    :slant =>
-      right.map(shape => Shape { ..shape, oval: Oval { ..shape.oval, length: shape.oval.width } })
+    :slant => with_round_outlines(right)
     :branches => right.filter(shape => shape != right[1])
   }
 
@@ -124,7 +122,7 @@ test "the drill on sides looks from both" {
 
 test "a layout that a right drawing could leave unclear isn't set" {
   tubes = [column(:artery, 9.0, -30.0, 5.0), column(:vein, -9.0, 30.0, 5.0)]
-  question = Question.of(Specimen { tubes }, Plane(:above)) else panic("not set")
+  question = question_of(Specimen { tubes })
   on_the_midline = mark(question, [circle(:artery, 0.0, -30.0), circle(:vein, 0.0, 30.0)])
   expect on_the_midline.is_perfect() and on_the_midline.outcome(:sides) == :unclear
   expect not catches_mirror(question.answer())

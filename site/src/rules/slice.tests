@@ -1,5 +1,5 @@
 import vectors { vec3 }
-import ./samples { column, egg, straight }
+import ./samples { arch, column, egg }
 
 fn measured(specimen: Specimen, plane: Plane) -> List<Text> {
   slice(specimen, plane).map(section => {
@@ -26,12 +26,9 @@ test "a cut at 60 degrees is twice as long as it's wide, across the hinge" {
 }
 
 test "a tube that arches back is cut twice" {
-  up = straight(:duct, vec3(-30.0, -40.0, 0.0), vec3(0.0, 40.0, 0.0), 4.0)
-  down = straight(:duct, vec3(0.0, 40.0, 0.0), vec3(30.0, -40.0, 0.0), 4.0)
-  arch = Specimen { tubes: [Tube { ..up, path: up.path + down.path[1..] }] }
-  expect measured(arch, Plane(:above))
+  expect measured(arch(), Plane(:above))
     == ["duct at -15, 0: 8.5 by 8.0", "duct at 15, 0: 8.5 by 8.0"]
-  expect measured(arch, Plane(:above, height: 50.0)) == []
+  expect measured(arch(), Plane(:above, height: 50.0)) == []
 }
 
 test "a mass's cut shrinks away from its middle" {

@@ -12,10 +12,10 @@ import ./oval { Oval }
 import ./plain_fit
 import ./question { Question }
 import ./relationships { worst_relationships }
-import ./samples { series_of, slid }
+import ./samples { random_offset, series_of, slid, with_round_outlines }
 import ./setter { set_question }
 import ./slice { Section }
-import ./space { Spot, heading }
+import ./space { heading }
 import ./specimen { Tissue }
 
 // Half of these are at one end or the other, where a mistake in the marking is likeliest to show.
@@ -34,8 +34,7 @@ fn roughly(edit rng: Rng, section: Section) -> Shape {
 
   stretch = leaning_to_ends(edit rng, least_stretch, true_stretch * 1.49)
   size = (truth.length * truth.width).sqrt() * leaning_to_ends(edit rng, 0.67, 1.49)
-  direction = heading(between(edit rng, 0.0, 360.0))
-  center = truth.center + direction * leaning_to_ends(edit rng, 0.0, 9.9)
+  center = truth.center + random_offset(edit rng, 0.0, 9.9, leaning_to_ends)
   angle = truth.angle + leaning_to_ends(edit rng, -most_turn, most_turn)
   Shape {
     tissue: section.tissue,
@@ -69,7 +68,7 @@ fn misleading_drawings(question: Question) -> List<List<Shape>> {
 
 // Every shape but the first is left as it is. That one slides by up to 45 mm.
 fn with_a_stray(edit rng: Rng, drawing: [Shape]) -> List<Shape> {
-  slide = heading(between(edit rng, 0.0, 360.0)) * between(edit rng, 0.0, 45.0)
+  slide = random_offset(edit rng, 0.0, 45.0, between)
   oval = Oval { ..drawing[0].oval, center: drawing[0].oval.center + slide }
   drawing[1..] + [Shape { ..drawing[0], oval }]
 }
@@ -85,11 +84,6 @@ fn farthest_right(drawing: [Shape], sections: [Section]) -> F64 {
   }
 
   farthest
-}
-
-fn slide_of_up_to(edit rng: Rng, most: F64) -> Spot {
-  direction = heading(between(edit rng, 0.0, 360.0))
-  direction * leaning_to_ends(edit rng, 10.1, most)
 }
 
 // Each structure gets another's label, or its own by chance.
@@ -188,9 +182,7 @@ test "an inexact drawing that's all circles slips on slant alone" (step: Step, s
   set_time_limit(120s)
   question = set_question(Lesson { focus: :slant, step }, seed)
   for drawing in rough_drawings(question, seed) {
-    round =
-      drawing.map(shape => Shape { ..shape, oval: Oval { ..shape.oval, length: shape.oval.width } })
-    expect slips_in(mark(question, round)) == [:slant]
+    expect slips_in(mark(question, with_round_outlines(drawing))) == [:slant]
   }
 }
 
@@ -277,7 +269,7 @@ test "an exact drawing that has slid is only misplaced, on a cut or a next slice
   for question in series_of(set_question(Lesson { focus, step }, seed)) {
     (exact, sections) = (model_drawing(question), question.answer())
     for _ in 0..20 {
-      drawing = slid(exact, slide_of_up_to(edit rng, 20.0))
+      drawing = slid(exact, random_offset(edit rng, 10.1, 20.0, leaning_to_ends))
       if plain_fit.fits_some_way(drawing, sections) { continue }
 
       report = mark_against(sections, drawing)
@@ -299,7 +291,7 @@ test "an inexact drawing that has slid is never mirrored or turned" (
   question = set_question(Lesson { focus, step }, seed)
   sections = question.answer()
   for rough in rough_drawings(question, seed) {
-    drawing = slid(rough, slide_of_up_to(edit rng, 22.0))
+    drawing = slid(rough, random_offset(edit rng, 10.1, 22.0, leaning_to_ends))
     if plain_fit.has_slid(drawing, sections) {
       expect mark_against(sections, drawing).reorientation is none
     }
