@@ -1,8 +1,7 @@
 // What she's shown and told once the cut is made.
 import test_tabs { css, open_tab }
-import ./rules/marking { model_drawing }
 import ./rules/samples { circle }
-import ./steps { draw, make_the_cut, open_at, place, question_in }
+import ./steps { draw, exact_in, make_the_cut, open_at, place }
 
 with test_tabs
 
@@ -20,7 +19,7 @@ test "four taps on the first cut are right, but for a gland that's too small" {
 
 test "a gland that's drawn too round is told so, and opens no drill" {
   tab = open_at("\{}", 27)
-  tubes = model_drawing(question_in(tab)).filter(shape => shape.tissue != :gland)
+  tubes = exact_in(tab).filter(shape => shape.tissue != :gland)
   draw(tab, tubes + [circle(:gland, 3.0, -28.0, across: 29.0)])
   expect make_the_cut(tab) == ["3 of 4 right", "Up next: Mixed practice Level 1 of 4 · 20° tilt"]
   expect tab.texts(css(".remarks li:not(.right) p")) == ["Gland. Too round. It’s 34 by 24 mm."]

@@ -1,10 +1,10 @@
-import test_tabs { css, open_blank_tab, open_tab, role, wait }
+import test_tabs { BrowserTab, css, open_tab, role, wait }
 import vectors { vec2 }
 import ./rules/camera { Camera, opening_pose }
 import ./rules/space { heading }
 import ./steps {
-  briefing, draw_correctly, draw_first_cut, drawn, labels, numbers, place, place_in_picture,
-  press_at, question_in, release_at, sketch_loop, stored,
+  briefing, cut_anyhow, draw_correctly, draw_first_cut, drawn, is_painted_whole, labels, numbers,
+  open_at, place, place_in_picture, press_at, question_in, release_at, sketch_loop, stored,
 }
 
 with test_tabs
@@ -28,9 +28,7 @@ test "each new specimen is painted under its own names" {
 }
 
 test "a name doesn't cover the place where a half-hidden tube meets the glass" {
-  tab = open_blank_tab()
-  tab.store(:local, "seeing-the-slice", `{"progress":{"sides":{"step":0}},"seed":13}`)
-  tab.visit("/")
+  tab = open_at(`{"sides":{"step":0}}`, 13)
   question = question_in(tab)
   artery = question.answer().first_where(section => section.tissue == :artery) else panic("uncut")
   crossing = Camera(opening_pose).project(question.plane.point_at(artery.oval.center))
@@ -208,17 +206,21 @@ test "a stray shape is extra, and the branch that was left out opens its drill" 
   expect tab.texts(css(".up-next")) == ["Up next: Every branch Step 1 of 4 · 0° tilt"]
 }
 
+// Whether her vein is shown over the true one.
+fn veins_overlap(tab: BrowserTab) -> Bool {
+  tab.bounding_box(css(".drawn.tissue-vein")).overlaps(tab.bounding_box(css(".truth.tissue-vein")))
+}
+
 test "a mirrored drawing is called so, and can be flipped back" {
   tab = open_tab("/")
   draw_first_cut(tab, x_scale: -1.0)
   tab.click("Make the cut")
   expect tab.texts(css(".headline")) == ["Mirrored left to right"]
 
-  true_vein = tab.bounding_box(css(".truth.tissue-vein"))
-  expect not tab.bounding_box(css(".drawn.tissue-vein")).overlaps(true_vein)
+  expect not veins_overlap(tab)
   tab.set_reduced_motion(true)
   tab.click("Flip my drawing back")
-  expect tab.bounding_box(css(".drawn.tissue-vein")).overlaps(true_vein)
+  expect veins_overlap(tab)
 }
 
 test "an upside-down drawing is flipped back the other way, and told the viewing side" {
@@ -231,9 +233,8 @@ test "an upside-down drawing is flipped back the other way, and told the viewing
   expect tab.has_text(css(".mirror-note"), "This one is seen from above, where the eyes are.")
   expect tab.has_text(css(".mirror-note"), "Flipped back, you have 2 of 4 right.")
 
-  true_vein = tab.bounding_box(css(".truth.tissue-vein"))
   tab.click("Flip my drawing back")
-  expect tab.bounding_box(css(".drawn.tissue-vein")).overlaps(true_vein)
+  expect veins_overlap(tab)
 }
 
 test "a turned drawing is called so, can be turned back, and opens the drill on sides" {
@@ -255,29 +256,19 @@ test "a turned drawing is called so, can be turned back, and opens the drill on 
   expect tab.texts(css(".skill-sides .tally")) == ["Mirrored or turned in 1 of 1 cut"]
   expect tab.texts(css(".up-next")) == ["Up next: Left and right Step 1 of 4 · 0° tilt"]
 
-  true_vein = tab.bounding_box(css(".truth.tissue-vein"))
-  expect not tab.bounding_box(css(".drawn.tissue-vein")).overlaps(true_vein)
+  expect not veins_overlap(tab)
   tab.click("Turn my drawing back")
-  expect tab.bounding_box(css(".drawn.tissue-vein")).overlaps(true_vein)
+  expect veins_overlap(tab)
 }
 
 test "the next specimen is shown whole, and not from where the last cut was faced" {
   tab = open_tab("/")
   tab.set_reduced_motion(true)
-  tab.click("Add a shape")
-  tab.click("Make the cut")
+  cut_anyhow(tab)
   wait(2s)
   tab.click("Next cut")
   wait(300ms)
-
-  // Both ends of every tube are painted where the opening pose puts them.
-  half_width = tab.bounding_box(css("canvas")).width / 2.0
-  for tube in question_in(tab).specimen.tubes {
-    for point in [tube.path[1], tube.path[tube.path.size - 2]] {
-      at = (Camera(opening_pose).project(point) + vec2(1.0, 1.0)) * half_width
-      expect tab.color_at(css("canvas"), at.x, at.y).a == 255
-    }
-  }
+  expect is_painted_whole(tab, question_in(tab), Camera(opening_pose))
 }
 
 test "the specimen can be rocked, but not turned to its far side, until it's cut" {
@@ -292,8 +283,7 @@ test "the specimen can be rocked, but not turned to its far side, until it's cut
   expect not tab.is_visible("Face the cut")
 
   // Moving on in the middle of the cut's animation mustn't open the next specimen.
-  tab.click("Add a shape")
-  tab.click("Make the cut")
+  cut_anyhow(tab)
   expect tab.is_visible("Face the cut")
   wait(600ms)
   expect tab.count(css(".tag")) == 0
@@ -307,8 +297,7 @@ test "the specimen can be rocked, but not turned to its far side, until it's cut
 test "the specimen is opened to show the same face as the answer" {
   tab = open_tab("/")
   tab.set_frame_rate(5)
-  tab.click("Add a shape")
-  tab.click("Make the cut")
+  cut_anyhow(tab)
   wait(4s)
 
   // The picture is now 124 mm across, with the middle of the face in its middle.
@@ -359,8 +348,7 @@ test "a drill can be chosen, slipped on and set aside, and skipping counts for n
   tab = open_tab("/")
   tab.click("Practice: Slanted tubes")
   tab.click("Skip")
-  tab.click("Add a shape")
-  tab.click("Make the cut")
+  cut_anyhow(tab)
   expect tab.has_text(css(".remarks"), "Too round. A 42° slant stretches it")
   expect tab.texts(css(".skill-slant .tally")) == ["Drawn too round in 1 of 1 cut"]
 
@@ -405,8 +393,7 @@ test "a shape that's erased or undone in the middle of a drag stays gone" {
 test "starting over asks first, and then forgets" {
   tab = open_tab("/")
   tab.set_frame_rate(2)
-  tab.click("Add a shape")
-  tab.click("Make the cut")
+  cut_anyhow(tab)
   tab.click("How it works")
   tab.click("Start over")
   tab.click("Cancel")
@@ -420,13 +407,10 @@ test "starting over asks first, and then forgets" {
 }
 
 test "the drill goes on if its progress can't be read or saved" {
-  tab = open_blank_tab()
-  tab.store(:local, "seeing-the-slice", `{"progress":{"mixed_step":9}}`)
-  tab.visit("/")
+  tab = open_at(`{"mixed_step":9}`, 1)
   tab.set_frame_rate(2)
   tab.set_storage_full(true)
-  tab.click("Add a shape")
-  tab.click("Make the cut")
+  cut_anyhow(tab)
   tab.click("Next cut")
   expect briefing(tab) == "Every branch Step 1 of 4 · 0° tilt"
 }

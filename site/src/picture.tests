@@ -1,6 +1,6 @@
 // The picture of the specimen: its names and eyes, rocking it, and the blade.
 import test_tabs { css, role, wait }
-import ./steps { open_at }
+import ./steps { cut_anyhow, open_at }
 
 with test_tabs
 
@@ -8,8 +8,7 @@ test "the blade comes to rest at the glass, and the names show only when it's cl
   set_time_limit(120s)
   blade = "Depth of the blade"
   tab = open_at("\{}", 1)
-  tab.click("Add a shape")
-  tab.click("Make the cut")
+  cut_anyhow(tab)
   wait(3s)
   expect tab.value(blade) == "90" and tab.attribute(blade, "max") == "90"
   expect tab.count(css(".tag")) == 0
@@ -24,8 +23,7 @@ test "the blade comes to rest at the glass, and the names show only when it's cl
 
   // This slice is 10 mm deeper.
   tab.click(role(:button, "Next slice"))
-  tab.click("Add a shape")
-  tab.click("Make the cut")
+  cut_anyhow(tab)
   wait(3s)
   expect tab.value(blade) == "100"
 }

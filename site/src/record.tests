@@ -1,29 +1,26 @@
 // The record of her cuts, as it's kept and as it's shown.
 import json
-import test_tabs { BrowserTab, css, open_blank_tab, open_tab }
+import test_tabs { BrowserTab, css, open_tab }
 import ./rules/drawing { reoriented }
-import ./rules/marking { model_drawing }
 import ./rules/record { Cut, Record }
 import ./rules/samples { exact, mirrored, recorded, squashed, turned }
 import ./rules/specimen { Tissue }
-import ./steps { briefing, draw, draw_first_cut, drawn, numbers, open_at, place, question_in }
+import ./steps {
+  briefing, cut_anyhow, draw, draw_first_cut, drawn, exact_in, numbers, open_at, question_in,
+  record_key, tap_mirrored,
+}
 
 with test_tabs
 
-const key = "seeing-the-slice-record"
-
 fn kept_cuts(tab: BrowserTab) -> List<Cut> {
-  json.decode<Record>(tab.stored(:local, key) else return []).cuts
+  json.decode<Record>(tab.stored(:local, record_key) else return []).cuts
 }
 
 // These are oldest first.
 fn open_with(cuts: [Cut]) -> BrowserTab {
   var record = Record()
   for cut in cuts { record.add(cut) }
-  tab = open_blank_tab()
-  tab.store(:local, key, json.encode(record))
-  tab.visit("/")
-  tab
+  open_at("\{}", 1, record: json.encode(record))
 }
 
 fn assorted() -> List<Cut> {
@@ -36,10 +33,7 @@ test "a marked cut is kept with its slice, its side and the drawing as she drew 
   tab = open_tab("/")
   tab.click("Practice: Left and right")
   truth = question_in(tab).answer()
-  for section in truth {
-    place(tab, section.tissue.label, -section.oval.center.x, section.oval.center.y)
-  }
-
+  tap_mirrored(tab, question_in(tab))
   expect kept_cuts(tab) == []
   tab.double_click("Make the cut")
   expect tab.texts(css(".headline")) == ["Mirrored left to right"]
@@ -62,27 +56,22 @@ test "tabs that are drawn in at the same time each add their cuts" {
   second.click("Make the cut")
   first.click("Next cut")
   first.click("Add a shape")
-  first.click("Add a shape")
-  first.click("Make the cut")
+  cut_anyhow(first)
   expect kept_cuts(second).map(cut => cut.drawing.size) == [2, 1, 4]
 }
 
 test "a record that can't be read starts empty, and her progress is kept" {
-  tab = open_blank_tab()
-  tab.store(:local, "seeing-the-slice", `{"progress":{"slant":{"step":2}},"seed":7}`)
-  tab.store(:local, key, each(`{"cuts":[{"side":"ab`, `{"cuts":[{"side":"behind"}]}`))
-  tab.visit("/")
+  unreadable = each(`{"cuts":[{"side":"ab`, `{"cuts":[{"side":"behind"}]}`)
+  tab = open_at(`{"slant":{"step":2}}`, 7, record: unreadable)
   expect briefing(tab) == "Slanted tubes Step 3 of 4 · 57° tilt"
-  tab.click("Add a shape")
-  tab.click("Make the cut")
+  cut_anyhow(tab)
   expect kept_cuts(tab).size == 1
 }
 
 test "starting over empties the record" {
   tab = open_tab("/")
   tab.set_frame_rate(2)
-  tab.click("Add a shape")
-  tab.click("Make the cut")
+  cut_anyhow(tab)
   expect kept_cuts(tab).size == 1
   for button in ["How it works", "Start over", "Forget them"] { tab.click(button) }
   expect kept_cuts(tab) == []
@@ -100,7 +89,7 @@ test "an empty record has no habit, count or picture" {
 
 test "one mirrored cut is counted from its own side, and choosing its count heads the pictures" {
   tab = open_at("\{}", 1)
-  draw(tab, reoriented(model_drawing(question_in(tab)), :sideways))
+  draw(tab, reoriented(exact_in(tab), :sideways))
   tab.click("Make the cut")
   tab.click("Your habits")
   expect tab.count(css(".no-habit")) == 1
@@ -175,10 +164,7 @@ test "the main page names a habit as soon as a fourth cut makes it one, in every
 
   second = open_tab("/")
   second.click("Practice: Left and right")
-  for section in question_in(second).answer() {
-    place(second, section.tissue.label, -section.oval.center.x, section.oval.center.y)
-  }
-
+  tap_mirrored(second, question_in(second))
   second.click("Make the cut")
   expect second.texts(css(".habit")) == ["Seen from below, you flip left and right: 4 of 4 cuts."]
   expect first.texts(css(".habits b")) == second.texts(css(".habit")) and cards(first).size == 4
@@ -186,14 +172,11 @@ test "the main page names a habit as soon as a fourth cut makes it one, in every
 
 test "older progress is kept, and looking at the record shows no answer and changes nothing" {
   set_time_limit(120s)
-  tab = open_blank_tab()
-  tab.store(:local, "seeing-the-slice", `{"progress":{"slant":{"step":2}},"seed":7}`)
-  tab.visit("/")
+  tab = open_at(`{"slant":{"step":2}}`, 7)
   tab.set_frame_rate(2)
   expect briefing(tab) == "Slanted tubes Step 3 of 4 · 57° tilt" and kept_cuts(tab) == []
 
-  tab.click("Add a shape")
-  tab.click("Make the cut")
+  cut_anyhow(tab)
   marked = (tab.texts(css(".headline")), outlines(tab))
   tab.click("Next cut")
   tab.click("Skip")
@@ -226,7 +209,7 @@ fn state_of(tab: BrowserTab) -> (Text?, List<Int>, Text?, Text?) {
     tab.attribute(css(".top-mark"), "transform"),
     drawn(tab),
     tab.stored(:local, "seeing-the-slice"),
-    tab.stored(:local, key),
+    tab.stored(:local, record_key),
   )
 }
 

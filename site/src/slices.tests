@@ -6,18 +6,13 @@ import ./picture/marks { framed }
 import ./rules/camera { Camera, opening_pose }
 import ./rules/samples { series_of }
 import ./steps {
-  briefing, draw_answer, draw_correctly, drawn, labels, make_the_cut, numbers, open_at, place,
-  place_in_picture, question_in, stored,
+  briefing, cut_anyhow, draw_answer, drawn, is_painted_whole, labels, make_the_cut, numbers,
+  open_at, pass_cuts, place, place_in_picture, question_in, stored, tap_mirrored,
 }
 
 with test_tabs
 
 const next_slice_button = role(:button, "Next slice")
-
-fn cut_anyhow(tab: BrowserTab) {
-  tab.click("Add a shape")
-  tab.click("Make the cut")
-}
 
 fn go_deeper(tab: BrowserTab, slices: Int) {
   for _ in 0..slices {
@@ -27,7 +22,10 @@ fn go_deeper(tab: BrowserTab, slices: Int) {
 }
 
 // The middle of the true vein, which the pin with its number is on.
-fn true_vein(tab: BrowserTab) -> List<Int> { numbers(tab, ".pin:nth-of-type(8)", "transform") }
+fn true_vein(tab: BrowserTab) -> List<Int> {
+  number = tab.texts(css(".remarks .tissue-vein .count"))[0]
+  numbers(tab, ".pin", "transform", text: number)
+}
 
 test "a next slice starts afresh on the same specimen, until there are no more" {
   set_time_limit(120s)
@@ -78,19 +76,13 @@ test "a deep slice shows all of the specimen, and the glass and its TOP where th
 
   // This glass is 56 mm from the first, and the picture has pulled back for it.
   camera = Camera(framed(opening_pose, deepest.plane))
-  half_width = tab.bounding_box(css("canvas")).width / 2.0
   expect camera.half_width > 85.0
   for buttons in [["Add a shape"][..], ["Make the cut", "Whole"][..]] {
     for button in buttons { tab.click(button) }
     wait(2s)
     top = camera.project(deepest.plane.point_at(vec2(34.0, -57.0)))
     expect (place_in_picture(tab, ".top-mark text:last-of-type") - top).length() < 0.02
-    for tube in deepest.specimen.tubes {
-      for point in [tube.path[1], tube.path[tube.path.size - 2]] {
-        at = (camera.project(point) + vec2(1.0, 1.0)) * half_width
-        expect tab.color_at(css("canvas"), at.x, at.y).a == 255
-      }
-    }
+    expect is_painted_whole(tab, deepest, camera)
   }
 }
 
@@ -105,10 +97,7 @@ test "slices are tallied and recorded, earn no step, and can lose one" {
     tab.click(next_slice_button)
   }
 
-  for section in series[2].answer() {
-    place(tab, section.tissue.label, -section.oval.center.x, section.oval.center.y)
-  }
-
+  tap_mirrored(tab, series[2])
   expect make_the_cut(tab)[0] == "Mirrored left to right"
   expect tab.texts(css(".up-next")) == ["Up next: Left and right Step 3 of 4 · 36° tilt"]
   expect tab.texts(css(".total")) == ["2 of 3 cuts flawless"]
@@ -211,12 +200,7 @@ test "a slice stays put while another tab moves on, and its slip goes by the dri
   first.click("Add a shape")
 
   second = open_tab("/")
-  for _ in 0..2 {
-    draw_correctly(second)
-    second.click("Make the cut")
-    second.click("Next cut")
-  }
-
+  pass_cuts(second, 2)
   expect briefing(second) == "Every branch Step 3 of 4 · 36° tilt"
   first.reload()
   expect make_the_cut(first)[1] == "Up next: Every branch Step 2 of 4 · 18° tilt"

@@ -1,17 +1,15 @@
 // On the page, she isn't blamed for a slip that she didn't make, or charged twice for one she did.
 import test_tabs { BrowserTab, css, open_tab, role }
 import vectors { vec2 }
-import ./rules/drawing { Reorientation, Shape, reoriented }
+import ./rules/drawing { Reorientation, reoriented }
 import ./rules/marking { model_drawing }
 import ./rules/samples { series_of, slid, with_labels_swapped }
 import ./steps {
-  choose, draw, draw_correctly, draw_first_cut, drawn, make_the_cut, open_at, press_at, question_in,
-  release_at, stored,
+  choose, draw, draw_correctly, draw_first_cut, drawn, exact_in, make_the_cut, open_at, pass_cuts,
+  press_at, question_in, release_at, stored,
 }
 
 with test_tabs
-
-fn exact_in(tab: BrowserTab) -> List<Shape> { model_drawing(question_in(tab)) }
 
 // What's said of each shape, without its title.
 fn remarks_in(tab: BrowserTab) -> List<Text> {
@@ -107,12 +105,7 @@ test "slips on another lesson's cut cost the due drill one step, and it stays du
   set_time_limit(120s)
   (first, second) = (open_at("\{}", 1), open_tab("/"))
   second.click("Practice: Every branch")
-  for _ in 0..2 {
-    draw_correctly(second)
-    second.click("Make the cut")
-    second.click("Next cut")
-  }
-
+  pass_cuts(second, 2)
   draw_first_cut(first, x_scale: -1.0, has_branch: false)
   expect make_the_cut(first)
     == ["Mirrored left to right", "Up next: Every branch Step 2 of 4 · 18° tilt"]

@@ -1,8 +1,9 @@
-// What the page tests do to the sheet, and how they read it back.
+// What the page tests do to the page, and how they read it back.
 import json { Json }
 import math { tau }
 import test_tabs { BrowserTab, css, open_blank_tab }
 import vectors { vec2 }
+import ./rules/camera { Camera }
 import ./rules/coach { Progress }
 import ./rules/drawing { Shape }
 import ./rules/marking { model_drawing }
@@ -13,8 +14,12 @@ import ./rules/space { Spot }
 pub data Stored { progress: Progress, seed: Int }
 Stored is Json
 
-pub fn open_at(progress: Str, seed: Int) -> BrowserTab {
+pub const record_key = "seeing-the-slice-record"
+
+// Opens the page in a browser that has saved this progress and record, as JSON.
+pub fn open_at(progress: Str, seed: Int, record: Str? = none) -> BrowserTab {
   tab = open_blank_tab()
+  if record is some(text) { tab.store(:local, record_key, text) }
   tab.store(:local, "seeing-the-slice", "\{\"progress\":{progress},\"seed\":{seed}}")
   tab.visit("/")
   tab.set_frame_rate(5)
@@ -50,10 +55,10 @@ pub fn sketch_loop(tab: BrowserTab, label: Str, x: F64, y: F64, across: F64, dow
   tab.pointer_up()
 }
 
-// The numbers in an attribute, to the nearest whole one.
-pub fn numbers(tab: BrowserTab, selector: Str, attribute: Str) -> List<Int> {
-  text = tab.attribute(css(selector), attribute) else panic("no such attribute")
-  words = text.replace("(", " ").replace(")", " ").replace(",", " ")
+// The numbers in an attribute, to the nearest whole one. `text` chooses among several elements.
+pub fn numbers(tab: BrowserTab, selector: Str, attribute: Str, text: Str? = none) -> List<Int> {
+  value = tab.attribute(css(selector, text: text), attribute) else panic("no such attribute")
+  words = value.replace("(", " ").replace(")", " ").replace(",", " ")
   words.split(' ')
     .list()
     .filter_map(word => word.to_float())
@@ -93,7 +98,19 @@ pub fn place_in_picture(tab: BrowserTab, selector: Str) -> Spot {
   middle * (2.0 / canvas.width) - vec2(1.0, 1.0)
 }
 
-pub fn draw_correctly(tab: BrowserTab) { draw_answer(tab, question_in(tab)) }
+// Whether both ends of every tube are painted where the camera puts them.
+pub fn is_painted_whole(tab: BrowserTab, question: Question, camera: Camera) -> Bool {
+  half_width = tab.bounding_box(css("canvas")).width / 2.0
+  ends = question.specimen.tubes.flat_map(tube => [tube.path[1], tube.path[tube.path.size - 2]])
+  ends.all(point => {
+    at = (camera.project(point) + vec2(1.0, 1.0)) * half_width
+    tab.color_at(css("canvas"), at.x, at.y).a == 255
+  })
+}
+
+pub fn exact_in(tab: BrowserTab) -> List<Shape> { model_drawing(question_in(tab)) }
+
+pub fn draw_correctly(tab: BrowserTab) { draw(tab, exact_in(tab)) }
 
 pub fn draw_answer(tab: BrowserTab, question: Question) { draw(tab, model_drawing(question)) }
 
@@ -103,6 +120,28 @@ pub fn draw(tab: BrowserTab, drawing: [Shape]) {
     tab.type("Length", shape.oval.length.to_fixed(0))
     tab.type("Width", shape.oval.width.to_fixed(0))
     tab.type("Angle", shape.oval.angle.round().floor_mod(180.0).abs().to_fixed(0))
+  }
+}
+
+// Taps a circle for each true shape, mirrored left to right.
+pub fn tap_mirrored(tab: BrowserTab, question: Question) {
+  for section in question.answer() {
+    place(tab, section.tissue.label, -section.oval.center.x, section.oval.center.y)
+  }
+}
+
+// Hands in one circle, in the middle of the sheet.
+pub fn cut_anyhow(tab: BrowserTab) {
+  tab.click("Add a shape")
+  tab.click("Make the cut")
+}
+
+// Draws this many lessons' cuts exactly, and goes on to the next.
+pub fn pass_cuts(tab: BrowserTab, count: Int) {
+  for _ in 0..count {
+    draw_correctly(tab)
+    tab.click("Make the cut")
+    tab.click("Next cut")
   }
 }
 

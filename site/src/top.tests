@@ -3,7 +3,7 @@ import test_tabs { BrowserTab, css, wait }
 import vectors { vec2 }
 import ./rules/camera { Camera, opening_pose }
 import ./rules/plane { Plane }
-import ./steps { numbers, open_at, place_in_picture, question_in }
+import ./steps { cut_anyhow, numbers, open_at, place, place_in_picture, question_in }
 
 with test_tabs
 
@@ -91,8 +91,7 @@ test "in any lesson, however it's rocked, a whole TOP shows" {
 test "once the cut is made, no TOP is painted over the specimen" {
   tab = open_at("\{}", 1)
   expect tab.count(css(".raised-top")) == 1
-  tab.click("Add a shape")
-  tab.click("Make the cut")
+  cut_anyhow(tab)
   expect tab.count(css(".raised-top")) == 0
     and tab.texts(css(".stage text")).count(text => text == "TOP") == 2
 }
