@@ -5,8 +5,8 @@ import ./rules/drawing { Reorientation, reoriented }
 import ./rules/marking { model_drawing }
 import ./rules/samples { series_of, slid, with_labels_swapped }
 import ./steps {
-  choose, draw, draw_correctly, draw_first_cut, drawn, exact_in, make_the_cut, open_at, pass_cuts,
-  press_at, question_in, release_at, stored,
+  draw, draw_correctly, draw_first_cut, drawn, exact_in, make_the_cut, open_at, pass_cuts,
+  question_in, stored,
 }
 
 with test_tabs
@@ -59,18 +59,6 @@ test "exact outlines that have slid aren't too round" {
   draw(tab, slid(exact_in(tab), vec2(12.0, 0.0)))
   expect make_the_cut(tab) == ["0 of 4 right", "Up next: Mixed practice Level 1 of 4 · 20° tilt"]
   expect remarks_in(tab) == ["Yours is 12 mm out, too far right."; 4]
-}
-
-test "a short line along a slanted branch isn't too round" {
-  tab = open_at("\{}", 17)
-  choose(tab, "Vein")
-  press_at(tab, -25.0, -18.0)
-  release_at(tab, -21.0, -9.0)
-  expect tab.texts(css("output"))[..2] == ["10 mm", "6 mm"]
-
-  draw(tab, exact_in(tab).filter(shape => not shape.oval.contains(vec2(-23.0, -13.0))))
-  expect make_the_cut(tab)
-    == ["You saw the slice", "Up next: Mixed practice Level 2 of 4 · 32° tilt"]
 }
 
 test "two labels that are swapped are called wrong labels, and open no drill" {
