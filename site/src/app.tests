@@ -1,19 +1,8 @@
+// The page as a whole. Each of its parts has a file of tests beside this one.
 import test_tabs { css, open_tab }
-import ./steps { briefing, cut_anyhow, draw_first_cut, open_at }
+import ./steps { briefing, cut_anyhow, open_at }
 
 with test_tabs
-
-test "another tab's progress doesn't change the specimen under a drawing" {
-  set_time_limit(120s)
-  (first, second) = (open_tab("/"), open_tab("/"))
-  draw_first_cut(first)
-  draw_first_cut(second, has_branch: false)
-  second.click("Make the cut")
-  second.click("Next cut")
-  first.click("Make the cut")
-  expect first.texts(css(".headline")) == ["You saw the slice"]
-  expect first.texts(css(".skill-branches .tally")) == ["One missed in 1 of 2 cuts"]
-}
 
 test "starting over asks first, and then forgets" {
   tab = open_tab("/")

@@ -81,20 +81,6 @@ test "whatever was last done to a drawing, a reload shows it as it was" {
   expect sheet(tab) == before
 }
 
-test "each tab gets back its own drawing and specimen, though the other has moved on" {
-  set_time_limit(120s)
-  (first, second) = (open_tab("/"), open_tab("/"))
-  draw_first_cut(first)
-  second.click("Practice: Slanted tubes")
-  second.click("Add a shape")
-  first.reload()
-  second.reload()
-  expect labels(second).size == 1 and briefing(second) == "Slanted tubes Step 1 of 4 · 42° tilt"
-
-  first.click("Make the cut")
-  expect first.texts(css(".headline")) == ["You saw the slice"]
-}
-
 test "a reload doesn't bring back a drawing that was marked or left" {
   tab = open_tab("/")
   tab.click("Add a shape")

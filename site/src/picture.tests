@@ -2,7 +2,9 @@
 import test_tabs { css, open_tab, role, wait }
 import vectors { vec2 }
 import ./rules/camera { Camera, opening_pose }
-import ./steps { cut_anyhow, is_painted_whole, numbers, open_at, place_in_picture, question_in }
+import ./steps {
+  cut_anyhow, is_painted_whole, next_slice_button, numbers, open_at, place_in_picture, question_in,
+}
 
 with test_tabs
 
@@ -152,7 +154,7 @@ test "the blade comes to rest at the glass, and the names show only when it's cl
   expect tab.value(blade) == "90"
 
   // This slice is 10 mm deeper.
-  tab.click(role(:button, "Next slice"))
+  tab.click(next_slice_button)
   cut_anyhow(tab)
   wait(3s)
   expect tab.value(blade) == "100"

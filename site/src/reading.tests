@@ -1,11 +1,12 @@
 // What she's told of a drawing that's mirrored, turned, slid or wrongly labeled.
-import test_tabs { BrowserTab, css, open_tab, role }
+import test_tabs { BrowserTab, css, open_tab }
 import vectors { vec2 }
 import ./rules/marking { model_drawing }
 import ./rules/samples { series_of, slid, with_labels_swapped }
 import ./rules/space { heading }
 import ./steps {
-  draw, draw_correctly, draw_first_cut, drawn, exact_in, make_the_cut, open_at, place, question_in,
+  draw, draw_correctly, draw_first_cut, drawn, exact_in, make_the_cut, next_slice_button, open_at,
+  place, question_in,
 }
 
 with test_tabs
@@ -78,7 +79,7 @@ test "a slice that has slid isn't mirrored, and is shown and recorded where she 
   draw_correctly(tab)
   expect make_the_cut(tab) == ["You saw the slice", third_step]
 
-  tab.click(role(:button, "Next slice"))
+  tab.click(next_slice_button)
   draw(tab, slid(model_drawing(slice), vec2(16.0, 0.0)))
   expect make_the_cut(tab) == ["0 of 3 right", third_step]
   expect remarks_in(tab) == ["Yours is 16 mm out, too far right."; 3]

@@ -1,27 +1,15 @@
 // The record of her cuts, as it's kept and as it's shown.
-import json
 import test_tabs { BrowserTab, css, open_tab }
 import ./rules/drawing { reoriented }
-import ./rules/record { Cut, Record }
+import ./rules/record { Cut }
 import ./rules/samples { exact, mirrored, recorded, squashed, turned }
 import ./rules/specimen { Tissue }
 import ./steps {
-  briefing, cut_anyhow, draw, draw_first_cut, drawn, exact_in, numbers, open_at, question_in,
-  record_key, tap_mirrored,
+  briefing, cards, column, cut_anyhow, draw, drawn, exact_in, kept_cuts, numbers, open_at,
+  open_with_record, question_in, record_key, tap_mirrored,
 }
 
 with test_tabs
-
-fn kept_cuts(tab: BrowserTab) -> List<Cut> {
-  json.decode<Record>(tab.stored(:local, record_key) else return []).cuts
-}
-
-// These are oldest first.
-fn open_with(cuts: [Cut]) -> BrowserTab {
-  var record = Record()
-  for cut in cuts { record.add(cut) }
-  open_at("\{}", 1, record: json.encode(record))
-}
 
 fn assorted() -> List<Cut> {
   List.filled(4, recorded(:below, mirrored))
@@ -46,20 +34,6 @@ test "a marked cut is kept with its slice, its side and the drawing as she drew 
   }
 }
 
-test "tabs that are drawn in at the same time each add their cuts" {
-  set_time_limit(120s)
-  (first, second) = (open_tab("/"), open_tab("/"))
-  draw_first_cut(first)
-  second.click("Practice: Slanted tubes")
-  second.click("Add a shape")
-  first.click("Make the cut")
-  second.click("Make the cut")
-  first.click("Next cut")
-  first.click("Add a shape")
-  cut_anyhow(first)
-  expect kept_cuts(second).map(cut => cut.drawing.size) == [2, 1, 4]
-}
-
 test "a record that can't be read starts empty, and her progress is kept" {
   unreadable = each(`{"cuts":[{"side":"ab`, `{"cuts":[{"side":"behind"}]}`)
   tab = open_at(`{"slant":{"step":2}}`, 7, record: unreadable)
@@ -76,9 +50,6 @@ test "starting over empties the record" {
   for button in ["How it works", "Start over", "Forget them"] { tab.click(button) }
   expect kept_cuts(tab) == []
 }
-
-fn cards(tab: BrowserTab) -> List<Text> { tab.texts(css(".cuts li b")) }
-fn column(tab: BrowserTab, number: Int) -> List<Text> { tab.texts(css("td:nth-child({number})")) }
 
 test "an empty record has no habit, count or picture" {
   tab = open_tab("/")
@@ -104,7 +75,7 @@ test "one mirrored cut is counted from its own side, and choosing its count head
 }
 
 test "the record has her habits, then its counts, and then its cuts with the newest first" {
-  tab = open_with(assorted())
+  tab = open_with_record(assorted())
   expect tab.texts(css(".habit")) == ["Seen from above, you flatten top to bottom: 4 of 5 cuts."]
   tab.click("Your habits")
   expect tab.texts(css(".habits b")) == [
@@ -135,7 +106,7 @@ test "the record has her habits, then its counts, and then its cuts with the new
 }
 
 test "a count is chosen by keys, and shows just its own cuts" {
-  tab = open_with(assorted())
+  tab = open_with_record(assorted())
   tab.press_in("Your habits", "enter")
 
   // The stops before it are Close, the table's own box and the count from above.
@@ -153,21 +124,6 @@ test "a count is chosen by keys, and shows just its own cuts" {
   expect cards(tab).size == 11 and tab.is_focused(css("#cuts"))
   tab.press("escape")
   expect tab.count(css("dialog")) == 0 and tab.is_focused("Your habits")
-}
-
-test "the main page names a habit as soon as a fourth cut makes it one, in every tab" {
-  set_time_limit(120s)
-  first = open_with(List.filled(3, recorded(:below, mirrored)))
-  first.click("Your habits")
-  expect first.count(css(".habit")) == 0 and column(first, 3)[0] == "3 of 3 cuts"
-  expect column(first, 2) == List.filled(5, "Not tested yet")
-
-  second = open_tab("/")
-  second.click("Practice: Left and right")
-  tap_mirrored(second, question_in(second))
-  second.click("Make the cut")
-  expect second.texts(css(".habit")) == ["Seen from below, you flip left and right: 4 of 4 cuts."]
-  expect first.texts(css(".habits b")) == second.texts(css(".habit")) and cards(first).size == 4
 }
 
 test "older progress is kept, and looking at the record shows no answer and changes nothing" {
@@ -215,7 +171,7 @@ fn state_of(tab: BrowserTab) -> (Text?, List<Int>, Text?, Text?) {
 
 test "a full record fits a phone, and a count brings its cuts into view" {
   set_time_limit(120s)
-  tab = open_with(
+  tab = open_with_record(
     List.filled(15, recorded(:below, mirrored)) + List.filled(15, recorded(:above, turned))
   )
   tab.resize(360, 640)

@@ -15,18 +15,21 @@ fn hand_in_squashed(tab: BrowserTab) {
 
 const worst = "The artery (1) lies 64 mm below the vein (3). You flattened that to 30 mm."
 
-test "she reads what she flattened, worst first, and nothing after a flawless cut" {
-  (squashed, flawless) = (open_tab("/"), open_tab("/"))
-  hand_in_squashed(squashed)
-  expect squashed.texts(css(".relationships button")) == [
+test "she reads what she flattened, worst first" {
+  tab = open_tab("/")
+  hand_in_squashed(tab)
+  expect tab.texts(css(".relationships button")) == [
     worst,
     "The artery branch (2) lies 37 mm below the vein (3). You flattened that to 15 mm.",
     "The artery (1) lies 27 mm below the artery branch (2). You flattened that to 15 mm.",
   ]
+}
 
-  draw_first_cut(flawless)
-  flawless.click("Make the cut")
-  expect flawless.count(css(".relationships")) == 0
+test "there's no sentence after a flawless cut" {
+  tab = open_tab("/")
+  draw_first_cut(tab)
+  tab.click("Make the cut")
+  expect tab.count(css(".relationships")) == 0
 }
 
 test "choosing a sentence by its key picks out its true and drawn shapes, until it's let go" {

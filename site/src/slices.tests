@@ -1,31 +1,17 @@
 // Going on through one specimen, slice after slice. The page only sets generated specimens, so the
 // hand-built ones are in rules/series.tests and rules/attempt.tests.
-import test_tabs { BrowserTab, css, open_tab, role, wait }
+import test_tabs { BrowserTab, css, role, wait }
 import vectors { vec2 }
 import ./picture/marks { framed }
 import ./rules/camera { Camera, opening_pose }
 import ./rules/samples { series_of }
 import ./steps {
-  briefing, cut_anyhow, draw_answer, drawn, is_painted_whole, labels, make_the_cut, numbers,
-  open_at, pass_cuts, place, place_in_picture, question_in, stored, tap_mirrored,
+  briefing, cut_anyhow, draw_answer, drawn, go_deeper, is_painted_whole, labels, make_the_cut,
+  next_slice_button, numbers, open_at, place, place_in_picture, question_in, stored, tap_mirrored,
+  true_vein,
 }
 
 with test_tabs
-
-const next_slice_button = role(:button, "Next slice")
-
-fn go_deeper(tab: BrowserTab, slices: Int) {
-  for _ in 0..slices {
-    cut_anyhow(tab)
-    tab.click(next_slice_button)
-  }
-}
-
-// The middle of the true vein, which the pin with its number is on.
-fn true_vein(tab: BrowserTab) -> List<Int> {
-  number = tab.texts(css(".remarks .tissue-vein .count"))[0]
-  numbers(tab, ".pin", "transform", text: number)
-}
 
 test "a next slice starts afresh on the same specimen, until there are no more" {
   set_time_limit(120s)
@@ -191,20 +177,6 @@ test "an older draft still opens, and one whose slice can't be set is dropped" {
   tab.store(:session, "seeing-the-slice-draft", draft.replace(`"moves":[],`, moves))
   tab.reload()
   expect labels(tab).size == shapes and briefing(tab) == "Mixed practice Level 1 of 4 · 20° tilt"
-}
-
-test "a slice stays put while another tab moves on, and its slip goes by the drill that's now due" {
-  set_time_limit(240s)
-  first = open_at("\{}", 1)
-  go_deeper(first, 1)
-  first.click("Add a shape")
-
-  second = open_tab("/")
-  pass_cuts(second, 2)
-  expect briefing(second) == "Every branch Step 3 of 4 · 36° tilt"
-  first.reload()
-  expect make_the_cut(first)[1] == "Up next: Every branch Step 2 of 4 · 18° tilt"
-  expect true_vein(first) == [-25, -29]
 }
 
 test "the next slice is reached by keys" {

@@ -1,13 +1,14 @@
 // What the page tests do to the page, and how they read it back.
 import json { Json }
 import math { tau }
-import test_tabs { BrowserTab, css, open_blank_tab }
+import test_tabs { BrowserTab, css, open_blank_tab, role }
 import vectors { vec2 }
 import ./rules/camera { Camera }
 import ./rules/coach { Progress }
 import ./rules/drawing { Shape }
 import ./rules/marking { model_drawing }
 import ./rules/question { Question }
+import ./rules/record { Cut, Record }
 import ./rules/setter { set_question }
 import ./rules/space { Spot }
 
@@ -152,3 +153,36 @@ pub fn make_the_cut(tab: BrowserTab) -> List<Text> {
 }
 
 pub fn briefing(tab: BrowserTab) -> Text { tab.texts(css(".briefing")).join("") }
+
+pub fn kept_cuts(tab: BrowserTab) -> List<Cut> {
+  json.decode<Record>(tab.stored(:local, record_key) else return []).cuts
+}
+
+// Opens the page with these cuts in the record, oldest first.
+pub fn open_with_record(cuts: [Cut]) -> BrowserTab {
+  var record = Record()
+  for cut in cuts { record.add(cut) }
+  open_at("\{}", 1, record: json.encode(record))
+}
+
+// These read the pictures and the counts of "Your habits".
+pub fn cards(tab: BrowserTab) -> List<Text> { tab.texts(css(".cuts li b")) }
+
+pub fn column(tab: BrowserTab, number: Int) -> List<Text> {
+  tab.texts(css("td:nth-child({number})"))
+}
+
+// The middle of the true vein, which the pin with its number is on.
+pub fn true_vein(tab: BrowserTab) -> List<Int> {
+  number = tab.texts(css(".remarks .tissue-vein .count"))[0]
+  numbers(tab, ".pin", "transform", text: number)
+}
+
+pub const next_slice_button = role(:button, "Next slice")
+
+pub fn go_deeper(tab: BrowserTab, slices: Int) {
+  for _ in 0..slices {
+    cut_anyhow(tab)
+    tab.click(next_slice_button)
+  }
+}
