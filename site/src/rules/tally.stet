@@ -8,6 +8,10 @@ pub data Tally { in_place: Int, right: Int }
 
 // Pairs the shapes where they stand, and counts them.
 pub fn tally_of(drawing: [Shape], sections: [Section]) -> Tally {
+  spec pairs = match_shapes(sections, drawing)
+  claim result.in_place == count_in_place(drawing, sections, pairs)
+  claim result.right == count_right(drawing, sections, pairs)
+
   partners = match_shapes(sections, drawing)
   Tally {
     in_place: count_in_place(drawing, sections, partners),
